@@ -1,0 +1,51 @@
+// How cuts share out the units of a whale. A unit is never split: it goes with its center.
+import ./cuts { Cut, Cuts, beach_depth, beach_width }
+import ./goods { Good, Goods }
+
+pub type Column = Int where 0 <= it < beach_width
+pub type Row = Int where 0 < it < beach_depth
+
+// A unit's center is halfway between pegs `column` and `column + 1`, and `row` below the top pegs.
+pub data Unit { good: Good, column: Column, row: Row }
+
+// How far the unit is to the right of the cut, in steps of 1 / (2 * beach_depth) of a peg. The
+// depth is odd, so this is too, and no cut ever runs through a unit's center.
+pub fn Unit.distance_past(self, cut: Cut) -> Int {
+  claim result != 0
+
+  crossing = cut.top * beach_depth + (cut.bottom - cut.top) * @row
+  (2 * @column + 1) * beach_depth - 2 * crossing
+}
+
+pub fn Unit.is_past(self, cut: Cut) -> Bool { @distance_past(cut) > 0 }
+
+// Which portion the unit is in, counting from 0 at the head.
+pub fn Unit.portion(self, cuts: Cuts) -> Size {
+  claim result <= cuts.lines.size
+
+  // It's to the right of every cut before its portion, and to the left of all the rest.
+  claim every i, cut in cuts.lines { @is_past(cut) == (i < result) }
+
+  cuts.lines.find_where(cut => not @is_past(cut)) else cuts.lines.size
+}
+
+// The goods in each portion, from head to tail.
+pub fn split(units: [Unit], cuts: Cuts) -> List<Goods> {
+  claim result.size == cuts.lines.size + 1
+
+  // Each portion holds just the units that lie in it.
+  claim every i, portion in result {
+    every good: Good {
+      portion.amount(good) == units.count(unit => unit.good == good and unit.portion(cuts) == i)
+    }
+  }
+
+  // Nothing is lost under the knife, and nothing is made up.
+  claim every good: Good {
+    result.sum(portion => portion.amount(good)) == units.count(unit => unit.good == good)
+  }
+
+  var portions = List.filled(cuts.lines.size + 1, Goods {})
+  for unit in units { portions[unit.portion(cuts)].add_one(unit.good) }
+  portions
+}
