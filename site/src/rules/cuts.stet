@@ -22,6 +22,7 @@ pub fn Cut.is_before(self, other: Cut) -> Bool { @top < other.top and @bottom < 
 pub type Cuts { pub readonly lines: List<Cut> }
   claim 1 <= @lines.size <= most_cuts
   claim every cut in @lines { head_end.is_before(cut) and cut.is_before(tail_end) }
+  // allow(slow-guard): there are at most four cuts.
   claim every later in 0..@lines.size {
     every earlier in 0..later { @lines[earlier].is_before(@lines[later]) }
   }

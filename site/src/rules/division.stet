@@ -1,0 +1,108 @@
+// How the neighbors choose among the portions, what they leave, and who is slighted.
+import ./goods { Goods, Tastes }
+
+// Whether `pick` is what someone must take: it's still there, and every other portion that's still
+// there is worth less to them, or is worth the same and is further from the head.
+spec fn is_favorite(pick: Int, portions: [Goods], taken: [Int], tastes: Tastes) -> Bool {
+  0 <= pick < portions.size and not taken.has(pick) and every other, goods in portions {
+    taken.has(other)
+      or tastes.worth(goods) < tastes.worth(portions[pick])
+      or (tastes.worth(goods) == tastes.worth(portions[pick]) and pick <= other)
+  }
+}
+
+// The neighbors' picks, in turn. A portion is known by its index, counting from the head.
+pub type Division {
+  pub readonly portions: List<Goods>,
+  pub readonly pickers: List<Tastes>,
+  pub readonly picks: List<Int>,
+  pub readonly leftover: Int,
+}
+  claim @picks.size == @pickers.size and @portions.size == @pickers.size + 1
+  claim every turn, pick in @picks { is_favorite(pick, @portions, @picks[..turn], @pickers[turn]) }
+  claim 0 <= @leftover < @portions.size and not @picks.has(@leftover)
+
+pub fn Division.new(portions: [Goods], pickers: [Tastes]) -> Division {
+  require portions.size == pickers.size + 1
+  claim result.portions == portions and result.pickers == pickers
+
+  var remaining = List.filled_by(portions.size, i => i), picks = List<Int>()
+  for turn, tastes in pickers {
+    invariant picks.size == turn and remaining.size == portions.size - turn
+    invariant every i in 0..portions.size { remaining.has(i) != picks.has(i) }
+    invariant every i in remaining { 0 <= i < portions.size }
+    invariant every j in 0..remaining.size {
+      every i in 0..j { remaining[i] < remaining[j] }
+    }
+
+    invariant every t, pick in picks { is_favorite(pick, portions, picks[..t], pickers[t]) }
+
+    picks.push(remaining.remove(favorite_among(remaining, portions, tastes)))
+  }
+
+  Division { portions, pickers, picks, leftover: remaining[0] }
+}
+
+// The position in `choices` of the first one that's worth the most.
+fn favorite_among(choices: [Int], portions: [Goods], tastes: Tastes) -> Int {
+  require choices.size > 0, every choice in choices { 0 <= choice < portions.size }
+  claim 0 <= result < choices.size
+  claim every at, choice in choices {
+    tastes.worth(portions[choice]) < tastes.worth(portions[choices[result]])
+      or (tastes.worth(portions[choice]) == tastes.worth(portions[choices[result]])
+        and result <= at)
+  }
+
+  var best = 0
+  for at, choice in choices {
+    if tastes.worth(portions[choice]) > tastes.worth(portions[choices[best]]) { best = at }
+  }
+
+  best
+}
+
+// The turn on which a portion was taken. The leftover goes on the turn after all the neighbors'.
+pub fn Division.turn_of(self, portion: Int) -> Size { @picks.find(portion) else @picks.size }
+
+// The portion that goes on a turn.
+pub fn Division.portion_on(self, turn: Int) -> Int { @picks.get(turn) else @leftover }
+
+// What a neighbor's own portion is worth to them.
+pub fn Division.worth_taken(self, turn: Int) -> Int {
+  require 0 <= turn < @picks.size
+
+  // No neighbor ever wishes that they had the cutter's portion, or that of anyone who chose later.
+  claim result >= @pickers[turn].worth(@portions[@leftover])
+  claim every later in turn..@picks.size {
+    result >= @pickers[turn].worth(@portions[@picks[later]])
+  }
+
+  @pickers[turn].worth(@portions[@picks[turn]])
+}
+
+// The other portions that a neighbor could have taken, and liked just as well.
+pub fn Division.tied_with(self, turn: Int) -> List<Int> {
+  tastes = @pickers[turn]
+  List.filled_by(@portions.size, i => i).filter(i => {
+    @turn_of(i) > turn and tastes.worth(@portions[i]) == @worth_taken(turn)
+  })
+}
+
+// An even share of the whole whale by these tastes, rounded up to a whole number.
+pub fn Division.fair_share(self, tastes: Tastes) -> Int {
+  spec whole = @portions.sum(portion => tastes.worth(portion))
+  claim (result - 1) * @portions.size < whole <= result * @portions.size
+
+  @portions.sum(portion => tastes.worth(portion)).ceil_div(@portions.size)
+}
+
+pub fn Division.is_slighted(self, turn: Int) -> Bool {
+  require 0 <= turn < @picks.size
+  spec whole = @portions.sum(portion => @pickers[turn].worth(portion))
+  claim result == (@worth_taken(turn) * @portions.size < whole)
+
+  // Whoever had first pick can't be slighted, so there's always someone to move ahead of.
+  claim if turn == 0 { not result }
+
+  @worth_taken(turn) < @fair_share(@pickers[turn])
+}
