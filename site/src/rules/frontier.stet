@@ -8,9 +8,13 @@ const past_the_end = beach_width + 1
 // For each top peg, the first bottom peg that's in the set. These never rise from head to tail.
 pub type Frontier { first_bottoms: List<Int> }
 
-pub fn Frontier.everywhere() -> Frontier { Frontier { first_bottoms: List.filled(past_the_end, 0) } }
+pub fn Frontier.everywhere() -> Frontier {
+  Frontier { first_bottoms: List.filled(past_the_end, 0) }
+}
 
-pub fn Frontier.nowhere() -> Frontier { Frontier { first_bottoms: List.filled(past_the_end, past_the_end) } }
+pub fn Frontier.nowhere() -> Frontier {
+  Frontier { first_bottoms: List.filled(past_the_end, past_the_end) }
+}
 
 pub fn Frontier.has(self, cut: Cut) -> Bool { cut.bottom >= @first_bottoms[cut.top] }
 

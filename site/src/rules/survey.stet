@@ -12,7 +12,12 @@ const pegs = beach_width + 1
 pub type Survey { before: List<Goods> }
 
 pub fn Survey.new(units: [Unit]) -> Survey {
-  Survey { before: List.filled_by(pegs * pegs, i => goods_before(units, Cut { top: i / pegs, bottom: i % pegs })) }
+  Survey {
+    before: List.filled_by(pegs * pegs, i => goods_before(units, Cut {
+      top: i / pegs,
+      bottom: i % pegs,
+    })),
+  }
 }
 
 fn goods_before(units: [Unit], cut: Cut) -> Goods {
@@ -27,7 +32,11 @@ fn goods_before(units: [Unit], cut: Cut) -> Goods {
 pub fn Survey.goods_in(self, span: Span) -> Goods {
   start = @before[span.from.top * pegs + span.from.bottom]
   end = @before[span.to.top * pegs + span.to.bottom]
-  Goods { meat: end.meat - start.meat, blubber: end.blubber - start.blubber, bone: end.bone - start.bone }
+  Goods {
+    meat: end.meat - start.meat,
+    blubber: end.blubber - start.blubber,
+    bone: end.bone - start.bone,
+  }
 }
 
 // Every edge at which a portion that stops at `end` could start.

@@ -1,0 +1,129 @@
+// A year of seven strandings, which is one whole game. This is the value that the page saves.
+import json { Json }
+import random
+import ./cuts { Cuts, most_cuts }
+import ./division { Division }
+import ./people { Need, Neighbor }
+import ./queue { slighted_first }
+import ./stranding { Stranding }
+import ./whales { Whale }
+
+// The years of the Icelandic Commonwealth. The number decides the neighbors and the needs.
+pub type YearNumber = Int where 930 <= it <= 1262, "Choose a year from 930 to 1262."
+
+pub const first_year = 1000
+
+// A whale that has been divided. `best` is the most that any cuts would have left the cutter.
+pub data Entry is Json { stranding: Stranding, cuts: Cuts, best: u16 }
+  where cuts.lines.size == stranding.queue.size
+
+pub fn Entry.division(self) -> Division { @stranding.divide(@cuts) }
+pub fn Entry.score(self) -> Int { @stranding.score(@division()) }
+
+// `queue` has all of the year's neighbors. Those at the back only come for the bigger whales.
+pub type Year {
+  pub readonly number: YearNumber,
+  pub readonly needs: List<Need>,
+  pub readonly queue: List<Neighbor>,
+  pub readonly whale: Whale,
+  pub readonly cuts: Cuts,
+  pub readonly log: List<Entry>,
+}
+  claim @needs.size == Whale.all.size and @queue.size == most_cuts
+  // allow(slow-guard): the queue has four people in it.
+  claim every neighbor in @queue { @queue.count(it => it == neighbor) <= 1 }
+  claim @cuts.lines.size == @whale.neighbors
+  claim Int(@whale) <= @log.size <= Int(@whale) + 1
+
+pub Year is Json
+
+pub fn Year.new(number: YearNumber) -> Year {
+  var neighbors = Neighbor.all.list(), needs = Need.all.list()
+
+  // The first year keeps the order of the tables, which starts with the plainest tastes.
+  if number != first_year {
+    var rng = random.new(number)
+    rng.shuffle(edit neighbors)
+    rng.shuffle(edit needs)
+  }
+
+  Year {
+    number,
+    needs,
+    queue: neighbors[..most_cuts],
+    whale: :beluga,
+    cuts: Cuts.evenly(1),
+    log: [],
+  }
+}
+
+pub fn Year.stranding(self) -> Stranding {
+  Stranding { whale: @whale, need: @needs[Int(@whale)], queue: @queue[..@whale.neighbors] }
+}
+
+pub fn Year.division(self) -> Division { @stranding().divide(@cuts) }
+pub fn Year.is_divided(self) -> Bool { @log.size > Int(@whale) }
+pub fn Year.is_over(self) -> Bool { @log.size == Whale.all.size }
+pub fn Year.total(self) -> Int { @log.sum(entry => entry.score()) }
+
+// Does nothing once the whale is divided, or if these cuts are for a different number of people.
+pub fn Year.set_cuts(edit self, cuts: Cuts) {
+  // Cutting changes nobody's tastes, nor their place in the queue, nor any earlier score.
+  claim @stranding() == old @stranding() and @log == old @log
+  claim @cuts
+    == if old @is_divided() or cuts.lines.size != @whale.neighbors { old @cuts } else { cuts }
+
+  if not @is_divided() and cuts.lines.size == @whale.neighbors { @cuts = cuts }
+}
+
+// Lets the neighbors take their portions. A whale can only be divided once.
+pub fn Year.divide(edit self, best: u16) {
+  // They pick by the same tastes that the cutter saw, from the same cuts.
+  claim @stranding() == old @stranding() and @cuts == old @cuts and @is_divided()
+  claim if old @is_divided() {
+    @log == old @log
+  } else {
+    @log == old @log + [Entry { stranding: @stranding(), cuts: @cuts, best }]
+  }
+
+  if not @is_divided() {
+    @log.push(Entry { stranding: @stranding(), cuts: @cuts, best })
+  }
+}
+
+// The queue at the next stranding, if the cuts stay as they are.
+pub fn Year.next_queue(self) -> List<Neighbor> {
+  claim is_permutation(result, @queue)
+
+  // Anyone who is slighted picks strictly earlier.
+  claim every turn in 0..@whale.neighbors {
+    if @division().is_slighted(turn) { result[..turn].has(@queue[turn]) }
+  }
+
+  claim if every turn in 0..@whale.neighbors { not @division().is_slighted(turn) } {
+    result == @queue
+  }
+
+  slighted = @stranding().slighted(@division())
+  // The first in line is never slighted, and isn't in the queue a second time.
+  prove @queue == [@queue[0], @queue[1], @queue[2], @queue[3]]
+  prove every turn in 1..most_cuts { @queue[turn] != @queue[0] }
+  prove not slighted.has(@queue[0])
+  slighted_first(@queue, slighted)
+}
+
+// Goes on to the next whale, if there is one and this one has been divided.
+pub fn Year.advance(edit self) {
+  claim @log == old @log
+  claim if old @is_divided() and not old @is_over() {
+    Int(@whale) == Int(old @whale) + 1
+      and @queue == old @next_queue()
+      and @whale.neighbors >= old @whale.neighbors
+  } else {
+    identical(self, old self)
+  }
+
+  if not @is_divided() { return }
+  whale = @whale.next() else return
+  self = Year { ..self, whale, queue: @next_queue(), cuts: Cuts.evenly(whale.neighbors) }
+}
