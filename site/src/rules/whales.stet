@@ -70,7 +70,7 @@ fn map_of(whale: Whale) -> Str {
     :right => """
       ....oooooooooo..........
       ...===ooooooo####.......
-      ..=====oo##########.....
+      ...====oo##########.....
       ..=====o###=====##===...
       ..##===oooo########.....
       ...###oooooooooo........
@@ -79,7 +79,7 @@ fn map_of(whale: Whale) -> Str {
       ..........ooooo.........
       .....####oooooooo.......
       ..====######oo######....
-      .===oo###====#####===...
+      ..==oo###====#####===...
       ..oooooo====#####oo.....
       ....ooooo====oo.........
       """
@@ -87,15 +87,15 @@ fn map_of(whale: Whale) -> Str {
       .oooooooo####...........
       .ooooooo######ooo.......
       .ooooo==########oo##....
-      .oooo====##=====####=...
+      .ooo.====##=====####=...
       .ooo====####oo#####.....
       ...====ooooooo##........
       """
     :blue => """
       ......oooooooo..........
-      ...===###ooo######......
-      .=====######o#######....
-      .===oo##====###====##...
+      ....==###ooo######......
+      ...===######o#######....
+      ..==oo##====###====##...
       ..ooooo#===######===....
       ....oooooo###ooo........
       """

@@ -105,6 +105,7 @@ pub fn Year.next_queue(self) -> List<Neighbor> {
   }
 
   slighted = @stranding().slighted(@division())
+
   // The first in line is never slighted, and isn't in the queue a second time.
   prove @queue == [@queue[0], @queue[1], @queue[2], @queue[3]]
   prove every turn in 1..most_cuts { @queue[turn] != @queue[0] }

@@ -1,0 +1,71 @@
+// The picture of the whale on the beach, with the cuts across it.
+import ./art/carcass { Carcass }
+import ./art/shore { Shore }
+import ./art/tokens { Token }
+import ./game
+import ./layout {
+  bottom_y, crossing, letter, peg_gap, scene_height, scene_left, scene_top, scene_width,
+}
+import ./rules/cuts { Cut, beach_width }
+
+live whale = game.stranding.whale
+live edges = game.cuts.edges()
+
+pub view Beach() {
+  <svg
+    class="beach"
+    viewBox="{scene_left} {scene_top} {scene_width} {scene_height}"
+    role="group"
+    aria-label="The beach"
+  >
+    <Shore whale={@whale}/>
+    for portion in 0..=game.cuts.lines.size {
+      <Portion portion={portion} from={@edges[portion]} to={@edges[portion + 1]}/>
+    }
+    <Pegs/>
+    for i, cut in game.cuts.lines key i { <path class="cut" d={layout.cut_path(cut)}/> }
+    <Units/>
+  </svg>
+}
+
+// The ground between two edges, and the part of the whale that lies on it.
+view Portion(portion: Int, from: Cut, to: Cut) {
+  live path = layout.portion_path(from, to)
+  live letter_y = F64(bottom_y) - 2.5
+
+  <g class="portion" class.leftover={portion == game.division.leftover}>
+    <clipPath id="portion-{portion}"><path d={@path}/></clipPath>
+    <path class="ground" d={@path}/>
+    <g clip-path="url(#portion-{portion})"><Carcass whale={@whale}/></g>
+    <text
+      class="letter"
+      x={(crossing(from, @letter_y) + crossing(to, @letter_y)) / 2.0}
+      y={@letter_y}
+    >
+      {letter(portion)}
+    </text>
+  </g>
+}
+
+view Pegs() {
+  for peg in 1..beach_width {
+    <circle class="peg" cx={peg * peg_gap} cy="0" r=".8"/>
+    <circle class="peg" cx={peg * peg_gap} cy={bottom_y} r=".8"/>
+  }
+}
+
+view Units() {
+  live units = @whale.units()
+
+  <g key={@whale} aria-hidden="true">
+    for i, unit in @units key i {
+      <g
+        class="unit"
+        data-portion={letter(unit.portion(game.cuts))}
+        style.translate="{layout.token_x(unit, game.cuts)}px {unit.row * peg_gap}px"
+      >
+        <Token good={unit.good}/>
+      </g>
+    }
+  </g>
+}
