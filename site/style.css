@@ -11,6 +11,7 @@
   --fjord: #1f3440;
   --gold: #e9b02c;
   --pale-gold: #fff1bf;
+  --slide: 90ms ease-out;
   --font-heading: "Iowan Old Style", "Palatino Linotype", Palatino, Georgia, "Liberation Serif", serif;
 }
 

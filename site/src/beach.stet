@@ -6,6 +6,7 @@ import ./game
 import ./layout {
   bottom_y, crossing, letter, peg_gap, scene_height, scene_left, scene_top, scene_width,
 }
+import ./rope { Rope }
 import ./rules/cuts { Cut, beach_width }
 
 live whale = game.stranding.whale
@@ -17,15 +18,29 @@ pub view Beach() {
     viewBox="{scene_left} {scene_top} {scene_width} {scene_height}"
     role="group"
     aria-label="The beach"
+    on.pointerdown={press(event)}
+    on.pointermove={game.move_drag(event.id, scene_point(event).0)}
+    on.pointerup={game.end_drag(event.id)}
+    on.pointercancel={game.cancel_drag()}
   >
     <Shore whale={@whale}/>
     for portion in 0..=game.cuts.lines.size {
       <Portion portion={portion} from={@edges[portion]} to={@edges[portion + 1]}/>
     }
     <Pegs/>
-    for i, cut in game.cuts.lines key i { <path class="cut" d={layout.cut_path(cut)}/> }
+    for index, cut in game.cuts.lines key index { <Rope index={index} cut={cut}/> }
     <Units/>
   </svg>
+}
+
+fn scene_point(event: PointerEvent) -> (F64, F64) {
+  scale = F64(scene_width) / event.width
+  (F64(scene_left) + event.x * scale, F64(scene_top) + event.y * scale)
+}
+
+fn press(event: PointerEvent) {
+  (x, y) = scene_point(event)
+  if event.button == 0 { game.start_drag(event.id, x, y) }
 }
 
 // The ground between two edges, and the part of the whale that lies on it.

@@ -1,0 +1,87 @@
+import test_tabs { BrowserTab, css, open_blank_tab, open_tab }
+import ./playing { lay, pegs, tokens_in }
+
+with test_tabs
+
+// Points at the spot that's this many pegs along the beach and down it.
+fn point(tab: BrowserTab, along: F64, down: F64) {
+  tab.point_at(css(".beach"), along * 10.0, down * 10.0)
+}
+
+fn drag_from(tab: BrowserTab, along: F64, down: F64, to: F64) {
+  point(tab, along, down)
+  tab.pointer_down()
+  point(tab, to, down)
+}
+
+test "the beach shows every unit of the beluga, on its side of the cut" {
+  tab = open_tab("/")
+  expect tab.texts(css(".letter")) == ["A", "B"]
+  expect tokens_in(tab, "A") == [8, 21, 7] and tokens_in(tab, "B") == [15, 2, 3]
+}
+
+test "the arrow keys slant and slide a cut, and the units change sides" {
+  tab = open_tab("/")
+  lay(tab, [(15, 8)])
+  tab.press_in("Cut 1, middle", "left")
+  expect pegs(tab) == [(14, 7)]
+  expect tab.attribute(css(".cord"), "d") == "M140 0L70 90"
+  expect tokens_in(tab, "A") == [2, 18, 7] and tokens_in(tab, "B") == [21, 5, 3]
+}
+
+test "dragging an end slants a cut, and dragging the middle slides it" {
+  tab = open_tab("/")
+  drag_from(tab, 12.0, 0.0, 15.2)
+  expect pegs(tab) == [(15, 12)]
+  tab.pointer_up()
+  drag_from(tab, 13.5, 4.5, 8.7)
+  tab.pointer_up()
+  point(tab, 20.0, 4.5)
+  expect pegs(tab) == [(10, 7)]
+}
+
+test "a whole drag is one step to undo, and a press that moves nothing is none" {
+  tab = open_tab("/")
+  drag_from(tab, 12.0, 9.0, 12.2)
+  tab.pointer_up()
+  expect tab.is_disabled("Undo")
+  drag_from(tab, 12.0, 9.0, 14.0)
+  point(tab, 17.0, 9.0)
+  tab.pointer_up()
+  tab.click("Undo")
+  expect pegs(tab) == [(12, 12)] and tab.is_disabled("Undo")
+  tab.press("ctrl+shift+z")
+  expect pegs(tab) == [(12, 17)] and tab.is_disabled("Redo")
+}
+
+test "Escape puts back a cut in the middle of a drag" {
+  tab = open_tab("/")
+  drag_from(tab, 12.0, 0.0, 4.0)
+  tab.press("escape")
+  point(tab, 2.0, 0.0)
+  tab.pointer_up()
+  expect pegs(tab) == [(12, 12)] and tab.is_disabled("Undo")
+}
+
+test "straightening can be undone" {
+  tab = open_tab("/")
+  lay(tab, [(13, 10)])
+  tab.click("Straighten the cuts")
+  expect pegs(tab) == [(12, 12)]
+  tab.press("ctrl+z")
+  expect pegs(tab) == [(13, 10)]
+}
+
+test "a touch that the browser takes over changes nothing, and the next one works" {
+  tab = open_blank_tab()
+  tab.add_touch_screen()
+  tab.visit("/")
+  for is_canceled in [true, false] {
+    expect pegs(tab) == [(12, 12)]
+    tab.finger_down(css(".beach"), 120.0, 0.0)
+    tab.finger_move(css(".beach"), 180.0, 0.0)
+    if is_canceled { tab.cancel_touch() } else { tab.finger_up() }
+  }
+
+  expect pegs(tab) == [(18, 12)]
+}

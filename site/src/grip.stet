@@ -1,0 +1,52 @@
+// How a hand takes hold of a cut and slides it.
+import ./layout { bottom_y, crossing, peg_gap }
+import ./rules/cuts { Cut, Cuts }
+
+// Holding an end slants the cut, and holding the middle slides all of it.
+pub type Part = top | middle | bottom
+
+pub data Grip { index: Int, part: Part }
+
+// How far from a cut a press may be. It's generous, since on a phone the pegs are close together.
+const reach = 16.0
+const end_length = 20.0
+
+// What a press at this point of the picture takes hold of, which is the nearest cut within reach.
+pub fn grip_at(cuts: Cuts, x: F64, y: F64) -> Grip? {
+  depth = F64(bottom_y)
+  if not -reach <= y <= depth + reach { return none }
+
+  distances = cuts.lines.map(cut => (crossing(cut, y.clamp(0.0, depth)) - x).abs())
+  var index = 0
+  for i, distance in distances {
+    if distance < distances[index] { index = i }
+  }
+
+  if distances[index] > reach { return none }
+  part: Part = if y < end_length {
+    :top
+  } else if y > depth - end_length {
+    :bottom
+  } else {
+    :middle
+  }
+
+  Grip { index, part }
+}
+
+// The nearest whole number of pegs to a distance in the picture.
+pub fn pegs_in(distance: F64) -> Int { (distance / F64(peg_gap)).round().to_int_clamped(-99, 99) }
+
+// The cuts after this grip has moved some pegs toward the tail, or back if that's negative.
+pub fn Grip.slid(self, cuts: Cuts, pegs: Int) -> Cuts {
+  cut = cuts.lines[@index]
+  (first, last) = cuts.reach(@index)
+
+  // A whole cut stops when either end does, so that it keeps its slant.
+  both = pegs.clamp(first - min(cut.top, cut.bottom), last - max(cut.top, cut.bottom))
+  cuts.moved(@index, match @part {
+    :top => Cut { ..cut, top: cut.top + pegs }
+    :middle => Cut { top: cut.top + both, bottom: cut.bottom + both }
+    :bottom => Cut { ..cut, bottom: cut.bottom + pegs }
+  })
+}
