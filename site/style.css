@@ -17,6 +17,17 @@
 
 body { margin: 0; background: var(--parchment); color: var(--ink); }
 
+/* Each person keeps their colors on the beach and in the tables. */
+.who-you { --coat: var(--gold); --hair: #6b4423; }
+.who-gunnhild { --coat: #b5443a; --hair: #d9a441; }
+.who-ketil { --coat: #2f6fa8; --hair: #c8642c; }
+.who-thora { --coat: #3f8455; --hair: #efd27a; }
+.who-ulf { --coat: #7a4f9c; --hair: #d5d5d0; }
+.who-sigrid { --coat: #1e8a8a; --hair: #b84a26; }
+.who-orm { --coat: #59636e; --hair: #f3f1ea; }
+.who-asa { --coat: #b84f86; --hair: #4a3222; }
+.who-hrafn { --coat: #8a5a2b; --hair: #33302f; }
+
 @media (prefers-reduced-motion: reduce) {
   *, *::before, *::after { animation: none !important; transition: none !important; }
 }

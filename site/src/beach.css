@@ -1,8 +1,8 @@
 /* Cuts only move sideways, so a finger can still scroll the page from the picture. */
 .beach { display: block; width: 100%; touch-action: pan-y pinch-zoom; user-select: none; -webkit-user-select: none; }
 
-.ground { fill: transparent; }
-.leftover .ground { fill: #fff3c4; }
+.ground { fill: color-mix(in srgb, var(--coat) 30%, transparent); }
+.who-you .ground { fill: var(--pale-gold); }
 .letter { font: 700 6px var(--font-heading); text-anchor: middle; fill: var(--ink); }
 .peg { fill: #7a6a50; }
 .ground, clipPath path { transition: d var(--slide), fill 200ms; }

@@ -2,6 +2,8 @@
 import ./art/carcass { Carcass }
 import ./art/shore { Shore }
 import ./art/tokens { Token }
+import ./art/figure { colors }
+import ./crowd { Crowd }
 import ./game
 import ./layout {
   bottom_y, crossing, letter, peg_gap, scene_height, scene_left, scene_top, scene_width,
@@ -30,6 +32,7 @@ pub view Beach() {
     <Pegs/>
     for index, cut in game.cuts.lines key index { <Rope index={index} cut={cut}/> }
     <Units/>
+    <Crowd/>
   </svg>
 }
 
@@ -46,11 +49,15 @@ fn press(event: PointerEvent) {
 // The ground between two edges, and the part of the whale that lies on it.
 view Portion(portion: Int, from: Cut, to: Cut) {
   live path = layout.portion_path(from, to)
+  live taker = game.stranding.queue.get(game.division.turn_of(portion))
   live letter_y = F64(bottom_y) - 2.5
 
-  <g class="portion" class.leftover={portion == game.division.leftover}>
+  <g class="portion {colors(@taker)}">
     <clipPath id="portion-{portion}"><path d={@path}/></clipPath>
-    <path class="ground" d={@path}/>
+    <path
+      class="ground"
+      d={layout.claim_path(from, to, layout.standing_places(game.cuts)[portion])}
+    />
     <g clip-path="url(#portion-{portion})"><Carcass whale={@whale}/></g>
     <text
       class="letter"

@@ -30,6 +30,33 @@ fn edge_x(peg: Int) -> Int {
   peg * peg_gap
 }
 
+pub const feet_y = -9
+
+const elbow_room = 27
+
+// Where the taker of each portion stands: above its middle, unless that's too near someone else.
+pub fn standing_places(cuts: Cuts) -> List<Int> {
+  edges = cuts.edges()
+  var places = List.filled_by(edges.size - 1, i => (edges[i].top + edges[i + 1].top) * peg_gap / 2)
+  var least = peg_gap, most = (beach_width - 1) * peg_gap
+  for edit place in places {
+    place = max(place, least)
+    least = place + elbow_room
+  }
+
+  for i in reverse 0..places.size {
+    places[i] = min(places[i], most)
+    most = places[i] - elbow_room
+  }
+
+  places
+}
+
+// A portion's ground, which narrows from the top pegs to the feet of whoever stands at x.
+pub fn claim_path(from: Cut, to: Cut, x: Int) -> Text {
+  "{portion_path(from, to)}M{edge_x(from.top)} 0L{x - 8} {feet_y}h16L{edge_x(to.top)} 0Z"
+}
+
 // A token keeps this far from a cut, so that it's plain which side it's on.
 const clearance = 3.8
 

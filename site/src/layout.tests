@@ -19,3 +19,9 @@ test "a token is always drawn inside the portion that it counts toward" (
   (x, y) = (token_x(unit, cuts), F64(unit.row * peg_gap))
   expect cuts.lines.count(cut => crossing(cut, y) < x) == unit.portion(cuts)
 }
+
+test "people stand above their portions, and make room for each other at either end" {
+  expect standing_places(cuts_at([(8, 3), (16, 20)])) == [40, 120, 200]
+  expect standing_places(cuts_at([(1, 1), (2, 2), (3, 3)])) == [10, 37, 64, 135]
+  expect standing_places(cuts_at([(21, 1), (22, 2), (23, 3)])) == [105, 176, 203, 230]
+}
