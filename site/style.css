@@ -9,6 +9,7 @@
   --rule: #ddd0b4;
   --faint-ink: #6b5f50;
   --fjord: #1f3440;
+  --danger-ink: #96281c;
   --gold: #e9b02c;
   --pale-gold: #fff1bf;
   --slide: 90ms ease-out;

@@ -3,5 +3,19 @@
 .masthead { display: flex; align-items: center; gap: 1.5rem; padding: .6rem 1.25rem; background: var(--fjord); color: var(--parchment); }
 h1 { margin: 0; font-size: 1.45rem; white-space: nowrap; }
 
-.table { display: grid; grid-template-columns: minmax(0, 1fr) 26rem; gap: 1.25rem; max-width: 96rem; margin: auto; padding: 1.25rem; align-items: start; }
-.board { border: 2px solid var(--ink); border-radius: 12px; overflow: hidden; background: var(--paper); }
+/* On a wide screen the board is on the left, as large as the window's height allows. */
+.stranding {
+  display: grid;
+  grid-template: auto 1fr / minmax(0, max(36rem, (100dvh - 15.5rem) * 1.56)) 27rem;
+  justify-content: center;
+  align-items: start;
+  gap: .8rem 1.25rem;
+  padding: 1.1rem 1.25rem;
+}
+
+.board { grid-area: 1 / 1 / span 2; border: 2px solid var(--ink); border-radius: 12px; overflow: hidden; background: var(--paper); }
+
+@media (max-width: 980px) {
+  .stranding { grid-template: none / minmax(0, 46rem); padding: .8rem .5rem; }
+  .board { grid-area: auto; }
+}

@@ -2,15 +2,18 @@ import widgets/tooltips
 import ./beach { Beach }
 import ./controls { Controls }
 import ./keys
+import ./panel { Reckoning, Story }
 
 view Page() {
   <div class="page light" on.keydown={keys.press(event)}>
     <header class="masthead"><h1>"The Cutter Chooses Last"</h1></header>
-    <main class="table">
+    <main class="stranding">
+      <Story/>
       <section class="board" aria-label="The whale">
         <Beach/>
         <Controls/>
       </section>
+      <Reckoning/>
     </main>
     <tooltips.Tooltips/>
   </div>

@@ -1,5 +1,74 @@
 // What the page says about the people and the whales.
-import ./rules/people { Neighbor }
+import ./layout { letter }
+import ./rules/people { Need, Neighbor }
+import ./rules/whales { Whale }
+import ./rules/division { Division }
+import ./rules/queue { slighted_first }
+import ./rules/stranding { Stranding }
 
 // The player is the one person who isn't a neighbor.
 pub fn name_of(person: Neighbor?) -> Str { person?.title else "You" }
+
+pub table arrival(whale: Whale) -> Str {
+  :beluga   => "The thaw has left a whale between two farms, and you're trusted to divide it, so long as you choose last."
+  :narwhal  => "Word of your knife has reached a third farm, just as a narwhal drifts in, tusk and all."
+  :orca     => "An orca chased a seal too far up the sand on midsummer night."
+  :right    => "At haymaking a right whale floats ashore, fat enough to bring another farm running."
+  :humpback => "The first autumn gale throws a humpback over the skerries."
+  :sperm    => "A sperm whale lies in the first snow with a head full of oil, and the whole fjord has come."
+  :blue     => "At Yule the sea gives up the greatest whale that anyone has seen. It's the last of the year."
+}
+
+pub table wish(need: Need) -> Str {
+  :lamps  => "Your lamps are dry, so you want blubber."
+  :larder => "Your larder is bare, so you want meat."
+  :roof   => "Your roof needs rafters, so you want bone."
+  :feast  => "You have a wedding to feed, so you want meat and blubber."
+  :boat   => "Your boat needs ribs and grease, so you want bone and blubber."
+  :sledge => "You have a journey to make, so you want meat, and bone for a sledge."
+  :debt   => "You have a fine to pay, and any goods will do."
+}
+
+// "A", "A and B" or "A, B and C".
+pub fn listed(items: [Text]) -> Text {
+  if items.size < 2 { return items.join("") }
+  "{items[..items.size - 1].join(", ")} and {items[items.size - 1]}"
+}
+
+expect listed(["A"]) == "A" and listed(["A", "B", "C"]) == "A, B and C"
+
+// A sentence for each pick that the tie rule settles.
+pub fn ties(stranding: Stranding, division: Division) -> List<Text> {
+  var sentences = List<Text>()
+  for turn, neighbor in stranding.queue {
+    others = division.tied_with(turn)
+    if others.is_empty() { continue }
+    pick = letter(division.picks[turn])
+    tied = listed(["{pick}"] + others.map(other => "{letter(other)}"))
+    sentences.push("{neighbor.title} values {tied} the same, and takes {pick}, nearer the head.")
+  }
+
+  sentences
+}
+
+// A sentence for each neighbor who gets too little, with what comes of it.
+pub fn slights(stranding: Stranding, division: Division) -> List<Text> {
+  next_queue = slighted_first(stranding.queue, stranding.slighted(division))
+  var sentences = List<Text>()
+  for turn, neighbor in stranding.queue {
+    if not division.is_slighted(turn) { continue }
+    share = "{division.worth_taken(turn)} of a fair {division.fair_share(neighbor.tastes)}"
+    next_turn = next_queue.find(neighbor) else panic("nobody leaves the queue")
+    outcome = if stranding.whale.next() is none {
+      "won't forget it"
+    } else {
+      "will pick {ordinals[next_turn]} next time"
+    }
+
+    sentences.push("{neighbor.title} is slighted, with {share}, and {outcome}.")
+  }
+
+  sentences
+}
+
+const ordinals: List<Text> = ["first", "second", "third", "fourth"]

@@ -1,0 +1,23 @@
+.ledger { width: 100%; margin: 0; border: 0; border-radius: 0; background: none; font-variant-numeric: tabular-nums; }
+.ledger :global(table) { width: 100%; min-width: 0; table-layout: fixed; background: none; }
+.ledger :global(tr) { --row-background: transparent; }
+.ledger :global(:is(th, td)) { height: auto; padding: .3rem .1rem; border-color: var(--rule); background: none; text-align: center; }
+.ledger :global(:is(th, td):first-child) { text-align: start; }
+th { font-size: .75rem; line-height: 1.2; color: var(--faint-ink); vertical-align: bottom; white-space: normal; }
+th:first-child { width: 9rem; }
+th:last-child { width: 2.4rem; }
+
+.contents { display: inline-grid; justify-items: end; gap: 1px; color: var(--ink); font-size: .8rem; font-weight: 400; }
+.contents b { justify-self: center; font: 700 1.15rem var(--font-heading); }
+.contents span, .tastes span { display: inline-flex; align-items: center; gap: 1px; }
+
+.who { display: flex; align-items: center; gap: .45rem; line-height: 1.2; }
+.who b { font: 700 1rem/1.2 var(--font-heading); }
+.tastes { display: flex; gap: .3rem; font-size: .85rem; font-weight: 600; }
+
+.worth { display: inline-block; min-width: 2.2rem; padding: .25rem 0; border-radius: 1rem; font-size: .95rem; }
+s.worth { color: #8a7e6d; }
+mark.worth { background: var(--coat); color: #fff; font-weight: 700; }
+mark.who-you { color: var(--ink); }
+.fair { font-size: .8rem; color: var(--faint-ink); }
+.missed { color: var(--danger-ink); font-weight: 700; }

@@ -1,0 +1,11 @@
+.story h2 { margin: 0 0 .2rem; font: 700 1.7rem/1.1 var(--font-heading); }
+.story p { margin: 0; font: 1.02rem/1.35 var(--font-heading); }
+
+.reckoning { padding: .4rem .75rem .75rem; border: 1px solid var(--rule); border-radius: 12px; background: var(--paper); }
+.rule { margin: 0; padding-top: .55rem; font-size: .8rem; line-height: 1.35; color: var(--faint-ink); }
+
+.notes { margin: 0; padding: 0; list-style: none; font-size: .87rem; line-height: 1.3; }
+.notes li { display: flex; gap: .45rem; margin: .4rem 0 0; padding: .35rem .5rem; border-radius: 8px; }
+.notes :global(svg) { flex: none; margin-top: .1em; }
+.tie { background: #e3edf0; color: var(--fjord); }
+.slight { background: #f9e2db; color: var(--danger-ink); }

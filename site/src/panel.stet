@@ -1,0 +1,32 @@
+// What's beside the beach: the story, the ledger, and the reasons for any pick that needs one.
+import icons { Icon }
+import ./game
+import ./ledger { Ledger }
+import ./words
+
+pub view Story() {
+  live whale = game.stranding.whale
+
+  <header class="story">
+    <h2>{@whale.title}</h2>
+    <p>"{words.arrival(@whale)} " <strong>{words.wish(game.stranding.need)}</strong></p>
+  </header>
+}
+
+pub view Reckoning() {
+  <section class="reckoning" aria-label="Who takes what">
+    <Ledger/>
+    <p class="rule">
+      "Each takes the remaining portion that's worth most to them, or on a tie the one nearest the head. "
+      "Anyone who gets less than a fair share picks earlier next time."
+    </p>
+    <ul class="notes" aria-live="polite">
+      for sentence in words.ties(game.stranding, game.division) {
+        <li class="tie"><Icon name={icons.scale}/>{sentence}</li>
+      }
+      for sentence in words.slights(game.stranding, game.division) {
+        <li class="slight"><Icon name={icons.cloud_lightning}/>{sentence}</li>
+      }
+    </ul>
+  </section>
+}
