@@ -1,6 +1,7 @@
 import widgets/tooltips
 import ./beach { Beach }
 import ./controls { Controls }
+import ./gauge { Gauge }
 import ./keys
 import ./panel { Reckoning, Story }
 
@@ -11,6 +12,7 @@ view Page() {
       <Story/>
       <section class="board" aria-label="The whale">
         <Beach/>
+        <Gauge/>
         <Controls/>
       </section>
       <Reckoning/>

@@ -1,7 +1,9 @@
 // The state of the game, and the moves that change it.
 import extra/undo
 import ./grip { Grip }
+import ./rules/best_cuts { best_cuts }
 import ./rules/cuts { Cuts }
+import ./rules/marks { Marks }
 import ./rules/year { Year, first_year }
 
 // A drag is kept apart from the year until it ends, so one that's interrupted changes nothing.
@@ -15,6 +17,11 @@ pub live stranding = @year.stranding()
 pub live held: Grip? = @drag?.grip
 pub live cuts = if @drag is some(drag) { drag.grip.slid(@year.cuts, drag.pegs) } else { @year.cuts }
 pub live division = @stranding.divide(@cuts)
+pub live score = @stranding.score(@division)
+
+// The search only runs again when there's a new stranding.
+live best = best_cuts(@stranding)
+pub live marks = Marks(@stranding, @stranding.score(@stranding.divide(@best)))
 
 pub live can_undo = @history.can_undo()
 pub live can_redo = @history.can_redo()
