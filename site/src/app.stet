@@ -1,3 +1,4 @@
+import widgets/dialog
 import widgets/tooltips
 import ./beach { Beach }
 import ./controls { Controls }
@@ -17,6 +18,7 @@ view Page() {
       </section>
       <Reckoning/>
     </main>
+    <dialog.ConfirmDialog/>
     <tooltips.Tooltips/>
   </div>
 }

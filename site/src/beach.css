@@ -7,3 +7,6 @@
 .peg { fill: #7a6a50; }
 .ground, clipPath path { transition: d var(--slide), fill 200ms; }
 .unit { pointer-events: none; transition: translate var(--slide); }
+.unit.taken { opacity: 0; transition: translate 600ms ease-in, opacity 600ms cubic-bezier(1, 0, 1, 0); }
+.flesh { transition: opacity 200ms; }
+.taken .flesh { opacity: .13; transition: opacity 1s 300ms; }

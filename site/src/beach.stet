@@ -10,9 +10,13 @@ import ./layout {
 }
 import ./rope { Rope }
 import ./rules/cuts { Cut, beach_width }
+import ./rules/portions { Unit }
 
 live whale = game.stranding.whale
 live edges = game.cuts.edges()
+live places = layout.standing_places(game.cuts)
+
+fn is_taken(portion: Int) -> Bool { game.division.turn_of(portion) < game.taken }
 
 pub view Beach() {
   <svg
@@ -52,13 +56,10 @@ view Portion(portion: Int, from: Cut, to: Cut) {
   live taker = game.stranding.queue.get(game.division.turn_of(portion))
   live letter_y = F64(bottom_y) - 2.5
 
-  <g class="portion {colors(@taker)}">
+  <g class="portion {colors(@taker)}" class.taken={is_taken(portion)}>
     <clipPath id="portion-{portion}"><path d={@path}/></clipPath>
-    <path
-      class="ground"
-      d={layout.claim_path(from, to, layout.standing_places(game.cuts)[portion])}
-    />
-    <g clip-path="url(#portion-{portion})"><Carcass whale={@whale}/></g>
+    <path class="ground" d={layout.claim_path(from, to, @places[portion])}/>
+    <g class="flesh" clip-path="url(#portion-{portion})"><Carcass whale={@whale}/></g>
     <text
       class="letter"
       x={(crossing(from, @letter_y) + crossing(to, @letter_y)) / 2.0}
@@ -80,14 +81,23 @@ view Units() {
   live units = @whale.units()
 
   <g key={@whale} aria-hidden="true">
-    for i, unit in @units key i {
-      <g
-        class="unit"
-        data-portion={letter(unit.portion(game.cuts))}
-        style.translate="{layout.token_x(unit, game.cuts)}px {unit.row * peg_gap}px"
-      >
-        <Token good={unit.good}/>
-      </g>
-    }
+    for i, unit in @units key i { <UnitToken unit={unit}/> }
+  </g>
+}
+
+// A unit lies on the whale until its portion is taken, and then flies into the taker's arms.
+view UnitToken(unit: Unit) {
+  live portion = unit.portion(game.cuts)
+  live x = if is_taken(@portion) { F64(@places[@portion]) } else { layout.token_x(unit, game.cuts) }
+  live y = if is_taken(@portion) { layout.feet_y - 9 } else { unit.row * peg_gap }
+
+  <g
+    class="unit"
+    class.taken={is_taken(@portion)}
+    data-portion={letter(@portion)}
+    style.translate="{@x}px {@y}px"
+    style.transition-delay="{if is_taken(@portion) { unit.row * 70 + unit.column % 5 * 25 } else { 0 }}ms"
+  >
+    <Token good={unit.good}/>
   </g>
 }

@@ -1,34 +1,87 @@
-// The buttons under the beach.
+// What's under the beach: the tools while cutting, then the picks as they're made, then the
+// verdict.
 import icons { Icon }
+import widgets/dialog
+import ./art/figure { Portrait }
+import ./crowd { mood_on }
 import ./game
+import ./words
 
 pub view Controls() {
   <div class="controls">
-    <button
-      class="ghost icon"
-      aria-label="Undo"
-      data-tip="Undo"
-      disabled={not game.can_undo}
-      on.click={game.undo_cut()}
-    >
-      <Icon name={icons.undo_2}/>
-    </button>
-    <button
-      class="ghost icon"
-      aria-label="Redo"
-      data-tip="Redo"
-      disabled={not game.can_redo}
-      on.click={game.redo_cut()}
-    >
-      <Icon name={icons.redo_2}/>
-    </button>
-    <button
-      class="ghost icon"
-      aria-label="Straighten the cuts"
-      data-tip="Straighten the cuts"
-      on.click={game.straighten()}
-    >
-      <Icon name={icons.columns_3}/>
-    </button>
+    match game.phase {
+      :cutting => <Tools/>
+      :taking(turn) => <Taking turn={turn}/>
+      :divided | :reviewing => <Verdict/>
+    }
   </div>
+}
+
+view Tools() {
+  <div class="tools">
+    <Tool label="Undo" icon={icons.undo_2} disabled={not game.can_undo} on.click={game.undo_cut()}/>
+    <Tool label="Redo" icon={icons.redo_2} disabled={not game.can_redo} on.click={game.redo_cut()}/>
+    <Tool label="Straighten the cuts" icon={icons.columns_3} on.click={game.straighten()}/>
+  </div>
+  <p>"Drag a rope to slide it, or one of its ends to slant it."</p>
+
+  <button class="primary" on.click={await ask_and_divide()}>
+    <Icon name={icons.slice}/>"Cut, and let them choose"
+  </button>
+}
+
+view Tool(label: Str, icon: icons.Drawing, ...button) {
+  <button class="ghost icon" aria-label={label} data-tip={label} ...><Icon name={icon}/></button>
+}
+
+fn ask_and_divide() {
+  if game.score < game.marks.fair {
+    detail = "A fair share would be worth {game.marks.fair} to you, and a whale can't be cut twice."
+    question = "Keep only {game.score}?"
+    if not await dialog.confirm(
+      question,
+      detail: detail,
+      accept: "Cut anyway",
+      decline: "Keep trying",
+    ) {
+      return
+    }
+  }
+
+  game.divide()
+}
+
+view Taking(turn: Int) {
+  neighbor = game.stranding.queue.get(turn) else return
+
+  <p class="speech" role="status">
+    <Portrait person={neighbor} mood={mood_on(turn)}/>
+    <span>
+      <b>{words.taking(game.stranding, game.division, turn)}</b>
+      " “{words.remark(neighbor, game.division.is_slighted(turn))}”"
+    </span>
+  </p>
+}
+
+view Verdict() {
+  live is_reviewing = game.phase == :reviewing
+  live kept = game.stranding.score(game.year.division())
+
+  <p class="verdict" role="status">
+    if @is_reviewing {
+      "These cuts would have left you {game.marks.best}. You kept {@kept}."
+    } else {
+      {words.verdict(@kept, game.marks)}
+    }
+  </p>
+  if @kept < game.marks.best {
+    <button on.click={game.toggle_review()}>
+      if @is_reviewing { "Back to my cuts" } else { "See the best cuts" }
+    </button>
+  }
+  if not game.year.is_over() {
+    <button class="primary" autofocus on.click={game.next_whale()}>
+      "Next whale"<Icon name={icons.arrow_right}/>
+    </button>
+  }
 }

@@ -16,16 +16,29 @@ pub view Crowd() {
 }
 
 pub fn mood_on(turn: Int) -> Mood {
-  if turn < game.stranding.queue.size and game.division.is_slighted(turn) { :sour } else { :calm }
+  if turn >= game.stranding.queue.size {
+    return if game.score >= game.marks.shrewd { :glad } else { :calm }
+  }
+
+  if game.division.is_slighted(turn) { :sour } else if turn < game.taken { :glad } else { :calm }
 }
 
 view Person(turn: Int, portion: Int, x: Int) {
   live person = game.stranding.queue.get(turn)
 
   <g class="person {colors(@person)}" style.translate="{x}px {layout.feet_y}px">
-    <Figure person={@person} mood={mood_on(turn)}/>
+    <g class.picking={game.phase == :taking(turn)}>
+      <Figure person={@person} mood={mood_on(turn)}/>
+      <circle class="shield" cx="5.6" cy="-7.6" r="4.7"/>
+      <text class="blazon" x="5.6" y="-5.5">{letter(portion)}</text>
+    </g>
     <text class="name" y="-31.5">{name_of(@person)}</text>
-    <circle class="shield" cx="5.6" cy="-7.6" r="4.7"/>
-    <text class="blazon" x="5.6" y="-5.5">{letter(portion)}</text>
+    if mood_on(turn) == :sour {
+      <path class="bolt" d="M0 -40l-2 3.4l3.6 -3.4"/>
+      <path
+        class="cloud"
+        d="M-4 -40a2.2 2.2 0 0 1 0 -4.4a3.4 3.4 0 0 1 6.6 -.6a2.6 2.6 0 1 1 1.4 5Z"
+      />
+    }
   </g>
 }

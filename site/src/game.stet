@@ -6,16 +6,32 @@ import ./rules/cuts { Cuts }
 import ./rules/marks { Marks }
 import ./rules/year { Year, first_year }
 
+// While `reviewing`, the whale has been divided, and the best cuts are shown in place of the
+// player's.
+pub type Phase = cutting | taking(turn: Int) | divided | reviewing
+
 // A drag is kept apart from the year until it ends, so one that's interrupted changes nothing.
 data Drag { pointer: Int, grip: Grip, start_x: F64, pegs: Int = 0 }
+
+const time_to_pick = 1.7s
 
 pub var year = Year(first_year)
 var drag: Drag? = none
 var history = undo.History<Cuts>.new()
 
+// The year records a division at once, so this only says how the page is showing it.
+var aftermath = Phase.divided
+
+pub live phase: Phase = if @year.is_divided() { @aftermath } else { :cutting }
 pub live stranding = @year.stranding()
 pub live held: Grip? = @drag?.grip
-pub live cuts = if @drag is some(drag) { drag.grip.slid(@year.cuts, drag.pegs) } else { @year.cuts }
+
+pub live cuts = match (@phase, @drag) {
+  (:reviewing, _) => @best
+  (:cutting, some(drag)) => drag.grip.slid(@year.cuts, drag.pegs)
+  else => @year.cuts
+}
+
 pub live division = @stranding.divide(@cuts)
 pub live score = @stranding.score(@division)
 
@@ -26,8 +42,15 @@ pub live marks = Marks(@stranding, @stranding.score(@stranding.divide(@best)))
 pub live can_undo = @history.can_undo()
 pub live can_redo = @history.can_redo()
 
+// How many of the neighbors have carried their portions off the beach.
+pub live taken = match @phase {
+  :cutting | :reviewing => 0
+  :taking(turn) => turn + 1
+  :divided => @stranding.queue.size
+}
+
 pub fn start_drag(pointer: Int, x: F64, y: F64) {
-  if @drag is not none { return }
+  if @phase != :cutting or @drag is not none { return }
   @drag = grip.grip_at(@cuts, x, y).map(found => Drag { pointer, grip: found, start_x: x })
 }
 
@@ -52,7 +75,7 @@ pub fn straighten() { lay_cuts(Cuts.evenly(@stranding.whale.neighbors)) }
 // Puts the cuts in place, as one step that can be undone.
 fn lay_cuts(laid: Cuts) {
   @drag = none
-  if laid == @year.cuts { return }
+  if @phase != :cutting or laid == @year.cuts { return }
   @history.record(@year.cuts)
   @year.set_cuts(laid)
 }
@@ -67,4 +90,28 @@ pub fn redo_cut() {
   @drag = none
   var later = copy @year.cuts
   if @history.redo(edit later) { @year.set_cuts(later) }
+}
+
+// Makes the cuts that are on the screen, and shows the neighbors picking one at a time.
+pub action divide() {
+  skip if running
+
+  lay_cuts(copy @cuts)
+  @history.clear()
+  @year.divide(u16(@marks.best))
+  for turn in 0..@stranding.queue.size {
+    @aftermath = :taking(turn)
+    await sleep(time_to_pick)
+  }
+
+  @aftermath = :divided
+}
+
+pub fn toggle_review() {
+  @aftermath = if @aftermath == :reviewing { :divided } else { :reviewing }
+}
+
+pub fn next_whale() {
+  @year.advance()
+  @aftermath = :divided
 }

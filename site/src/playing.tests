@@ -1,13 +1,13 @@
 // Steps and readings that the page tests share.
-import test_tabs { BrowserTab, css }
+import test_tabs { BrowserTab, css, wait }
 
 // Each cut's top peg and bottom peg, as its stakes report them.
 pub fn pegs(tab: BrowserTab) -> List<(Int, Int)> {
   List.filled_by(tab.count(css(".rope")), i => (peg(tab, i + 1, "top"), peg(tab, i + 1, "bottom")))
 }
 
-fn peg(tab: BrowserTab, cut: Int, part: Str) -> Int {
-  value = tab.attribute("Cut {cut}, {part}", "aria-valuenow") else panic("no such stake")
+fn peg(tab: BrowserTab, number: Int, part: Str) -> Int {
+  value = tab.attribute("Cut {number}, {part}", "aria-valuenow") else panic("no such stake")
   value.to_int() else panic("a stake is always on a peg")
 }
 
@@ -21,6 +21,14 @@ pub fn lay(tab: BrowserTab, cuts: [(Int, Int)]) {
       }
     }
   }
+}
+
+// Lays the cuts, makes them however little they leave, and waits for everyone to pick.
+pub fn cut(tab: BrowserTab, cuts: [(Int, Int)]) {
+  lay(tab, cuts)
+  tab.click("Cut, and let them choose")
+  if tab.is_visible("Cut anyway") { tab.click("Cut anyway") }
+  wait(8s)
 }
 
 // How much meat, blubber and bone is drawn in a portion.

@@ -9,8 +9,10 @@ pub view Rope(index: Int, cut: Cut) {
   <g class="rope" class.held={game.held?.index == index}>
     <path class="gap" d={layout.cut_path(cut)}/>
     <path class="cord" d={layout.cut_path(cut)}/>
-    <path class="reach" d={layout.cut_path(cut)}/>
-    for part in Part.all { <Handle grip={Grip { index, part }} cut={cut}/> }
+    if game.phase == :cutting {
+      <path class="reach" d={layout.cut_path(cut)}/>
+      for part in Part.all { <Handle grip={Grip { index, part }} cut={cut}/> }
+    }
   </g>
 }
 

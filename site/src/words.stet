@@ -1,5 +1,6 @@
 // What the page says about the people and the whales.
 import ./layout { letter }
+import ./rules/marks { Marks }
 import ./rules/people { Need, Neighbor }
 import ./rules/whales { Whale }
 import ./rules/division { Division }
@@ -27,6 +28,38 @@ pub table wish(need: Need) -> Str {
   :boat   => "Your boat needs ribs and grease, so you want bone and blubber."
   :sledge => "You have a journey to make, so you want meat, and bone for a sledge."
   :debt   => "You have a fine to pay, and any goods will do."
+}
+
+pub table remark(neighbor: Neighbor, is_slighted: Bool) -> Str {
+  :gunnhild | false => "That will feed all nine of us."
+  :gunnhild | true  => "And what do I tell the children?"
+  :ketil    | false => "A bright winter at my farm, then."
+  :ketil    | true  => "I'll sit in the dark and think of you."
+  :thora    | false => "There are forty combs in this."
+  :thora    | true  => "I've carved better from a herring."
+  :ulf      | false => "Lawfully done."
+  :ulf      | true  => "The Althing will hear of this."
+  :sigrid   | false => "Come by when it's salted."
+  :sigrid   | true  => "My dog would send this back."
+  :orm      | false => "She'll be afloat by spring."
+  :orm      | true  => "I rowed three hours for this?"
+  :asa      | false => "I dreamed it would be this one."
+  :asa      | true  => "I see a hard winter for you."
+  :hrafn    | false => "I may put you in a poem."
+  :hrafn    | true  => "I will certainly put you in a poem."
+}
+
+pub fn taking(stranding: Stranding, division: Division, turn: Int) -> Text {
+  "{stranding.queue[turn].title} takes {letter(division.picks[turn])}."
+}
+
+pub fn verdict(score: Int, marks: Marks) -> Text {
+  match marks.stars(score) {
+    0 => "You keep {score}, which is less than a fair share. They'll ask you again."
+    1 => "You keep {score}, an honest share. There was {marks.best} to be had."
+    2 => "You keep {score}, just {marks.best - score} short of the best. Shrewdly cut."
+    else => "You keep {score}. No knife in Iceland could have done better."
+  }
 }
 
 // "A", "A and B" or "A, B and C".

@@ -1,0 +1,87 @@
+import test_tabs { css, open_tab, role, wait }
+import ./playing { cut, lay, pegs, tokens_in }
+
+with test_tabs
+
+test "the neighbors carry off their portions in turn, and the leftover stays" {
+  tab = open_tab("/")
+  cut(tab, [(11, 11)])
+  tab.click("Next whale")
+  expect tab.texts(css("h2")) == ["Narwhal"] and pegs(tab) == [(8, 8), (16, 16)]
+  expect tab.is_disabled("Undo")
+
+  lay(tab, [(11, 11), (15, 15)])
+  expect tokens_in(tab, "A") == [0, 17, 10] and tokens_in(tab, "B") == [11, 7, 2]
+  expect tokens_in(tab, "C") == [10, 1, 4]
+  tab.click("Cut, and let them choose")
+  tab.click("Cut anyway")
+  expect tab.texts(css(".speech b")) == ["Gunnhild takes B."]
+    and tab.count(css(".unit.taken")) == 20
+  wait(2s)
+  expect tab.texts(css(".speech b")) == ["Ketil takes A."] and tab.count(css(".unit.taken")) == 47
+  wait(2s)
+  expect tab.texts(css("output")) == ["60"] and tab.count(css(".unit:not(.taken)")) == 15
+}
+
+test "cutting for less than a fair share asks first, and can be thought better of" {
+  tab = open_tab("/")
+  tab.click("Cut, and let them choose")
+  expect tab.is_visible("Keep only 46?")
+  tab.click("Keep trying")
+  lay(tab, [(11, 11)])
+  tab.click("Cut, and let them choose")
+  expect not tab.is_visible(css("dialog")) and tab.texts(css(".speech b")) == ["Gunnhild takes B."]
+}
+
+test "once the whale is cut, nothing moves the cuts" {
+  tab = open_tab("/")
+  cut(tab, [(11, 11)])
+  tab.press("ctrl+z")
+  tab.point_at(css(".beach"), 110.0, 0.0)
+  tab.pointer_down()
+  tab.point_at(css(".beach"), 160.0, 0.0)
+  tab.pointer_up()
+  expect tab.attribute(css(".cord"), "d") == "M110 0L110 90" and tab.texts(css("output")) == ["122"]
+  expect tab.count(css(".handle")) == 0
+}
+
+test "the best cuts can be seen afterward, and don't change what was kept" {
+  tab = open_tab("/")
+  cut(tab, [(11, 11)])
+  expect tab.texts(css(".verdict")) == ["You keep 122, just 21 short of the best. Shrewdly cut."]
+  tab.click("See the best cuts")
+  expect tab.texts(css(".verdict")) == ["These cuts would have left you 143. You kept 122."]
+  expect tokens_in(tab, "A") == [7, 23, 7] and tab.count(css(".unit.taken")) == 0
+  tab.click("Back to my cuts")
+  expect tab.texts(css("output")) == ["122"]
+}
+
+test "there's nothing better to see after the best cuts" {
+  tab = open_tab("/")
+  cut(tab, [(16, 9)])
+  expect tab.texts(css(".verdict")) == ["You keep 143. No knife in Iceland could have done better."]
+  expect not tab.is_visible("See the best cuts")
+}
+
+test "someone who is slighted is warned of, and picks first at the next whale" {
+  tab = open_tab("/")
+  cut(tab, [(11, 11)])
+  tab.click("Next whale")
+  lay(tab, [(3, 3), (7, 7)])
+
+  // Ketil is left four bone and one blubber, and the whole whale is worth 203 to him.
+  expect tab.texts(css(".notes li"))
+    == ["Ketil is slighted, with 14 of a fair 68, and will pick first next time."]
+  expect tab.texts(css(".missed")) == ["68"]
+    and tab.texts(css(".who b")) == ["Gunnhild", "Ketil", "You"]
+  cut(tab, [])
+  tab.click("Next whale")
+  expect tab.texts(css(".who b")) == ["Ketil", "Gunnhild", "You"]
+}
+
+test "a double click on Next whale doesn't cut the next whale" {
+  tab = open_tab("/")
+  cut(tab, [(11, 11)])
+  tab.double_click("Next whale")
+  expect pegs(tab) == [(8, 8), (16, 16)] and not tab.is_visible(css("dialog"))
+}
