@@ -36,16 +36,16 @@ view Tool(label: Str, icon: icons.Drawing, ...button) {
 
 fn ask_and_divide() {
   if game.score < game.marks.fair {
-    detail = "A fair share would be worth {game.marks.fair} to you, and a whale can't be cut twice."
-    question = "Keep only {game.score}?"
-    if not await dialog.confirm(
-      question,
-      detail: detail,
+    asked_about = copy game.year
+    is_sure = await dialog.confirm(
+      "Keep only {game.score}?",
+      detail: "A fair share would be worth {game.marks.fair} to you, and a whale can't be cut twice.",
       accept: "Cut anyway",
       decline: "Keep trying",
-    ) {
-      return
-    }
+    )
+
+    // Another tab may have played on while the question was open.
+    if not is_sure or game.year != asked_about { return }
   }
 
   game.divide()

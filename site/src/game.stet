@@ -1,4 +1,5 @@
 // The state of the game, and the moves that change it.
+import storage
 import extra/undo
 import ./grip { Grip }
 import ./rules/best_cuts { best_cuts }
@@ -15,13 +16,14 @@ data Drag { pointer: Int, grip: Grip, start_x: F64, pegs: Int = 0 }
 
 const time_to_pick = 1.7s
 
-pub var year = Year(first_year)
+live saved = storage.slot("year", Year(first_year), on.outside_change: drop_everything())
 var drag: Drag? = none
 var history = undo.History<Cuts>.new()
 
 // The year records a division at once, so this only says how the page is showing it.
 var aftermath = Phase.divided
 
+pub live year = @saved.value
 pub live phase: Phase = if @year.is_divided() { @aftermath } else { :cutting }
 pub live stranding = @year.stranding()
 pub live held: Grip? = @drag?.grip
@@ -47,6 +49,20 @@ pub live taken = match @phase {
   :cutting | :reviewing => 0
   :taking(turn) => turn + 1
   :divided => @stranding.queue.size
+}
+
+// A move is dropped if another tab has played on unheard, since it was meant for what's shown here.
+fn play(move: pure fn(edit Year)) {
+  seen = copy @year
+  @saved.change(it => if it == seen { move(edit it) })
+}
+
+// Forgets whatever was under way, when the whale on the beach may no longer be the same one.
+fn drop_everything() {
+  divide.stop()
+  @drag = none
+  @history.clear()
+  @aftermath = :divided
 }
 
 pub fn start_drag(pointer: Int, x: F64, y: F64) {
@@ -77,19 +93,19 @@ fn lay_cuts(laid: Cuts) {
   @drag = none
   if @phase != :cutting or laid == @year.cuts { return }
   @history.record(@year.cuts)
-  @year.set_cuts(laid)
+  play(it => it.set_cuts(laid))
 }
 
 pub fn undo_cut() {
   @drag = none
   var earlier = copy @year.cuts
-  if @history.undo(edit earlier) { @year.set_cuts(earlier) }
+  if @history.undo(edit earlier) { play(it => it.set_cuts(earlier)) }
 }
 
 pub fn redo_cut() {
   @drag = none
   var later = copy @year.cuts
-  if @history.redo(edit later) { @year.set_cuts(later) }
+  if @history.redo(edit later) { play(it => it.set_cuts(later)) }
 }
 
 // Makes the cuts that are on the screen, and shows the neighbors picking one at a time.
@@ -98,7 +114,8 @@ pub action divide() {
 
   lay_cuts(copy @cuts)
   @history.clear()
-  @year.divide(u16(@marks.best))
+  best_score = u16(@marks.best)
+  play(it => it.divide(best_score))
   for turn in 0..@stranding.queue.size {
     @aftermath = :taking(turn)
     await sleep(time_to_pick)
@@ -112,6 +129,6 @@ pub fn toggle_review() {
 }
 
 pub fn next_whale() {
-  @year.advance()
-  @aftermath = :divided
+  drop_everything()
+  play(it => it.advance())
 }

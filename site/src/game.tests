@@ -1,0 +1,72 @@
+import test_tabs { css, open_blank_tab, open_tab, wait }
+import ./playing { cut, lay, pegs }
+
+with test_tabs
+
+test "a reload keeps the cuts that have been laid" {
+  tab = open_tab("/")
+  lay(tab, [(14, 10)])
+  tab.reload()
+  expect pegs(tab) == [(14, 10)]
+}
+
+test "a reload while the neighbors are picking doesn't take the cuts back" {
+  tab = open_tab("/")
+  lay(tab, [(11, 11)])
+  tab.click("Cut, and let them choose")
+  tab.reload()
+  expect tab.has_text(css(".verdict"), "You keep 122,") and tab.is_visible("Next whale")
+}
+
+test "two tabs play the same game, and neither undoes the other's work" {
+  (first, second) = (open_tab("/"), open_tab("/"))
+  lay(first, [(13, 12)])
+  expect first.is_enabled("Undo")
+  lay(second, [(11, 11)])
+  expect pegs(first) == [(11, 11)] and first.is_disabled("Undo")
+  cut(second, [])
+  second.click("Next whale")
+  expect first.texts(css("h2")) == ["Narwhal"]
+}
+
+test "a tab that missed the news doesn't cut a whale that it never showed" {
+  tab = open_tab("/")
+  lay(tab, [(11, 11)])
+  stale = tab.stored(:local, "year") else panic("the cuts were saved")
+  cut(tab, [])
+  tab.click("Next whale")
+  newer = tab.stored(:local, "year") else panic("the narwhal was saved")
+  tab.store(:local, "year", stale)
+  tab.store(:local, "year", newer, is_heard: false)
+  cut(tab, [])
+  expect tab.texts(css("h2")) == ["Narwhal"] and pegs(tab) == [(8, 8), (16, 16)]
+}
+
+test "a question that's left open doesn't cut the next whale" {
+  (first, second) = (open_tab("/"), open_tab("/"))
+  first.click("Cut, and let them choose")
+  cut(second, [(11, 11)])
+  second.click("Next whale")
+  first.click("Cut anyway")
+  expect pegs(first) == [(8, 8), (16, 16)]
+}
+
+test "a saved game that breaks the rules is set aside" {
+  tab = open_tab("/")
+  lay(tab, [(14, 10)])
+  text = tab.stored(:local, "year") else panic("the cuts were saved")
+  (good, bad) =
+    each((`"top":14`, `"top":40`), ("ketil", "gunnhild"), ("beluga", "blue"), ("\{", ""))
+  expect text.contains(good)
+  tab.store(:local, "year", text.replace(good, bad))
+  tab.reload()
+  expect tab.texts(css("h2")) == ["Beluga"] and pegs(tab) == [(12, 12)]
+}
+
+test "the game goes on when nothing can be saved" {
+  tab = open_tab("/")
+  tab.set_storage_full(true)
+  cut(tab, [(11, 11)])
+  tab.click("Next whale")
+  expect tab.texts(css("h2")) == ["Narwhal"]
+}
