@@ -18,6 +18,10 @@
 
 body { margin: 0; background: var(--parchment); color: var(--ink); }
 
+dialog { background: var(--paper); color: var(--ink); }
+dialog h2 { margin: 0; font: 700 1.5rem/1.15 var(--font-heading); }
+dialog > header { display: flex; align-items: center; justify-content: space-between; gap: 1rem; }
+
 /* Each person keeps their colors on the beach and in the tables. */
 .who-you { --coat: var(--gold); --hair: #6b4423; }
 .who-gunnhild { --coat: #b5443a; --hair: #d9a441; }

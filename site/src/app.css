@@ -1,8 +1,5 @@
 .page { min-height: 100dvh; background: var(--parchment); color: var(--ink); outline: none; }
 
-.masthead { display: flex; align-items: center; gap: 1.5rem; padding: .6rem 1.25rem; background: var(--fjord); color: var(--parchment); }
-h1 { margin: 0; font-size: 1.45rem; white-space: nowrap; }
-
 /* On a wide screen the board is on the left, as large as the window's height allows. */
 .stranding {
   display: grid;

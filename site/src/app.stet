@@ -1,14 +1,17 @@
 import widgets/dialog
+import widgets/toasts
 import widgets/tooltips
 import ./beach { Beach }
 import ./controls { Controls }
 import ./gauge { Gauge }
 import ./keys
+import ./masthead { Masthead }
 import ./panel { Reckoning, Story }
+import ./saga { Saga }
 
 view Page() {
   <div class="page light" on.keydown={keys.press(event)}>
-    <header class="masthead"><h1>"The Cutter Chooses Last"</h1></header>
+    <Masthead/>
     <main class="stranding">
       <Story/>
       <section class="board" aria-label="The whale">
@@ -18,6 +21,8 @@ view Page() {
       </section>
       <Reckoning/>
     </main>
+    if saga.is_open { <Saga/> }
+    <toasts.ToastList/>
     <dialog.ConfirmDialog/>
     <tooltips.Tooltips/>
   </div>

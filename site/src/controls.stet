@@ -5,6 +5,7 @@ import widgets/dialog
 import ./art/figure { Portrait }
 import ./crowd { mood_on }
 import ./game
+import ./saga
 import ./words
 
 pub view Controls() {
@@ -79,7 +80,9 @@ view Verdict() {
       if @is_reviewing { "Back to my cuts" } else { "See the best cuts" }
     </button>
   }
-  if not game.year.is_over() {
+  if game.year.is_over() {
+    <button class="primary" autofocus on.click={saga.open()}><Icon name={icons.scroll_text}/>"Hear your saga"</button>
+  } else {
     <button class="primary" autofocus on.click={game.next_whale()}>
       "Next whale"<Icon name={icons.arrow_right}/>
     </button>

@@ -5,7 +5,7 @@ import ./grip { Grip }
 import ./rules/best_cuts { best_cuts }
 import ./rules/cuts { Cuts }
 import ./rules/marks { Marks }
-import ./rules/year { Year, first_year }
+import ./rules/year { Year, YearNumber, first_year }
 
 // While `reviewing`, the whale has been divided, and the best cuts are shown in place of the
 // player's.
@@ -131,4 +131,9 @@ pub fn toggle_review() {
 pub fn next_whale() {
   drop_everything()
   play(it => it.advance())
+}
+
+pub fn begin_year(number: YearNumber) {
+  drop_everything()
+  @saved.set(Year(number))
 }

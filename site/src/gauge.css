@@ -13,6 +13,7 @@ output { min-width: 4.4rem; font: 700 2.9rem/1 var(--font-heading); font-variant
 .label { grid-column: span 2; font-size: .8rem; color: var(--faint-ink); text-align: end; white-space: nowrap; }
 .reached .label { color: var(--ink); }
 
+.stars { display: inline-flex; }
 .star { display: inline-block; width: 1em; height: 1em; fill: transparent; stroke: #a39678; stroke-width: 1.6; stroke-linejoin: round; }
 .star.lit { fill: var(--gold); stroke: var(--ink); animation: pop 400ms; }
 

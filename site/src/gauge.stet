@@ -41,7 +41,13 @@ view Mark(label: Str, from: Int, to: Int) {
   </li>
 }
 
-pub view Star(is_lit: Bool) {
+pub view Stars(count: Int) {
+  <span class="stars" role="img" aria-label="{count} of 3 stars">
+    for i in 0..3 { <Star is_lit={i < count}/> }
+  </span>
+}
+
+view Star(is_lit: Bool) {
   <svg class="star" class.lit={is_lit} viewBox="-12 -12.5 24 24" aria-hidden="true">
     <path d="M0 -10.5L3.2 -4L10.3 -3L5.2 2L6.4 9.2L0 5.8L-6.4 9.2L-5.2 2L-10.3 -3L-3.2 -4Z"/>
   </svg>

@@ -3,6 +3,7 @@ import ./layout { letter }
 import ./rules/marks { Marks }
 import ./rules/people { Need, Neighbor }
 import ./rules/whales { Whale }
+import ./rules/year { Year }
 import ./rules/division { Division }
 import ./rules/queue { slighted_first }
 import ./rules/stranding { Stranding }
@@ -60,6 +61,30 @@ pub fn verdict(score: Int, marks: Marks) -> Text {
     2 => "You keep {score}, just {marks.best - score} short of the best. Shrewdly cut."
     else => "You keep {score}. No knife in Iceland could have done better."
   }
+}
+
+pub table byname(stars: Int) -> Str {
+  0..=6 => "the Open-Handed"
+  7..=11 => "the Even-Handed"
+  12..=16 => "the Shrewd"
+  17..=20 => "the Deep-Minded"
+  else => "Loki's Own Knife"
+}
+
+pub fn summary(year: Year) -> Text {
+  stars = "{year.stars()} of {3 * year.log.size} stars"
+  "You kept {year.total()} of a possible {year.possible()}, and won {stars}."
+}
+
+// The year's results as plain text, which gives away none of the cuts.
+pub fn boast(year: Year) -> Text {
+  var text = "The Cutter Chooses Last, year {year.number}\n"
+  for entry in year.log {
+    stars = "★".repeat(entry.stars()) + "☆".repeat(3 - entry.stars())
+    text.add("{stars} {entry.stranding.whale.title} {entry.score()}\n")
+  }
+
+  text + "Kept {year.total()} of a possible {year.possible()}"
 }
 
 // "A", "A and B" or "A, B and C".

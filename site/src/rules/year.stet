@@ -3,6 +3,7 @@ import json { Json }
 import random
 import ./cuts { Cuts, most_cuts }
 import ./division { Division }
+import ./marks { Marks }
 import ./people { Need, Neighbor }
 import ./queue { slighted_first }
 import ./stranding { Stranding }
@@ -19,6 +20,7 @@ pub data Entry is Json { stranding: Stranding, cuts: Cuts, best: u16 }
 
 pub fn Entry.division(self) -> Division { @stranding.divide(@cuts) }
 pub fn Entry.score(self) -> Int { @stranding.score(@division()) }
+pub fn Entry.stars(self) -> Int { Marks(@stranding, @best).stars(@score()) }
 
 // `queue` has all of the year's neighbors. Those at the back only come for the bigger whales.
 pub type Year {
@@ -65,6 +67,8 @@ pub fn Year.division(self) -> Division { @stranding().divide(@cuts) }
 pub fn Year.is_divided(self) -> Bool { @log.size > Int(@whale) }
 pub fn Year.is_over(self) -> Bool { @log.size == Whale.all.size }
 pub fn Year.total(self) -> Int { @log.sum(entry => entry.score()) }
+pub fn Year.possible(self) -> Int { @log.sum(entry => Int(entry.best)) }
+pub fn Year.stars(self) -> Int { @log.sum(entry => entry.stars()) }
 
 // Does nothing once the whale is divided, or if these cuts are for a different number of people.
 pub fn Year.set_cuts(edit self, cuts: Cuts) {

@@ -1,0 +1,21 @@
+.masthead { display: flex; flex-wrap: wrap; align-items: center; justify-content: space-between; gap: .3rem 1.25rem; padding: .45rem 1.25rem; background: var(--fjord); color: var(--parchment); }
+h1 { margin: 0; font: 700 1.45rem var(--font-heading); white-space: nowrap; }
+
+.progress { display: flex; gap: .15rem; margin: 0; padding: 0; list-style: none; }
+.progress li { display: grid; justify-items: center; margin: 0; padding: .2rem .45rem; border-radius: 8px; font-size: .75rem; line-height: 1.25; color: #b4c2c8; white-space: nowrap; }
+.progress li[aria-current=true] { background: #ffffff21; color: #fff; }
+
+nav { display: flex; gap: .4rem; }
+button { border: 1px solid #ffffff45; background: none; color: inherit; box-shadow: none; }
+button:hover { background: #ffffff21; }
+
+@media (max-width: 1180px) {
+  .progress { order: 1; width: 100%; justify-content: center; }
+}
+
+@media (max-width: 600px) {
+  .masthead { padding: .45rem .5rem; column-gap: .5rem; justify-content: center; }
+  h1 { font-size: 1.25rem; }
+  .progress li { padding: .25rem .35rem; }
+  .progress li > span:first-child { position: absolute; clip-path: inset(50%); width: 1px; overflow: hidden; }
+}

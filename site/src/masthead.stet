@@ -1,0 +1,25 @@
+// The bar along the top, with the stars won at each whale and the year's total.
+import icons { Icon }
+import ./game
+import ./gauge { Stars }
+import ./rules/whales { Whale }
+import ./saga
+
+pub view Masthead() {
+  <header class="masthead">
+    <h1>"The Cutter Chooses Last"</h1>
+    <ol class="progress" aria-label="The year's whales">
+      for whale in Whale.all {
+        <li aria-current={whale == game.year.whale}>
+          <span>{whale.title}</span>
+          <Stars count={game.year.log.get(Int(whale))?.stars() else 0}/>
+        </li>
+      }
+    </ol>
+    <nav>
+      <button on.click={saga.open()}>
+        <Icon name={icons.scroll_text}/>"Year {game.year.number} · {game.year.total()} kept"
+      </button>
+    </nav>
+  </header>
+}

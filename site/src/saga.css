@@ -1,0 +1,23 @@
+.saga { width: min(44rem, 100vw - 1rem); }
+.byname { margin: 0; padding: .6rem; border-radius: 10px; background: var(--pale-gold); font: 1.1rem var(--font-heading); text-align: center; }
+.byname b { font-size: 1.7rem; }
+
+.whales { width: 100%; margin: .5rem 0 .8rem; padding: 0; border: 0; background: none; }
+.whales :global(table) { width: 100%; min-width: 0; table-layout: auto; background: none; }
+.whales :global(tr) { --row-background: transparent; }
+.whales :global(:is(th, td)) { height: auto; padding: .25rem .5rem; border-color: var(--rule); background: none; }
+.whale { display: flex; align-items: center; gap: .6rem; font: 700 1rem var(--font-heading); }
+.keepsake { flex: none; width: 6.5rem; height: 2.3rem; }
+
+.sum, form { display: flex; flex-flow: row wrap; align-items: center; gap: .5rem; }
+.sum p, form p { flex: 1 1 16rem; margin: 0; }
+.sum p { font: 1.05rem/1.3 var(--font-heading); }
+form { max-width: none; padding-top: .8rem; border-top: 1px solid var(--rule); }
+form p { font-size: .85rem; color: var(--faint-ink); }
+input { width: 5rem; }
+form :is(input, button) { height: 2.25rem; margin: 0; }
+
+@media (max-width: 600px) {
+  .keepsake { display: none; }
+  .whales :global(:is(th, td)) { padding: .4rem .25rem; }
+}

@@ -1,0 +1,134 @@
+// The record of the year so far, which is also where a new year is begun.
+import fields
+import icons { Icon }
+import extra/data_table
+import widgets/dialog
+import widgets/toasts
+import ./art/carcass { Carcass }
+import ./game
+import ./gauge { Stars }
+import ./layout
+import ./rules/year { Entry, YearNumber, first_year }
+import ./words
+
+pub var is_open = false
+
+pub fn open() { @is_open = true }
+
+pub view Saga() {
+  live year = game.year
+
+  <dialog.Dialog class="saga" aria-label="The saga of the year" on.close={@is_open = false}>
+    <header>
+      <h2>"The saga of the year {@year.number}"</h2>
+      <button class="ghost icon" aria-label="Close" on.click={@is_open = false}>
+        <Icon name={icons.x}/>
+      </button>
+    </header>
+    if @year.is_over() {
+      <p class="byname">"They call you " <b>{words.byname(@year.stars())}</b></p>
+    }
+    if @year.log.is_empty() {
+      <p class="empty">"There's nothing to tell until you've cut a whale."</p>
+    } else {
+      <Whales/>
+      <div class="sum">
+        <p>{words.summary(@year)}</p>
+        <button on.click={await copy_saga()}>
+          <Icon name={icons.clipboard}/>"Copy for a friend"
+        </button>
+      </div>
+    }
+    <AnotherYear/>
+  </dialog.Dialog>
+}
+
+fn copy_saga() {
+  if await Clipboard.write(words.boast(game.year)) {
+    toasts.show("Copied.", kind: :success)
+  } else {
+    toasts.show("This browser wouldn't copy it.", kind: :error)
+  }
+}
+
+pub data Line { index: Int, whale: Text, kept: Int, best: Int, stars: Int, slighted: Text }
+pub Line is fields.Fields
+
+fn line_for(index: Int, entry: Entry) -> Line {
+  slighted = entry.stranding.slighted(entry.division()).map(neighbor => "{neighbor.title}")
+  Line {
+    index,
+    whale: entry.stranding.whale.title,
+    kept: entry.score(),
+    best: entry.best,
+    stars: entry.stars(),
+    slighted: if slighted.is_empty() { "Nobody" } else { slighted.join(", ") },
+  }
+}
+
+view Whales() {
+  live log = game.year.log
+  live columns = [
+    data_table.column("whale", "Whale", sortable: false),
+    data_table.column("kept", "Kept", sortable: false),
+    data_table.column("best", "Best", sortable: false),
+    data_table.column("stars", "Stars", sortable: false),
+    data_table.column("slighted", "Slighted", sortable: false, cell_class: "wrap"),
+  ]
+  live table = data_table.table(
+    List.filled_by(@log.size, i => line_for(i, @log[i])),
+    line => line.whale,
+    @columns,
+    is_paged: false,
+  )
+
+  <data_table.Table table={@table} label="The whales that you've cut" cards={false} class="whales">
+    view cell(line, field) {
+      match field {
+        "whale" => <span class="whale">
+          if @log.get(line.index) is some(entry) { <Keepsake entry={entry}/> }{line.whale}
+        </span>
+        "stars" => <Stars count={line.stars}/>
+        else => "{@table.cell_text(line, field)}"
+      }
+    }
+  </data_table.Table>
+}
+
+// A small picture of a whale, in which only the part that the player kept is in full color.
+view Keepsake(entry: Entry) {
+  (whale, edges, kept) = (entry.stranding.whale, entry.cuts.edges(), entry.division().leftover)
+
+  <svg class="keepsake" viewBox="-8 0 256 90" aria-hidden="true">
+    <clipPath id="kept-{Int(whale)}">
+      <path d={layout.portion_path(edges[kept], edges[kept + 1])}/>
+    </clipPath>
+    <g opacity=".2"><Carcass whale={whale}/></g>
+    <g clip-path="url(#kept-{Int(whale)})"><Carcass whale={whale}/></g>
+  </svg>
+}
+
+view AnotherYear() {
+  var number: YearNumber? = YearNumber.of(game.year.number + 1) else first_year
+
+  fn begin() {
+    chosen = @number else return
+    if not game.year.log.is_empty() and not game.year.is_over() {
+      question = "Give up the year {game.year.number}?"
+      if not await dialog.confirm(question, accept: "Give it up", is_destructive: true) { return }
+    }
+
+    game.begin_year(chosen)
+    @is_open = false
+  }
+
+  <form on.submit={await begin()}>
+    <p>
+      "Each year from 930 to 1262 has its own neighbors and needs, which are the same for everyone who plays it."
+    </p>
+    <input aria-label="Year" inputmode="numeric" value={edit @number}/>
+    <button class.primary={game.year.is_over()} disabled={@number is none}>
+      "Begin that year"
+    </button>
+  </form>
+}

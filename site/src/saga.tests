@@ -1,0 +1,70 @@
+import test_tabs { BrowserTab, css, open_tab }
+import ./playing { cut, pegs }
+
+with test_tabs
+
+fn column(tab: BrowserTab, number: Int) -> List<Text> {
+  tab.texts(css(".whales td:nth-child({number})"))
+}
+
+test "the saga has a line for each whale that's been cut, and adds them up" {
+  tab = open_tab("/")
+  cut(tab, [(16, 9)])
+  tab.click("Next whale")
+
+  // Gunnhild takes the tail, and Ketil the root of the tusk. That leaves three bone, at 2 each.
+  cut(tab, [(3, 3), (7, 7)])
+  tab.click("Year 1000 · 149 kept")
+  expect column(tab, 1) == ["Beluga", "Narwhal"]
+  expect column(tab, 2) == ["143", "6"] and column(tab, 3) == ["143", "80"]
+  expect column(tab, 5) == ["Nobody", "Ketil"]
+  expect tab.count(css(".whales .lit")) == 3
+    and tab.count(css(".progress li:first-child .lit")) == 3
+  expect tab.is_visible("You kept 149 of a possible 223, and won 3 of 6 stars.")
+  expect tab.attribute(css("#kept-1 path"), "d") == "M-8 0H30L30 90H-8Z"
+  tab.click("Copy for a friend")
+  expect tab.copied()
+    == "The Cutter Chooses Last, year 1000\n★★★ Beluga 143\n☆☆☆ Narwhal 6\nKept 149 of a possible 223"
+}
+
+test "a whole year ends in a byname, and another can be begun" {
+  set_time_limit(120s)
+  tab = open_tab("/")
+  for _ in 0..6 {
+    cut(tab, [])
+    tab.click("Next whale")
+  }
+
+  cut(tab, [])
+  expect not tab.is_visible("Next whale")
+  tab.click("Hear your saga")
+  expect column(tab, 1).size == 7 and tab.texts(css(".byname b")) == ["the Open-Handed"]
+  tab.click("Begin that year")
+  expect tab.is_visible("Year 1001 · 0 kept") and pegs(tab) == [(12, 12)]
+}
+
+test "a year that's half played isn't given up without asking" {
+  tab = open_tab("/")
+  cut(tab, [(11, 11)])
+  tab.click("Year 1000 · 122 kept")
+  tab.type("Year", "1066")
+  tab.click("Begin that year")
+  tab.click("Cancel")
+  expect column(tab, 2) == ["122"]
+  tab.click("Begin that year")
+  tab.click("Give it up")
+  expect tab.is_visible("Year 1066 · 0 kept") and not tab.is_visible(css("dialog"))
+}
+
+test "only a year of the Commonwealth can be begun" {
+  tab = open_tab("/")
+  tab.click("Year 1000 · 0 kept")
+  expect tab.is_visible("There's nothing to tell until you've cut a whale.")
+  for year in ["929", "1263", "soon", ""] {
+    tab.type("Year", year)
+    expect tab.is_disabled("Begin that year")
+  }
+
+  tab.type("Year", "930")
+  expect tab.is_enabled("Begin that year")
+}
