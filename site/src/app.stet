@@ -4,6 +4,7 @@ import widgets/tooltips
 import ./beach { Beach }
 import ./controls { Controls }
 import ./gauge { Gauge }
+import ./help { Help }
 import ./keys
 import ./masthead { Masthead }
 import ./panel { Reckoning, Story }
@@ -22,6 +23,7 @@ view Page() {
       <Reckoning/>
     </main>
     if saga.is_open { <Saga/> }
+    if help.is_open { <Help/> }
     <toasts.ToastList/>
     <dialog.ConfirmDialog/>
     <tooltips.Tooltips/>

@@ -10,3 +10,5 @@
 .unit.taken { opacity: 0; transition: translate 600ms ease-in, opacity 600ms cubic-bezier(1, 0, 1, 0); }
 .flesh { transition: opacity 200ms; }
 .taken .flesh { opacity: .13; transition: opacity 1s 300ms; }
+
+.hint { fill: #fff4; stroke: #fff; stroke-width: 1.4; stroke-linejoin: round; filter: drop-shadow(0 0 1px #0b5fd0) drop-shadow(0 0 1px #0b5fd0); pointer-events: none; }

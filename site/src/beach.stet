@@ -34,6 +34,7 @@ pub view Beach() {
       <Portion portion={portion} from={@edges[portion]} to={@edges[portion + 1]}/>
     }
     <Pegs/>
+    if game.shows_hint { <Hint/> }
     for index, cut in game.cuts.lines key index { <Rope index={index} cut={cut}/> }
     <Units/>
     <Crowd/>
@@ -54,7 +55,7 @@ fn press(event: PointerEvent) {
 view Portion(portion: Int, from: Cut, to: Cut) {
   live path = layout.portion_path(from, to)
   live taker = game.stranding.queue.get(game.division.turn_of(portion))
-  live letter_y = F64(bottom_y) - 2.5
+  live letter_y = F64(bottom_y) - 4.5
 
   <g class="portion {colors(@taker)}" class.taken={is_taken(portion)}>
     <clipPath id="portion-{portion}"><path d={@path}/></clipPath>
@@ -68,6 +69,13 @@ view Portion(portion: Int, from: Cut, to: Cut) {
       {letter(portion)}
     </text>
   </g>
+}
+
+// The outline of what the best cuts would leave.
+view Hint() {
+  (best, kept) = (game.best.edges(), game.best_division.leftover)
+
+  <path class="hint" d={layout.portion_path(best[kept], best[kept + 1])}/>
 }
 
 view Pegs() {

@@ -23,8 +23,20 @@ view Tools() {
     <Tool label="Undo" icon={icons.undo_2} disabled={not game.can_undo} on.click={game.undo_cut()}/>
     <Tool label="Redo" icon={icons.redo_2} disabled={not game.can_redo} on.click={game.redo_cut()}/>
     <Tool label="Straighten the cuts" icon={icons.columns_3} on.click={game.straighten()}/>
+    <Tool
+      label="Hint"
+      icon={icons.lightbulb}
+      aria-pressed={game.shows_hint}
+      on.click={game.toggle_hint()}
+    />
   </div>
-  <p>"Drag a rope to slide it, or one of its ends to slant it."</p>
+  <p class="advice" aria-live="polite">
+    if game.shows_hint {
+      {words.hint(game.stranding, game.best_division)}
+    } else {
+      "Drag a rope to slide it, or one of its ends to slant it."
+    }
+  </p>
 
   <button class="primary" on.click={await ask_and_divide()}>
     <Icon name={icons.slice}/>"Cut, and let them choose"
@@ -81,7 +93,9 @@ view Verdict() {
     </button>
   }
   if game.year.is_over() {
-    <button class="primary" autofocus on.click={saga.open()}><Icon name={icons.scroll_text}/>"Hear your saga"</button>
+    <button class="primary" autofocus on.click={saga.open()}>
+      <Icon name={icons.scroll_text}/>"Hear your saga"
+    </button>
   } else {
     <button class="primary" autofocus on.click={game.next_whale()}>
       "Next whale"<Icon name={icons.arrow_right}/>

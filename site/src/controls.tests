@@ -85,3 +85,15 @@ test "a double click on Next whale doesn't cut the next whale" {
   tab.double_click("Next whale")
   expect pegs(tab) == [(8, 8), (16, 16)] and not tab.is_visible(css("dialog"))
 }
+
+test "the hint outlines the best leftover, and doesn't spoil the next whale" {
+  tab = open_tab("/")
+  tab.click("Hint")
+  expect tab.attribute(css(".hint"), "d") == "M-8 0H160L90 90H-8Z"
+  expect tab.texts(css(".advice")) == ["Aim for the outlined piece. From the head: You, Gunnhild."]
+  cut(tab, [(16, 9)])
+  tab.click("Next whale")
+  expect tab.count(css(".hint")) == 0
+  tab.press("h")
+  expect tab.count(css(".hint")) == 1
+}

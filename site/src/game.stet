@@ -18,6 +18,7 @@ const time_to_pick = 1.7s
 
 live saved = storage.slot("year", Year(first_year), on.outside_change: drop_everything())
 var drag: Drag? = none
+var wants_hint = false
 var history = undo.History<Cuts>.new()
 
 // The year records a division at once, so this only says how the page is showing it.
@@ -38,8 +39,10 @@ pub live division = @stranding.divide(@cuts)
 pub live score = @stranding.score(@division)
 
 // The search only runs again when there's a new stranding.
-live best = best_cuts(@stranding)
-pub live marks = Marks(@stranding, @stranding.score(@stranding.divide(@best)))
+pub live best = best_cuts(@stranding)
+pub live best_division = @stranding.divide(@best)
+pub live marks = Marks(@stranding, @stranding.score(@best_division))
+pub live shows_hint = @wants_hint and @phase == :cutting
 
 pub live can_undo = @history.can_undo()
 pub live can_redo = @history.can_redo()
@@ -60,6 +63,7 @@ fn play(move: pure fn(edit Year)) {
 // Forgets whatever was under way, when the whale on the beach may no longer be the same one.
 fn drop_everything() {
   divide.stop()
+  @wants_hint = false
   @drag = none
   @history.clear()
   @aftermath = :divided
@@ -123,6 +127,8 @@ pub action divide() {
 
   @aftermath = :divided
 }
+
+pub fn toggle_hint() { @wants_hint = not @wants_hint }
 
 pub fn toggle_review() {
   @aftermath = if @aftermath == :reviewing { :divided } else { :reviewing }

@@ -2,6 +2,7 @@
 import icons { Icon }
 import ./game
 import ./gauge { Stars }
+import ./help
 import ./rules/whales { Whale }
 import ./saga
 
@@ -19,6 +20,9 @@ pub view Masthead() {
     <nav>
       <button on.click={saga.open()}>
         <Icon name={icons.scroll_text}/>"Year {game.year.number} · {game.year.total()} kept"
+      </button>
+      <button class="icon" aria-label="How to play" data-tip="How to play" on.click={help.open()}>
+        <Icon name={icons.circle_help}/>
       </button>
     </nav>
   </header>

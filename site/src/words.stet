@@ -54,6 +54,15 @@ pub fn taking(stranding: Stranding, division: Division, turn: Int) -> Text {
   "{stranding.queue[turn].title} takes {letter(division.picks[turn])}."
 }
 
+// Who gets each portion of the best division, from head to tail.
+pub fn hint(stranding: Stranding, best: Division) -> Text {
+  takers = List.filled_by(
+    best.portions.size,
+    portion => "{name_of(stranding.queue.get(best.turn_of(portion)))}",
+  )
+  "Aim for the outlined piece. From the head: {takers.join(", ")}."
+}
+
 pub fn verdict(score: Int, marks: Marks) -> Text {
   match marks.stars(score) {
     0 => "You keep {score}, which is less than a fair share. They'll ask you again."
@@ -64,11 +73,11 @@ pub fn verdict(score: Int, marks: Marks) -> Text {
 }
 
 pub table byname(stars: Int) -> Str {
-  0..=6 => "the Open-Handed"
-  7..=11 => "the Even-Handed"
+  0..=6   => "the Open-Handed"
+  7..=11  => "the Even-Handed"
   12..=16 => "the Shrewd"
   17..=20 => "the Deep-Minded"
-  else => "Loki's Own Knife"
+  else    => "Loki's Own Knife"
 }
 
 pub fn summary(year: Year) -> Text {

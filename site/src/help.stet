@@ -1,0 +1,45 @@
+// The rules, for anyone who wants them all in one place.
+import icons { Icon }
+import widgets/dialog
+import widgets/shortcuts
+import ./keys
+
+pub var is_open = false
+
+pub fn open() { @is_open = true }
+
+pub view Help() {
+  <dialog.Dialog class="help" aria-label="How to play" on.close={@is_open = false}>
+    <header>
+      <h2>"How to play"</h2>
+      <button class="ghost icon" aria-label="Close" on.click={@is_open = false}>
+        <Icon name={icons.x}/>
+      </button>
+    </header>
+    <ol>
+      <li>
+        <b>"You cut. "</b>
+        "There's one straight cut for each neighbor, so there's a portion for everyone. Cuts can slant, but can't cross. "
+        "No unit of meat, blubber or bone is ever split or lost."
+      </li>
+      <li>
+        <b>"They choose. "</b>
+        "Each in turn takes the remaining portion that's worth most to them, or on a tie the one nearest the head. "
+        "Their tastes are no secret and never change, so you can see beforehand where each will go."
+      </li>
+      <li>
+        <b>"You keep what's left. "</b>
+        "Its worth to you is your score. The trick is to tempt each neighbor with what they prize and you don't."
+      </li>
+      <li>
+        <b>"They remember. "</b>
+        "A fair share is an even part of the whole whale, by a person's own tastes. Anyone who gets less goes to the front "
+        "of the line for the next whale, which may help you or hinder you."
+      </li>
+    </ol>
+    <p>
+      "With the keyboard, Tab goes to each end and middle of a cut, and the left and right arrows move it."
+    </p>
+    <shortcuts.Sheet commands={keys.commands}/>
+  </dialog.Dialog>
+}
