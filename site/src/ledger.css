@@ -1,4 +1,4 @@
-.ledger { width: 100%; margin: 0; border: 0; border-radius: 0; background: none; font-variant-numeric: tabular-nums; }
+.ledger { width: 100%; margin: 0; padding: 0; border: 0; border-radius: 0; background: none; font-variant-numeric: tabular-nums; }
 .ledger :global(table) { width: 100%; min-width: 0; table-layout: fixed; background: none; }
 .ledger :global(tr) { --row-background: transparent; }
 .ledger :global(:is(th, td)) { height: auto; padding: .3rem .1rem; border-color: var(--rule); background: none; text-align: center; }
@@ -21,3 +21,12 @@ mark.worth { background: var(--coat); color: #fff; font-weight: 700; }
 mark.who-you { color: var(--ink); }
 .fair { font-size: .8rem; color: var(--faint-ink); }
 .missed { color: var(--danger-ink); font-weight: 700; }
+
+@media (max-width: 600px) {
+  th:first-child { width: 6rem; }
+  th:last-child { width: 2.2rem; }
+  .ledger :global(:is(th, td)) { padding-inline: 0; }
+  .ledger :global(.portrait) { display: none; }
+  .worth { min-width: 2rem; font-size: .87rem; }
+  .contents, .tastes { font-size: .75rem; }
+}

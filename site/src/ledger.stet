@@ -21,7 +21,6 @@ pub view Ledger() {
     List.filled_by(@people, turn => Picker { turn }),
     picker => "{picker.turn}",
     @columns,
-    is_paged: false,
   )
 
   <data_table.Table

@@ -1,5 +1,6 @@
 import test_tabs { css, open_tab }
-import ./playing { lay }
+import ./playing { lay, open_at, tokens_in }
+import ./rules/whales { Whale }
 
 with test_tabs
 
@@ -22,4 +23,32 @@ test "a tie is explained for as long as there is one" {
     == ["Gunnhild values A and B the same, and takes A, nearer the head."]
   lay(tab, [(11, 11)])
   expect tab.texts(css(".notes li")) == []
+}
+
+test "five people each pick from what the ones before them left" {
+  tab = open_at(:sperm)
+  lay(tab, [(8, 4), (9, 7), (12, 8), (16, 16)])
+  expect tab.texts(css(".who b")) == ["Gunnhild", "Ketil", "Thora", "Ulf", "You"]
+  expect ["A", "B", "C", "D", "E"].map(letter => tokens_in(tab, letter))
+    == [[0, 23, 4], [0, 3, 9], [9, 2, 1], [19, 9, 5], [9, 3, 1]]
+  expect tab.texts(css("tr:nth-child(4) .worth")) == ["81", "36", "36", "99", "39"]
+  expect tab.texts(css("mark")) == ["137", "146", "57", "39", "42"]
+  expect tab.texts(css(".blazon")) == ["D", "A", "B", "E", "C"]
+  expect tab.texts(css(".fair")) == ["65", "64", "47", "59", "54"]
+  expect tab.texts(css(".notes li"))
+    == ["Ulf is slighted, with 39 of a fair 59, and will pick first next time."]
+  expect tab.count(css(".cloud")) == 1 and tab.count(css(".who-ulf .cloud")) == 1
+}
+
+test "those who are slighted together keep their order, and the last whale has no next time" {
+  (whale, first, second) = each(
+    (Whale.sperm, "will pick first next time.", "will pick second next time."),
+    (Whale.blue, "won't forget it.", "won't forget it."),
+  )
+  tab = open_at(whale)
+  lay(tab, [(1, 1), (2, 2), (3, 3), (12, 12)])
+  notes = tab.texts(css(".slight"))
+  expect notes.size == 2
+  expect notes[0].starts_with("Thora") and notes[0].ends_with(first)
+  expect notes[1].starts_with("Ulf") and notes[1].ends_with(second)
 }

@@ -19,7 +19,8 @@ pub view Masthead() {
     </ol>
     <nav>
       <button on.click={saga.open()}>
-        <Icon name={icons.scroll_text}/>"Year {game.year.number} · {game.year.total()} kept"
+        <Icon name={icons.scroll_text}/>
+        <span class="tally">"Year {game.year.number} · {game.year.total()} kept"</span>
       </button>
       <button class="icon" aria-label="How to play" data-tip="How to play" on.click={help.open()}>
         <Icon name={icons.circle_help}/>

@@ -9,3 +9,9 @@
 .notes :global(svg) { flex: none; margin-top: .1em; }
 .tie { background: #e3edf0; color: var(--fjord); }
 .slight { background: #f9e2db; color: var(--danger-ink); }
+
+@media (max-width: 600px) {
+  .story h2 { font-size: 1.35rem; }
+  .story p { font-size: .95rem; }
+  .reckoning { padding-inline: .5rem; }
+}

@@ -1,5 +1,6 @@
 // What's beside the beach: the story, the ledger, and the reasons for any pick that needs one.
 import icons { Icon }
+import ./art/tokens { GoodIcon }
 import ./game
 import ./ledger { Ledger }
 import ./words
@@ -17,6 +18,13 @@ pub view Reckoning() {
   <section class="reckoning" aria-label="Who takes what">
     <Ledger/>
     <p class="rule">
+      "Under each name is what one "
+      <GoodIcon good={:meat}/>
+      " meat, "
+      <GoodIcon good={:blubber}/>
+      " blubber and "
+      <GoodIcon good={:bone}/>
+      " bone is worth to them. "
       "Each takes the remaining portion that's worth most to them, or on a tie the one nearest the head. "
       "Anyone who gets less than a fair share picks earlier next time."
     </p>
@@ -24,8 +32,11 @@ pub view Reckoning() {
       for sentence in words.ties(game.stranding, game.division) {
         <li class="tie"><Icon name={icons.scale}/>{sentence}</li>
       }
-      for sentence in words.slights(game.stranding, game.division) {
-        <li class="slight"><Icon name={icons.cloud_lightning}/>{sentence}</li>
+      // The best cuts were never made, so they change nobody's place in the queue.
+      if game.phase != :reviewing {
+        for sentence in words.slights(game.stranding, game.division) {
+          <li class="slight"><Icon name={icons.cloud_lightning}/>{sentence}</li>
+        }
       }
     </ul>
   </section>

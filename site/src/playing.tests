@@ -1,5 +1,32 @@
 // Steps and readings that the page tests share.
-import test_tabs { BrowserTab, css, wait }
+import json
+import test_tabs { BrowserTab, css, open_blank_tab, wait }
+import ./rules/samples { cuts_at }
+import ./rules/whales { Whale }
+import ./rules/year { Year, first_year }
+
+// Opens the first year at this whale. The cutter has kept an empty strip of sand at each one so
+// far, which slights nobody, and so the queue is as it began.
+pub fn open_at(whale: Whale) -> BrowserTab {
+  var year = Year(first_year)
+  while year.whale != whale {
+    year.set_cuts(cuts_at(generous_cuts[year.whale.neighbors - 1]))
+    year.divide(0)
+    year.advance()
+  }
+
+  tab = open_blank_tab()
+  tab.store(:local, "year", json.encode(year))
+  tab.visit("/")
+  tab
+}
+
+const generous_cuts: List<List<(Int, Int)>> = [
+  [(23, 23)],
+  [(11, 11), (23, 23)],
+  [(7, 7), (12, 12), (23, 23)],
+  [(6, 6), (9, 9), (14, 14), (23, 23)],
+]
 
 // Each cut's top peg and bottom peg, as its stakes report them.
 pub fn pegs(tab: BrowserTab) -> List<(Int, Int)> {

@@ -19,5 +19,7 @@ form :is(input, button) { height: 2.25rem; margin: 0; }
 
 @media (max-width: 600px) {
   .keepsake { display: none; }
-  .whales :global(:is(th, td)) { padding: .4rem .25rem; }
+  .whales :global(:is(th, td)) { min-width: 0; padding: .4rem .2rem; font-size: .8rem; white-space: normal; }
+  .whale { font-size: .9rem; }
+  .saga { padding-inline: .75rem; }
 }

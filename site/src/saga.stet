@@ -79,7 +79,6 @@ view Whales() {
     List.filled_by(@log.size, i => line_for(i, @log[i])),
     line => line.whale,
     @columns,
-    is_paged: false,
   )
 
   <data_table.Table table={@table} label="The whales that you've cut" cards={false} class="whales">

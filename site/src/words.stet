@@ -65,7 +65,7 @@ pub fn hint(stranding: Stranding, best: Division) -> Text {
 
 pub fn verdict(score: Int, marks: Marks) -> Text {
   match marks.stars(score) {
-    0 => "You keep {score}, which is less than a fair share. They'll ask you again."
+    0 => "You keep {score}, less than a fair share. The neighbors think you a fine cutter."
     1 => "You keep {score}, an honest share. There was {marks.best} to be had."
     2 => "You keep {score}, just {marks.best - score} short of the best. Shrewdly cut."
     else => "You keep {score}. No knife in Iceland could have done better."
