@@ -3,7 +3,7 @@
 /* On a wide screen the board is on the left, as large as the window's height allows. */
 .stranding {
   display: grid;
-  grid-template: auto 1fr / minmax(0, max(36rem, (100dvh - 15.5rem) * 1.56)) 27rem;
+  grid-template: auto 1fr / minmax(0, max(36rem, (100dvh - 14rem) * 1.56)) 27rem;
   justify-content: center;
   align-items: start;
   gap: .8rem 1.25rem;

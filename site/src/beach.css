@@ -3,7 +3,7 @@
 
 .ground { fill: color-mix(in srgb, var(--coat) 30%, transparent); }
 .who-you .ground { fill: var(--pale-gold); }
-.letter { font: 700 6px var(--font-heading); text-anchor: middle; fill: var(--ink); }
+.letter { font: 700 6px var(--font-heading); text-anchor: middle; fill: var(--ink); stroke: var(--paper); stroke-width: 1.3; stroke-linejoin: round; paint-order: stroke; }
 .peg { fill: #7a6a50; }
 .ground, clipPath path { transition: d var(--slide), fill 200ms; }
 .unit { pointer-events: none; transition: translate var(--slide); }
@@ -11,4 +11,4 @@
 .flesh { transition: opacity 200ms; }
 .taken .flesh { opacity: .13; transition: opacity 1s 300ms; }
 
-.hint { fill: #fff4; stroke: #fff; stroke-width: 1.4; stroke-linejoin: round; filter: drop-shadow(0 0 1px #0b5fd0) drop-shadow(0 0 1px #0b5fd0); pointer-events: none; }
+.hint { fill: none; stroke: #1683ff; stroke-width: 1.6; stroke-linejoin: round; filter: drop-shadow(0 0 .8px #fff); pointer-events: none; }

@@ -34,7 +34,7 @@ view Tools() {
     if game.shows_hint {
       {words.hint(game.stranding, game.best_division)}
     } else {
-      "Drag a rope to slide it, or one of its ends to slant it."
+      {words.advice(game.stranding.whale, game.marks.stars(game.score))}
     }
   </p>
 

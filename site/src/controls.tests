@@ -97,3 +97,12 @@ test "the hint outlines the best leftover, and doesn't spoil the next whale" {
   tab.press("h")
   expect tab.count(css(".hint")) == 1
 }
+
+test "the first whale teaches sliding, then slanting" {
+  tab = open_tab("/")
+  expect tab.has_text(css(".advice"), "Drag the rope until") and tab.count(css(".beckoning")) == 1
+  lay(tab, [(10, 10)])
+  expect tab.has_text(css(".advice"), "Now drag just one end") and tab.count(css(".beckoning")) == 0
+  lay(tab, [(16, 9)])
+  expect tab.has_text(css(".advice"), "Nothing can beat that.")
+}

@@ -10,7 +10,9 @@ pub view Gauge() {
     <div class="score">
       <output aria-label="Left for you">"{game.score}"</output>
       <div>
-        <b>"left for you"</b>
+        <b>
+          if game.phase == :reviewing { "was possible" } else { "left for you" }
+        </b>
         <div class="haul">
           for good in Good.all {
             <span>"{@leftover.amount(good)}"<GoodIcon good={good}/></span>

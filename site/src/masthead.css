@@ -16,6 +16,7 @@ button:hover { background: #ffffff21; }
 @media (max-width: 600px) {
   .masthead { padding: .45rem .5rem; column-gap: .5rem; }
   h1 { font-size: 1.25rem; }
+  button { width: 2.25rem; padding: 0; gap: 0; }
   .progress li { padding: .25rem .2rem; }
   .tally, .progress li > span:first-child { position: absolute; clip-path: inset(50%); width: 1px; overflow: hidden; }
 }

@@ -10,6 +10,13 @@
 .handle:hover .wood, .held .wood { fill: #2f6f8a; }
 .handle:focus-visible .halo { stroke: #1668c7; stroke-width: 1.1; fill: #fff8; }
 
+.beckoning .halo { fill: #fff; animation: beckon 1.8s ease-out infinite; }
+
+@keyframes beckon {
+  from { transform: scale(.4); }
+  to { transform: scale(1.5); fill-opacity: 0; }
+}
+
 @media (max-width: 600px) {
   .handle-top, .handle-bottom { scale: 1.35; }
 }

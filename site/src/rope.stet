@@ -6,7 +6,9 @@ import ./layout { bottom_y, peg_gap }
 import ./rules/cuts { Cut, beach_width }
 
 pub view Rope(index: Int, cut: Cut) {
-  <g class="rope" class.held={game.held?.index == index}>
+  live is_untouched = game.stranding.whale == :beluga and not game.can_undo and game.held is none
+
+  <g class="rope" class.held={game.held?.index == index} class.beckoning={@is_untouched}>
     <path class="gap" d={layout.cut_path(cut)}/>
     <path class="cord" d={layout.cut_path(cut)}/>
     if game.phase == :cutting {

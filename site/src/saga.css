@@ -15,7 +15,7 @@
 form { max-width: none; padding-top: .8rem; border-top: 1px solid var(--rule); }
 form p { font-size: .85rem; color: var(--faint-ink); }
 input { width: 5rem; }
-form :is(input, button) { height: 2.25rem; margin: 0; }
+form :is(input, button) { align-self: center; height: 2.25rem; margin: 0; }
 
 @media (max-width: 600px) {
   .keepsake { display: none; }
