@@ -56,10 +56,10 @@ pub fn taking(stranding: Stranding, division: Division, turn: Int) -> Text {
 
 // The first whale teaches the game, a step for each star.
 pub table advice(whale: Whale, stars: Int) -> Str {
-  _ | 3 => "Nothing can beat that. Make the cut!"
+  _       | 3 => "Nothing can beat that. Make the cut!"
   :beluga | 0 => "Drag the rope until your neighbor prefers the piece that you don't want."
   :beluga | _ => "Now drag just one end of the rope. A slanted cut can win you more."
-  _ | _ => "Drag a rope to slide it, or one of its ends to slant it."
+  _       | _ => "Drag a rope to slide it, or one of its ends to slant it."
 }
 
 // Who gets each portion of the best division, from head to tail.

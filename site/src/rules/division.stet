@@ -20,7 +20,8 @@ pub type Division {
 }
   claim @picks.size == @pickers.size and @portions.size == @pickers.size + 1
   claim every turn, pick in @picks { is_favorite(pick, @portions, @picks[..turn], @pickers[turn]) }
-  claim 0 <= @leftover < @portions.size and not @picks.has(@leftover)
+  claim 0 <= @leftover < @portions.size
+  claim every portion in 0..@portions.size { @picks.has(portion) == (portion != @leftover) }
 
 pub fn Division.new(portions: [Goods], pickers: [Tastes]) -> Division {
   require portions.size == pickers.size + 1

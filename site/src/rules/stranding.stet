@@ -26,6 +26,10 @@ pub fn Stranding.divide(self, cuts: Cuts) -> Division {
 
 // What the leftover is worth to the cutter.
 pub fn Stranding.score(self, division: Division) -> Int {
+  claim any untaken, goods in division.portions {
+    not division.picks.has(untaken) and result == @need.tastes.worth(goods)
+  }
+
   @need.tastes.worth(division.portions[division.leftover])
 }
 

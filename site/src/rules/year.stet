@@ -60,6 +60,8 @@ pub fn Year.new(number: YearNumber) -> Year {
 }
 
 pub fn Year.stranding(self) -> Stranding {
+  claim result.whale == @whale and every turn, neighbor in result.queue { neighbor == @queue[turn] }
+
   Stranding { whale: @whale, need: @needs[Int(@whale)], queue: @queue[..@whale.neighbors] }
 }
 
