@@ -1,5 +1,5 @@
 import test_tabs { BrowserTab, css, open_blank_tab, open_tab }
-import ./playing { lay, pegs, tokens_in }
+import ./playing { lay, open_at, pegs, tokens_in }
 
 with test_tabs
 
@@ -84,4 +84,33 @@ test "a touch that the browser takes over changes nothing, and the next one work
   }
 
   expect pegs(tab) == [(18, 12)]
+}
+
+test "a second finger neither moves the cut nor ends the drag" {
+  tab = open_blank_tab()
+  tab.add_touch_screen()
+  tab.visit("/")
+  tab.finger_down(css(".beach"), 120.0, 0.0)
+  tab.finger_move(css(".beach"), 150.0, 0.0)
+  tab.finger_down(css(".beach"), 120.0, 90.0, finger: 2)
+  tab.finger_move(css(".beach"), 110.0, 90.0, finger: 2)
+  tab.finger_up(finger: 2)
+  expect pegs(tab) == [(15, 12)] and tab.is_disabled("Undo")
+}
+
+test "a cut that was pushed aside comes back if the drag does" {
+  tab = open_at(:narwhal)
+  drag_from(tab, 8.0, 0.0, 20.0)
+  expect pegs(tab) == [(20, 8), (21, 16)]
+  point(tab, 10.0, 0.0)
+  tab.pointer_up()
+  expect pegs(tab) == [(10, 8), (16, 16)]
+}
+
+test "units are drawn at their places on the map" {
+  tab = open_tab("/")
+
+  // The beluga's map starts at column 5 of row 3, and ends at column 12 of row 7.
+  expect tab.attribute(css(".unit:first-child"), "style")?.contains("translate: 55px 30px") == true
+  expect tab.attribute(css(".unit:last-child"), "style")?.contains("translate: 125px 70px") == true
 }

@@ -1,5 +1,5 @@
 import test_tabs { css, open_tab, role, wait }
-import ./playing { cut, lay, pegs, tokens_in }
+import ./playing { cut, lay, open_at, pegs, tokens_in }
 
 with test_tabs
 
@@ -105,4 +105,22 @@ test "the first whale teaches sliding, then slanting" {
   expect tab.has_text(css(".advice"), "Now drag just one end") and tab.count(css(".beckoning")) == 0
   lay(tab, [(16, 9)])
   expect tab.has_text(css(".advice"), "Nothing can beat that.")
+}
+
+test "a neighbor's words show whether they were slighted" {
+  tab = open_at(:narwhal)
+  lay(tab, [(3, 3), (7, 7)])
+  tab.click("Cut, and let them choose")
+  tab.click("Cut anyway")
+  expect tab.texts(css(".speech")) == ["Gunnhild takes C. “That will feed all nine of us.”"]
+  wait(2s)
+  expect tab.texts(css(".speech")) == ["Ketil takes B. “I'll sit in the dark and think of you.”"]
+}
+
+test "a slight in the best cuts isn't said to change the queue" {
+  tab = open_at(:right)
+  cut(tab, [(1, 1), (2, 2), (3, 3)])
+  expect tab.count(css(".slight")) == 2
+  tab.click("See the best cuts")
+  expect tab.count(css(".cloud")) > 0 and tab.count(css(".slight")) == 0
 }

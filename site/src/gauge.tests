@@ -20,3 +20,12 @@ test "the gauge follows the leftover, and lights a star at each mark" {
   lay(tab, [(16, 9)])
   expect tab.texts(css("output")) == ["143"] and tab.count(css(".gauge .lit")) == 3
 }
+
+test "each stretch of the bar fills from one mark to the next" {
+  tab = open_tab("/")
+  lay(tab, [(10, 10)])
+
+  // 106 is 15 of the 26 points from a fair share to a shrewd one.
+  expect [1, 2, 3].map(n => tab.attribute(css(".marks li:nth-child({n}) .fill"), "style") else "")
+    == ["width: 100%;", "width: 57%;", "width: 0%;"]
+}

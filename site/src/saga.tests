@@ -51,6 +51,7 @@ test "a year that's half played isn't given up without asking" {
   tab.click("Begin that year")
   tab.click("Cancel")
   expect column(tab, 2) == ["122"]
+  expect tab.is_visible("You kept 122 of a possible 143, and won 2 of 3 stars.")
   tab.click("Begin that year")
   tab.click("Give it up")
   expect tab.is_visible("Year 1066 · 0 kept") and not tab.is_visible(css("dialog"))

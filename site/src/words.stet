@@ -88,6 +88,10 @@ pub table byname(stars: Int) -> Str {
   else    => "Loki's Own Knife"
 }
 
+// A star at every whale is enough to be called even-handed, and only all 21 earn the last name.
+expect [6, 7, 20, 21].map(stars => "{byname(stars)}")
+  == ["the Open-Handed", "the Even-Handed", "the Deep-Minded", "Loki's Own Knife"]
+
 pub fn summary(year: Year) -> Text {
   stars = "{year.stars()} of {3 * year.log.size} stars"
   "You kept {year.total()} of a possible {year.possible()}, and won {stars}."
