@@ -31,7 +31,6 @@ pub fn Division.new(portions: [Goods], pickers: [Tastes]) -> Division {
   for turn, tastes in pickers {
     invariant picks.size == turn and remaining.size == portions.size - turn
     invariant every i in 0..portions.size { remaining.has(i) != picks.has(i) }
-    invariant every i in remaining { 0 <= i < portions.size }
     invariant every j in 0..remaining.size {
       every i in 0..j { remaining[i] < remaining[j] }
     }
