@@ -7,7 +7,7 @@ import ./cuts { Cut, Cuts, head_end, tail_end }
 import ./frontier { Frontier }
 import ./goods { Goods, Tastes }
 import ./stranding { Stranding }
-import ./survey { Span, Survey, all_spans, starts_before }
+import ./survey { Span, Survey, all_spans }
 
 pub fn best_cuts(stranding: Stranding) -> Cuts {
   survey = Survey(stranding.whale.units())
@@ -89,14 +89,14 @@ fn Attempt.share_out(
   frontiers: [Frontier],
   edit shares: List<Share>,
 ) -> Bool {
-  if group == 0 or end == head_end { return group == 0 and end == head_end }
+  if group == 0 { return true }
 
   for turn in 0..=@pickers.size {
     if not has(group, turn) { continue }
     others = without(group, turn)
-    for start in if others == 0 { [head_end] } else { starts_before(end) } {
+    for start in if others == 0 { [head_end] } else { frontiers[others].cuts_before(end) } {
       share = Share { turn, span: Span { from: start, to: end } }
-      if not frontiers[others].has(start) or not @is_content(turn, share.span) { continue }
+      if not @is_content(turn, share.span) { continue }
       if not shares.all(further => @would_be_picked(share, further)) { continue }
 
       shares.push(share)

@@ -3,6 +3,7 @@ import ./division { Division }
 import ./people { Need, Neighbor }
 import ./portions { split }
 import ./samples { cuts_at }
+import ./survey { starts_before }
 import ./whales { Whale }
 
 fn drawn_stranding(whale: Whale, seed: Int) -> Stranding {
@@ -83,4 +84,10 @@ test "with four neighbors, no move of one cut improves on the search" {
       expect stranding.score(stranding.divide(cuts.moved(index, cut))) <= best
     }
   }
+}
+
+test "a fair share of the first whale can always be had, whoever the neighbor is" {
+  stranding = Stranding { whale: :beluga, need: each(Need.all), queue: [each(Neighbor.all)] }
+  division = stranding.divide(best_cuts(stranding))
+  expect stranding.score(division) >= division.fair_share(stranding.need.tastes)
 }

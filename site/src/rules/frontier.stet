@@ -18,6 +18,16 @@ pub fn Frontier.nowhere() -> Frontier {
 
 pub fn Frontier.has(self, cut: Cut) -> Bool { cut.bottom >= @first_bottoms[cut.top] }
 
+// The cuts in the set that are on the beach, and nearer the head than `end`.
+pub fn Frontier.cuts_before(self, end: Cut) -> List<Cut> {
+  var cuts = List<Cut>()
+  for top in 1..end.top {
+    for bottom in max(@first_bottoms[top], 1)..end.bottom { cuts.push(Cut { top, bottom }) }
+  }
+
+  cuts
+}
+
 pub fn Frontier.add(edit self, cut: Cut) {
   for top in cut.top..past_the_end {
     if @first_bottoms[top] <= cut.bottom { return }

@@ -9,7 +9,7 @@ pub table Neighbor | title: Str | tastes: Tastes {
   ulf              | "Ulf"      | Tastes { meat: 3, blubber: 3, bone: 3 }
   sigrid           | "Sigrid"   | Tastes { meat: 4, blubber: 5, bone: 0 }
   orm              | "Orm"      | Tastes { meat: 0, blubber: 4, bone: 5 }
-  asa              | "Asa"      | Tastes { meat: 4, blubber: 1, bone: 4 }
+  asa              | "Asa"      | Tastes { meat: 5, blubber: 0, bone: 4 }
   hrafn            | "Hrafn"    | Tastes { meat: 5, blubber: 3, bone: 1 }
 }
 
