@@ -19,8 +19,9 @@
 body { margin: 0; background: var(--parchment); color: var(--ink); }
 
 dialog { background: var(--paper); color: var(--ink); }
-dialog h2 { margin: 0; font: 700 1.5rem/1.15 var(--font-heading); }
+dialog h2 { font: 700 1.5rem/1.15 var(--font-heading); }
 dialog > header { display: flex; align-items: center; justify-content: space-between; gap: 1rem; }
+dialog > header h2 { margin: 0; }
 
 /* Each person keeps their colors on the beach and in the tables. */
 .who-you { --coat: var(--gold); --hair: #6b4423; }
