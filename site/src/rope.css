@@ -14,7 +14,7 @@
 
 @keyframes beckon {
   from { transform: scale(.4); }
-  to { transform: scale(1.5); fill-opacity: 0; }
+  to { transform: scale(1.5); opacity: 0; }
 }
 
 @media (max-width: 600px) {
