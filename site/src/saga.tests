@@ -57,6 +57,19 @@ test "a year that's half played isn't given up without asking" {
   expect tab.is_visible("Year 1066 · 0 kept") and not tab.is_visible(css("dialog"))
 }
 
+test "a year that's begun deals its own neighbors and needs, and keeps them over a reload" {
+  tab = open_tab("/")
+  tab.click("Year 1000 · 0 kept")
+  tab.type("Year", "1066")
+  tab.click("Begin that year")
+  expect tab.texts(css(".who b")) == ["Ketil", "You"] and tab.has_text(css(".story"), "a sledge")
+  cut(tab, [])
+  tab.reload()
+  tab.click("Next whale")
+  expect tab.texts(css(".who b")) == ["Ketil", "Orm", "You"]
+  expect tab.has_text(css(".story"), "Your roof needs rafters")
+}
+
 test "only a year of the Commonwealth can be begun" {
   tab = open_tab("/")
   tab.click("Year 1000 · 0 kept")

@@ -1,3 +1,4 @@
+import crc
 import ./samples { cuts_at }
 
 fn at_the_narwhal() -> Year {
@@ -15,6 +16,27 @@ test "the first year starts with Gunnhild and a beluga" {
 test "a year is the same each time, and differs from the next" {
   expect Year(1066) == Year(1066)
   expect Year(1066).queue != Year(1067).queue and Year(1066).needs != Year(1067).needs
+}
+
+fn deal_of(number: YearNumber) -> Text {
+  year = Year(number)
+  "{year.queue.map(it => "{it.name}").join(" ")}: {year.needs.map(it => "{it.name}").join(" ")}"
+}
+
+// People compare their scores by the year's number, so a deal must never change.
+test deal_of {
+  930  => "hrafn sigrid thora ketil: boat roof larder debt sledge feast lamps"
+  999  => "asa ulf orm hrafn: debt sledge larder lamps boat feast roof"
+  1000 => "gunnhild ketil thora ulf: lamps larder roof feast boat sledge debt"
+  1001 => "hrafn orm asa gunnhild: boat lamps larder feast roof sledge debt"
+  1066 => "ketil orm hrafn thora: sledge roof larder feast boat lamps debt"
+  1262 => "thora ketil orm gunnhild: lamps debt roof sledge feast larder boat"
+}
+
+test "all 333 years deal what they always have, and no two deal the same" {
+  deals = List.filled_by(333, i => deal_of(930 + i))
+  expect crc.crc32(0, deals.join("\n")) == 4_126_497_362
+  expect Set.of(deals).size == 333
 }
 
 test "a newcomer joins the back of the queue" {
