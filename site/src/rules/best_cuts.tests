@@ -74,6 +74,17 @@ test "with three neighbors, the search does as well as trying everything" {
   expect best_score(stranding) == best_of_every_way(stranding)
 }
 
+// These are what `best_of_every_way` gives, which takes it nearly a minute for each.
+test "with four neighbors, the search finds the scores that trying everything did" {
+  set_time_limit(120s)
+  (stranding, best) = each(
+    (Stranding { whale: :sperm, need: :sledge, queue: [:gunnhild, :thora, :ketil, :ulf] }, 77),
+    (Stranding { whale: :blue, need: :debt, queue: [:gunnhild, :thora, :ketil, :ulf] }, 60),
+    (Stranding { whale: :sperm, need: :boat, queue: [:ketil, :thora, :gunnhild, :ulf] }, 80),
+  )
+  expect best_score(stranding) == best
+}
+
 test "with four neighbors, no move of one cut improves on the search" {
   set_time_limit(120s)
   stranding = drawn_stranding(each(Whale.sperm, Whale.blue), each(0..3))
