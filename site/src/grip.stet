@@ -39,6 +39,26 @@ pub fn pegs_in(distance: F64) -> Int { (distance / F64(peg_gap)).round().to_int_
 
 // The cuts after this grip has moved some pegs toward the tail, or back if that's negative.
 pub fn Grip.slid(self, cuts: Cuts, pegs: Int) -> Cuts {
+  require 0 <= @index < cuts.lines.size
+  claim result.lines.size == cuts.lines.size
+  spec top_shift = result.lines[@index].top - cuts.lines[@index].top
+  spec bottom_shift = result.lines[@index].bottom - cuts.lines[@index].bottom
+
+  // Holding one end moves no cut's other end, and holding the middle keeps the slant.
+  claim match @part {
+    :top => every i, cut in cuts.lines { result.lines[i].bottom == cut.bottom }
+    :middle => top_shift == bottom_shift
+    :bottom => every i, cut in cuts.lines { result.lines[i].top == cut.top }
+  }
+
+  // What's held follows the hand, and only falls short if it's against the end of its reach.
+  spec shift = if @part == :bottom { bottom_shift } else { top_shift }
+  spec limit = if pegs < 0 { cuts.reach(@index).0 } else { cuts.reach(@index).1 }
+  claim min(pegs, 0) <= shift <= max(pegs, 0)
+  claim shift == pegs
+    or (@part != :bottom and result.lines[@index].top == limit)
+    or (@part != :top and result.lines[@index].bottom == limit)
+
   cut = cuts.lines[@index]
   (first, last) = cuts.reach(@index)
 

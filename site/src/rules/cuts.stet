@@ -31,6 +31,10 @@ pub Cuts is Json
 
 // Returns none unless the lines are on the beach, in order and apart.
 pub fn Cuts.of(lines: [Cut]) -> Cuts? {
+  claim every cuts: Cuts {
+    if cuts.lines == lines { result is not none }
+  }
+
   claim if result is some(cuts) { cuts.lines == lines }
 
   if not 1 <= lines.size <= most_cuts { return none }
@@ -60,6 +64,26 @@ pub fn Cuts.reach(self, index: Int) -> (Int, Int) { (index + 1, beach_width - @l
 pub fn Cuts.moved(self, index: Int, wanted: Cut) -> Cuts {
   require 0 <= index < @lines.size
   claim result.lines.size == @lines.size
+
+  // Each end goes where it's wanted, or else stops with one peg left for each cut beyond it.
+  claim result.lines[index].top == wanted.top.clamp(1 + index, beach_width - @lines.size + index)
+  claim result.lines[index].bottom
+    == wanted.bottom.clamp(1 + index, beach_width - @lines.size + index)
+
+  // Any other end stays where it was, unless the next cut toward the mover has reached it. Then it
+  // gives way by no more than it has to.
+  claim every i in 0..index {
+    result.lines[i].top == min(@lines[i].top, result.lines[i + 1].top - 1)
+      and result.lines[i].bottom == min(@lines[i].bottom, result.lines[i + 1].bottom - 1)
+  }
+
+  claim every i in (index + 1)..@lines.size {
+    result.lines[i].top == max(@lines[i].top, result.lines[i - 1].top + 1)
+      and result.lines[i].bottom == max(@lines[i].bottom, result.lines[i - 1].bottom + 1)
+  }
+
+  // Touching a cut without moving it disturbs nothing.
+  claim if wanted == @lines[index] { result == self }
 
   (first, last) = @reach(index)
   top = wanted.top.clamp(first, last)
