@@ -36,10 +36,16 @@ pub type Year {
   claim every neighbor in @queue { @queue.count(it => it == neighbor) <= 1 }
   claim @cuts.lines.size == @whale.neighbors
   claim Int(@whale) <= @log.size <= Int(@whale) + 1
+  // No move changes the year's number or its needs, or rewrites a whale that has been divided.
+  claim every method {
+    @number == old @number and @needs == old @needs and @log.starts_with(old @log)
+  }
 
 pub Year is Json
 
 pub fn Year.new(number: YearNumber) -> Year {
+  claim result.number == number and result.whale == :beluga and result.log.is_empty()
+
   var neighbors = Neighbor.all.list(), needs = Need.all.list()
 
   // The first year keeps the order of the tables, which starts with the plainest tastes.
@@ -61,6 +67,7 @@ pub fn Year.new(number: YearNumber) -> Year {
 
 pub fn Year.stranding(self) -> Stranding {
   claim result.whale == @whale and every turn, neighbor in result.queue { neighbor == @queue[turn] }
+  claim result.need == @needs[Int(@whale)]
 
   Stranding { whale: @whale, need: @needs[Int(@whale)], queue: @queue[..@whale.neighbors] }
 }
@@ -76,6 +83,7 @@ pub fn Year.stars(self) -> Int { @log.sum(entry => entry.stars()) }
 pub fn Year.set_cuts(edit self, cuts: Cuts) {
   // Cutting changes nobody's tastes, nor their place in the queue, nor any earlier score.
   claim @stranding() == old @stranding() and @log == old @log
+  claim @whale == old @whale and @queue == old @queue
   claim @cuts
     == if old @is_divided() or cuts.lines.size != @whale.neighbors { old @cuts } else { cuts }
 
@@ -86,6 +94,7 @@ pub fn Year.set_cuts(edit self, cuts: Cuts) {
 pub fn Year.divide(edit self, best: u16) {
   // They pick by the same tastes that the cutter saw, from the same cuts.
   claim @stranding() == old @stranding() and @cuts == old @cuts and @is_divided()
+  claim @whale == old @whale and @queue == old @queue
   claim if old @is_divided() {
     @log == old @log
   } else {
@@ -126,6 +135,8 @@ pub fn Year.advance(edit self) {
     Int(@whale) == Int(old @whale) + 1
       and @queue == old @next_queue()
       and @whale.neighbors >= old @whale.neighbors
+      and @cuts == Cuts.evenly(@whale.neighbors)
+      and not @is_divided()
   } else {
     identical(self, old self)
   }
