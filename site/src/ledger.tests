@@ -1,5 +1,5 @@
 import test_tabs { css, open_tab }
-import ./playing { lay, open_at, tokens_in }
+import ./playing { cut, lay, open_at, tokens_in }
 import ./rules/whales { Whale }
 
 with test_tabs
@@ -51,4 +51,31 @@ test "those who are slighted together keep their order, and the last whale has n
   expect notes.size == 2
   expect notes[0].starts_with("Thora") and notes[0].ends_with(first)
   expect notes[1].starts_with("Ulf") and notes[1].ends_with(second)
+}
+
+test "the slighted pick when they were told to, and a newcomer stays behind them" {
+  (whale, cuts, promised, queue) = each(
+    (
+      Whale.humpback,
+      [(1, 1), (2, 2), (3, 3)].list(),
+      "Ketil first, Thora second",
+      "Ketil Thora Gunnhild Ulf You",
+    ),
+    (
+      Whale.sperm,
+      [(1, 1), (2, 2), (3, 3), (4, 4)].list(),
+      "Ketil first, Thora second, Ulf third",
+      "Ketil Thora Ulf Gunnhild You",
+    ),
+  )
+  tab = open_at(whale)
+  cut(tab, cuts)
+  notes = tab.texts(css(".slight")).map(note => {
+    said = note.split(' ').list()
+    "{said[0]} {said[said.size - 3]}"
+  })
+
+  expect notes.join(", ") == promised
+  tab.click("Next whale")
+  expect tab.texts(css(".who b")).join(" ") == queue
 }

@@ -5,7 +5,6 @@ import ./rules/people { Need, Neighbor }
 import ./rules/whales { Whale }
 import ./rules/year { Year }
 import ./rules/division { Division }
-import ./rules/queue { slighted_first }
 import ./rules/stranding { Stranding }
 
 // The player is the one person who isn't a neighbor.
@@ -132,16 +131,13 @@ pub fn ties(stranding: Stranding, division: Division) -> List<Text> {
 
 // A sentence for each neighbor who gets too little, with what comes of it.
 pub fn slights(stranding: Stranding, division: Division) -> List<Text> {
-  next_queue = slighted_first(stranding.queue, stranding.slighted(division))
   var sentences = List<Text>()
   for turn, neighbor in stranding.queue {
     if not division.is_slighted(turn) { continue }
     share = "{division.worth_taken(turn)} of a fair {division.fair_share(neighbor.tastes)}"
-    next_turn = next_queue.find(neighbor) else panic("nobody leaves the queue")
-    outcome = if stranding.whale.next() is none {
-      "won't forget it"
-    } else {
-      "will pick {ordinals[next_turn]} next time"
+    outcome = match stranding.next_turn(division, turn) {
+      some(next) => "will pick {ordinals[next]} next time"
+      none => "won't forget it"
     }
 
     sentences.push("{neighbor.title} is slighted, with {share}, and {outcome}.")

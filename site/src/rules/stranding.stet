@@ -5,11 +5,19 @@ import ./division { Division }
 import ./goods { Good, Tastes }
 import ./people { Need, Neighbor }
 import ./portions { split }
+import ./queue { slighted_first }
 import ./whales { Whale }
 
 // `queue` has the neighbors in the order in which they pick.
 pub data Stranding is Json { whale: Whale, need: Need, queue: List<Neighbor> }
   where queue.size == whale.neighbors
+
+// A year only makes such strandings.
+pub spec fn Stranding.has_nobody_twice(self) -> Bool {
+  every later in 0..@queue.size {
+    every earlier in 0..later { @queue[earlier] != @queue[later] }
+  }
+}
 
 pub fn Stranding.pickers(self) -> List<Tastes> { @queue.map(neighbor => neighbor.tastes) }
 
@@ -46,4 +54,37 @@ pub fn Stranding.slighted(self, division: Division) -> List<Neighbor> {
   }
 
   slighted
+}
+
+// The order in which these same neighbors pick at the next whale.
+pub fn Stranding.next_queue(self, division: Division) -> List<Neighbor> {
+  require division.picks.size == @queue.size
+  spec slighted = @slighted(division)
+  claim is_permutation(result, @queue)
+
+  // The slighted move to the front. They keep their order, and so do the rest.
+  claim result == @queue.filter(it => slighted.has(it)) + @queue.filter(it => not slighted.has(it))
+
+  // Anyone who is slighted picks strictly earlier.
+  claim every turn, neighbor in @queue {
+    if @has_nobody_twice() and division.is_slighted(turn) { result[..turn].has(neighbor) }
+  }
+
+  claim if every turn in 0..@queue.size { not division.is_slighted(turn) } { result == @queue }
+
+  slighted_first(@queue, @slighted(division))
+}
+
+// When the neighbor who has this turn will pick next time. It's none at the year's last whale.
+pub fn Stranding.next_turn(self, division: Division, turn: Int) -> Int? {
+  require division.picks.size == @queue.size, 0 <= turn < @queue.size
+  claim (result is none) == (@whale == :blue)
+  claim if result is some(next) {
+    0 <= next < @queue.size
+      and @next_queue(division)[next] == @queue[turn]
+      and if @has_nobody_twice() and division.is_slighted(turn) { next < turn }
+  }
+
+  if @whale.next() is none { return none }
+  @next_queue(division).find(@queue[turn]) else panic("nobody leaves the queue")
 }

@@ -5,7 +5,6 @@ import ./cuts { Cuts, most_cuts }
 import ./division { Division }
 import ./marks { Marks }
 import ./people { Need, Neighbor }
-import ./queue { slighted_first }
 import ./stranding { Stranding }
 import ./whales { Whale }
 
@@ -68,6 +67,7 @@ pub fn Year.new(number: YearNumber) -> Year {
 pub fn Year.stranding(self) -> Stranding {
   claim result.whale == @whale and every turn, neighbor in result.queue { neighbor == @queue[turn] }
   claim result.need == @needs[Int(@whale)]
+  claim result.has_nobody_twice()
 
   Stranding { whale: @whale, need: @needs[Int(@whale)], queue: @queue[..@whale.neighbors] }
 }
@@ -119,13 +119,10 @@ pub fn Year.next_queue(self) -> List<Neighbor> {
     result == @queue
   }
 
-  slighted = @stranding().slighted(@division())
+  // Those who haven't come yet stay at the back, in the order that they had.
+  claim result == @stranding().next_queue(@division()) + @queue[@whale.neighbors..]
 
-  // The first in line is never slighted, and isn't in the queue a second time.
-  prove @queue == [@queue[0], @queue[1], @queue[2], @queue[3]]
-  prove every turn in 1..most_cuts { @queue[turn] != @queue[0] }
-  prove not slighted.has(@queue[0])
-  slighted_first(@queue, slighted)
+  @stranding().next_queue(@division()) + @queue[@whale.neighbors..]
 }
 
 // Goes on to the next whale, if there is one and this one has been divided.
@@ -139,6 +136,13 @@ pub fn Year.advance(edit self) {
       and not @is_divided()
   } else {
     identical(self, old self)
+  }
+
+  // Everyone gets the turn that they were told they would.
+  claim every turn, neighbor in old @stranding().queue {
+    if old @is_divided() and old @stranding().next_turn(old @division(), turn) is some(promised) {
+      @stranding().queue.get(promised) == neighbor
+    }
   }
 
   if not @is_divided() { return }
