@@ -4,8 +4,9 @@ import extra/undo
 import ./grip { Grip }
 import ./rules/best_cuts { best_cuts }
 import ./rules/cuts { Cuts }
+import ./rules/deal { YearNumber, first_year }
 import ./rules/marks { Marks }
-import ./rules/year { Year, YearNumber, first_year }
+import ./rules/year { Year }
 
 // While `reviewing`, the whale has been divided, and the best cuts are shown in place of the
 // player's.

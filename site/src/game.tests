@@ -1,5 +1,5 @@
 import test_tabs { css, open_blank_tab, open_tab, wait }
-import ./playing { cut, lay, pegs }
+import ./playing { cut, lay, open_at, pegs }
 
 with test_tabs
 
@@ -61,6 +61,21 @@ test "a saved game that breaks the rules is set aside" {
   tab.store(:local, "year", text.replace(good, bad))
   tab.reload()
   expect tab.texts(css("h2")) == ["Beluga"] and pegs(tab) == [(12, 12)]
+}
+
+test "a saved game whose record doesn't fit its whales is set aside" {
+  tab = open_at(:sperm)
+  text = tab.stored(:local, "year") else panic("the year was saved")
+  (good, bad) = each(
+    (`"orca"`, `"narwhal"`),
+    (`["gunnhild","ketil"]`, `["ulf","ulf"]`),
+    // These cuts would have left 46, beside a best of 0.
+    (`[{"top":23,"bottom":23}]`, `[{"top":12,"bottom":12}]`),
+  )
+  expect text.contains(good) and tab.texts(css("h2")) == ["Sperm whale"]
+  tab.store(:local, "year", text.replace(good, bad))
+  tab.reload()
+  expect tab.texts(css("h2")) == ["Beluga"] and tab.count(css(".progress .lit")) == 0
 }
 
 test "the game goes on when nothing can be saved" {

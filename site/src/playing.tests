@@ -1,9 +1,10 @@
 // Steps and readings that the page tests share.
 import json
 import test_tabs { BrowserTab, css, open_blank_tab, wait }
+import ./rules/deal { first_year }
 import ./rules/samples { cuts_at }
 import ./rules/whales { Whale }
-import ./rules/year { Year, first_year }
+import ./rules/year { Year }
 
 // Opens the first year at this whale. The cutter has kept an empty strip of sand at each one so
 // far, which slights nobody, and so the queue is as it began.

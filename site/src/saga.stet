@@ -8,7 +8,8 @@ import ./art/carcass { Carcass }
 import ./game
 import ./gauge { Stars }
 import ./layout
-import ./rules/year { Entry, YearNumber, first_year }
+import ./rules/deal { YearNumber, first_year }
+import ./rules/year { Entry }
 import ./words
 
 pub var is_open = false

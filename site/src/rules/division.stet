@@ -1,5 +1,13 @@
 // How the neighbors choose among the portions, what they leave, and who is slighted.
+import ./cuts { most_cuts }
 import ./goods { Goods, Tastes }
+import ./portions { most_units }
+
+// Whether these could all have come off one beach, in which case no sum of their worths overflows.
+fn fit_a_beach(portions: [Goods]) -> Bool {
+  portions.size <= most_cuts + 1
+    and portions.all(it => max(it.meat, max(it.blubber, it.bone)) <= most_units)
+}
 
 // Whether `pick` is what someone must take: it's still there, and every other portion that's still
 // there is worth less to them, or is worth the same and is further from the head.
@@ -19,12 +27,13 @@ pub type Division {
   pub readonly leftover: Int,
 }
   claim @picks.size == @pickers.size and @portions.size == @pickers.size + 1
+  claim fit_a_beach(@portions)
   claim every turn, pick in @picks { is_favorite(pick, @portions, @picks[..turn], @pickers[turn]) }
   claim 0 <= @leftover < @portions.size
   claim every portion in 0..@portions.size { @picks.has(portion) == (portion != @leftover) }
 
 pub fn Division.new(portions: [Goods], pickers: [Tastes]) -> Division {
-  require portions.size == pickers.size + 1
+  require portions.size == pickers.size + 1, fit_a_beach(portions)
   claim result.portions == portions and result.pickers == pickers
 
   var remaining = List.filled_by(portions.size, i => i), picks = List<Int>()
@@ -91,14 +100,17 @@ pub fn Division.tied_with(self, turn: Int) -> List<Int> {
 // An even share of the whole whale by these tastes, rounded up to a whole number.
 pub fn Division.fair_share(self, tastes: Tastes) -> Int {
   spec whole = @portions.sum(portion => tastes.worth(portion))
+  claim never panics
   claim (result - 1) * @portions.size < whole <= result * @portions.size
 
+  prove every portion in @portions { 0 <= tastes.worth(portion) <= 27 * most_units }
   @portions.sum(portion => tastes.worth(portion)).ceil_div(@portions.size)
 }
 
 pub fn Division.is_slighted(self, turn: Int) -> Bool {
   require 0 <= turn < @picks.size
   spec whole = @portions.sum(portion => @pickers[turn].worth(portion))
+  claim never panics
   claim result == (@worth_taken(turn) * @portions.size < whole)
 
   // Whoever had first pick can't be slighted, so there's always someone to move ahead of.

@@ -5,6 +5,9 @@ import ./goods { Good, Goods }
 pub type Column = Int where 0 <= it < beach_width
 pub type Row = Int where 0 < it < beach_depth
 
+// A beach has room for no more than this.
+pub const most_units = beach_width * beach_depth
+
 // A unit's center is halfway between pegs `column` and `column + 1`, and `row` below the top pegs.
 pub data Unit { good: Good, column: Column, row: Row }
 
@@ -21,6 +24,7 @@ pub fn Unit.is_past(self, cut: Cut) -> Bool { @distance_past(cut) > 0 }
 
 // Which portion the unit is in, counting from 0 at the head.
 pub fn Unit.portion(self, cuts: Cuts) -> Size {
+  claim never panics
   claim result <= cuts.lines.size
 
   // It's to the right of every cut before its portion, and to the left of all the rest.
@@ -31,6 +35,8 @@ pub fn Unit.portion(self, cuts: Cuts) -> Size {
 
 // The goods in each portion, from head to tail.
 pub fn split(units: [Unit], cuts: Cuts) -> List<Goods> {
+  require units.size <= most_units
+  claim never panics
   claim result.size == cuts.lines.size + 1
 
   // Each portion holds just the units that lie in it.
@@ -46,6 +52,12 @@ pub fn split(units: [Unit], cuts: Cuts) -> List<Goods> {
   }
 
   var portions = List.filled(cuts.lines.size + 1, Goods {})
-  for unit in units { portions[unit.portion(cuts)].add_one(unit.good) }
+  for at, unit in units {
+    invariant portions.size == cuts.lines.size + 1
+    invariant every it in portions { it.meat <= at and it.blubber <= at and it.bone <= at }
+
+    portions[unit.portion(cuts)].add_one(unit.good)
+  }
+
   portions
 }

@@ -1,7 +1,9 @@
 // The order of picking, and how it changes from one stranding to the next.
+import ./cuts { most_cuts }
 
 // Moves the slighted to the front. Among themselves they keep their order, and so do the rest.
 pub fn slighted_first<T: Equal + Copy>(queue: [T], slighted: [T]) -> List<T> {
+  require queue.size <= most_cuts
   claim is_permutation(result, queue)
   claim result == queue.filter(it => slighted.has(it)) + queue.filter(it => not slighted.has(it))
 
@@ -14,6 +16,7 @@ pub fn slighted_first<T: Equal + Copy>(queue: [T], slighted: [T]) -> List<T> {
 
   var front = List<T>(), back = List<T>()
   for at, person in queue {
+    invariant front.size + back.size == at
     invariant front == queue[..at].filter(it => slighted.has(it))
     invariant back == queue[..at].filter(it => not slighted.has(it))
     invariant if at > 0 and not slighted.has(queue[0]) {

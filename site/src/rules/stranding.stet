@@ -43,6 +43,7 @@ pub fn Stranding.score(self, division: Division) -> Int {
 
 pub fn Stranding.slighted(self, division: Division) -> List<Neighbor> {
   require division.picks.size == @queue.size
+  claim never panics
   claim every neighbor: Neighbor {
     result.has(neighbor)
       == any turn, queued in @queue { queued == neighbor and division.is_slighted(turn) }
@@ -50,6 +51,8 @@ pub fn Stranding.slighted(self, division: Division) -> List<Neighbor> {
 
   var slighted = List<Neighbor>()
   for turn, neighbor in @queue {
+    invariant slighted.size <= turn
+
     if division.is_slighted(turn) { slighted.push(neighbor) }
   }
 

@@ -2,7 +2,7 @@
 import json { Json }
 import ./cuts { CutCount }
 import ./goods { Good }
-import ./portions { Unit }
+import ./portions { Unit, most_units }
 
 // A bigger whale draws more neighbors, and there's a cut for each of them.
 pub table Whale | title: Str    | neighbors: CutCount {
@@ -19,9 +19,16 @@ pub Whale is Json
 
 pub fn Whale.next(self) -> Whale? { Whale.all.get(Int(self) + 1) }
 
-pub fn Whale.units(self) -> List<Unit> {
+pub fn Whale.units(self) -> [Unit] { units_by_whale[Int(self)] }
+
+type Units = List<Unit> where it.size <= most_units
+
+// The maps are read when the page is built, so one that doesn't fit the beach stops the build.
+const units_by_whale: List<Units> = Whale.all.map(read_map)
+
+fn read_map(whale: Whale) -> Units {
   var units = List<Unit>()
-  for line_number, line in map_of(self).lines() {
+  for line_number, line in map_of(whale).lines() {
     for column, mark in line.bytes {
       good = good_marked(mark) else continue
       units.push(Unit { good, column, row: first_row + line_number })

@@ -1,17 +1,12 @@
 // A year of seven strandings, which is one whole game. This is the value that the page saves.
 import json { Json }
-import random
 import ./cuts { Cuts, most_cuts }
+import ./deal { Deal, YearNumber }
 import ./division { Division }
 import ./marks { Marks }
 import ./people { Need, Neighbor }
 import ./stranding { Stranding }
 import ./whales { Whale }
-
-// The years of the Icelandic Commonwealth. The number decides the neighbors and the needs.
-pub type YearNumber = Int where 930 <= it <= 1262, "Choose a year from 930 to 1262."
-
-pub const first_year = 1000
 
 // A whale that has been divided. `best` is the most that any cuts would have left the cutter.
 pub data Entry is Json { stranding: Stranding, cuts: Cuts, best: u16 }
@@ -20,6 +15,15 @@ pub data Entry is Json { stranding: Stranding, cuts: Cuts, best: u16 }
 pub fn Entry.division(self) -> Division { @stranding.divide(@cuts) }
 pub fn Entry.score(self) -> Int { @stranding.score(@division()) }
 pub fn Entry.stars(self) -> Int { Marks(@stranding, @best).stars(@score()) }
+
+// The order in which this whale leaves all of the year's neighbors.
+fn Entry.queue_after(self, deal: Deal) -> List<Neighbor> {
+  claim never panics
+  claim terminates
+  claim result.size == most_cuts
+
+  @stranding.next_queue(@division()) + deal.queue[@stranding.queue.size..]
+}
 
 // `queue` has all of the year's neighbors. Those at the back only come for the bigger whales.
 pub type Year {
@@ -35,6 +39,28 @@ pub type Year {
   claim every neighbor in @queue { @queue.count(it => it == neighbor) <= 1 }
   claim @cuts.lines.size == @whale.neighbors
   claim Int(@whale) <= @log.size <= Int(@whale) + 1
+  // A saved year is tested against all of these as it's read, so it has to be one that could have
+  // been played. Its needs are those that its number deals.
+  claim @needs == Deal(@number).needs
+  // The record has each whale in its turn, with the need that was dealt for it.
+  claim every i, entry in @log {
+    Int(entry.stranding.whale) == i and entry.stranding.need == @needs[i]
+  }
+  // The queue began as it was dealt, and each whale has had the one that the whale before it left.
+  claim if @log.first() is some(entry) { entry.stranding.queue == [Deal(@number).queue[0]] }
+  claim every i in 1..@log.size {
+    @log[i].stranding.queue
+      == @log[i - 1].queue_after(Deal(@number))[..@log[i].stranding.queue.size]
+  }
+  claim if @whale == :beluga {
+    @queue == Deal(@number).queue
+  } else {
+    @queue == @log[Int(@whale) - 1].queue_after(Deal(@number))
+  }
+  // Nobody has kept more than was possible.
+  claim every entry in @log { entry.score() <= entry.best }
+  // A divided whale is shown with the cuts that were scored.
+  claim if @log.get(Int(@whale)) is some(entry) { entry.cuts == @cuts }
   // No move changes the year's number or its needs, or rewrites a whale that has been divided.
   claim every method {
     @number == old @number and @needs == old @needs and @log.starts_with(old @log)
@@ -45,23 +71,8 @@ pub Year is Json
 pub fn Year.new(number: YearNumber) -> Year {
   claim result.number == number and result.whale == :beluga and result.log.is_empty()
 
-  var neighbors = Neighbor.all.list(), needs = Need.all.list()
-
-  // The first year keeps the order of the tables, which starts with the plainest tastes.
-  if number != first_year {
-    var rng = random.new(number)
-    rng.shuffle(edit neighbors)
-    rng.shuffle(edit needs)
-  }
-
-  Year {
-    number,
-    needs,
-    queue: neighbors[..most_cuts],
-    whale: :beluga,
-    cuts: Cuts.evenly(1),
-    log: [],
-  }
+  Deal { queue, needs } = Deal(number)
+  Year { number, needs, queue, whale: :beluga, cuts: Cuts.evenly(1), log: [] }
 }
 
 pub fn Year.stranding(self) -> Stranding {
@@ -92,6 +103,8 @@ pub fn Year.set_cuts(edit self, cuts: Cuts) {
 
 // Lets the neighbors take their portions. A whale can only be divided once.
 pub fn Year.divide(edit self, best: u16) {
+  require @is_divided() or best >= @stranding().score(@division())
+
   // They pick by the same tastes that the cutter saw, from the same cuts.
   claim @stranding() == old @stranding() and @cuts == old @cuts and @is_divided()
   claim @whale == old @whale and @queue == old @queue
@@ -120,7 +133,8 @@ pub fn Year.next_queue(self) -> List<Neighbor> {
   }
 
   // Those who haven't come yet stay at the back, in the order that they had.
-  claim result == @stranding().next_queue(@division()) + @queue[@whale.neighbors..]
+  claim result[..@whale.neighbors] == @stranding().next_queue(@division())
+  claim result[@whale.neighbors..] == @queue[@whale.neighbors..]
 
   @stranding().next_queue(@division()) + @queue[@whale.neighbors..]
 }

@@ -1,9 +1,15 @@
 import crc
+import ./cuts { Cut }
+import ./deal { first_year }
+import ./portions { Column }
 import ./samples { cuts_at }
+
+// A best possible score that spares these tests the search.
+const out_of_reach: u16 = 999
 
 fn at_the_narwhal() -> Year {
   var year = Year(first_year)
-  year.divide(0)
+  year.divide(out_of_reach)
   year.advance()
   year
 }
@@ -46,7 +52,7 @@ test "a newcomer joins the back of the queue" {
 test "someone who was slighted picks first at the next whale" {
   var year = at_the_narwhal()
   year.set_cuts(cuts_at([(3, 3), (7, 7)]))
-  year.divide(0)
+  year.divide(out_of_reach)
   expect year.stranding().queue == [:gunnhild, :ketil]
   year.advance()
   expect year.stranding() == Stranding { whale: :orca, need: :roof, queue: [:ketil, :gunnhild] }
@@ -56,9 +62,9 @@ test "a whale can't be skipped, divided twice or cut once it's divided" {
   var year = Year(first_year)
   year.advance()
   expect year == Year(first_year)
-  year.divide(0)
+  year.divide(out_of_reach)
   year.set_cuts(cuts_at([(11, 11)]))
-  year.divide(0)
+  year.divide(out_of_reach)
   expect year.cuts == Cuts.evenly(1) and year.log.size == 1 and year.total() == 46
 }
 
@@ -66,10 +72,60 @@ test "every year ends after seven whales, and reads back as it was saved" (numbe
   var year = Year(number)
   for whale in Whale.all {
     expect year.whale == whale and not year.is_over()
-    year.divide(0)
+    year.divide(out_of_reach)
     year.advance()
   }
 
   expect year.is_over() and year.whale == :blue
   expect json.try_decode<Year>(json.encode(year)) == year
+}
+
+// A whole year with several slights, as the first release of the page saved it.
+const saved_year: Str = embed "year_1066.json"
+
+test "a year that the first release saved is still read, with the same scores" {
+  year = json.try_decode<Year>(saved_year) else panic("it was played by the rules")
+  expect year.is_over() and (year.total(), year.possible(), year.stars()) == (475, 668, 12)
+}
+
+test "a saved year is refused unless its record fits its deal and its cuts" {
+  (good, bad) = each(
+    // The narwhal twice, and no orca.
+    (`"orca"`, `"narwhal"`),
+    // Ketil twice in an old queue, a stranger in one, and a slight that was forgotten.
+    (`["ketil","orm"]`, `["ketil","ketil"]`),
+    (`["ketil"]`, `["ulf"]`),
+    (`["orm","ketil"]`, `["ketil","orm"]`),
+    // Another queue at the whale on the beach than the one that was left to it.
+    (`"orm","thora"],"whale"`, `"thora","orm"],"whale"`),
+    // A best below the score, by a long way and by one.
+    (`"best":86`, `"best":0`),
+    (`"best":121`, `"best":120`),
+    // A need that wasn't dealt for that whale, needs that this year doesn't deal, and another year.
+    (`"need":"roof"`, `"need":"debt"`),
+    (`"roof"`, `"debt"`),
+    ("1066", "1067"),
+    // Other cuts on the beach than those that were scored.
+    (`19}]},"log"`, `20}]},"log"`),
+  )
+  expect saved_year.contains(good)
+  expect json.try_decode<Year>(saved_year.replace(good, bad)) is none
+}
+
+type Move = slide(index: Int, top: Column, bottom: Column) | divide | advance | finish_whale
+
+test "whatever is played can be read back after every move" (
+  number: YearNumber,
+  moves: List<Move>,
+) {
+  var year = Year(number)
+  for move in moves {
+    if move is :slide(index, top, bottom) {
+      year.set_cuts(year.cuts.moved(index.floor_mod(year.cuts.lines.size), Cut { top, bottom }))
+    }
+
+    if move is :divide | :finish_whale { year.divide(u16(year.stranding().score(year.division()))) }
+    if move is :advance | :finish_whale { year.advance() }
+    expect json.try_decode<Year>(json.encode(year)) == year
+  }
 }
