@@ -77,7 +77,7 @@ fn Attempt.serve_last(self, turn: Int, others: Frontier, edit frontier: Frontier
 // A neighbor needs a portion that's worth at least as much to them as the leftover.
 fn Attempt.is_content(self, turn: Int, span: Span) -> Bool {
   tastes = @pickers.get(turn) else return @survey.goods_in(span) == @leftover
-  tastes.worth(@survey.goods_in(span)) >= tastes.worth(@leftover)
+  @survey.worth_of(span, tastes) >= tastes.worth(@leftover)
 }
 
 // Divides the whale before `end` among a group, working toward the head. If that can be done, it
@@ -111,7 +111,6 @@ fn Attempt.share_out(
 // Whether the one who picks first, of these two, would take their own share and not the other's.
 fn Attempt.would_be_picked(self, nearer: Share, further: Share) -> Bool {
   tastes = @pickers[min(nearer.turn, further.turn)]
-  takes_nearer =
-    tastes.worth(@survey.goods_in(nearer.span)) >= tastes.worth(@survey.goods_in(further.span))
+  takes_nearer = @survey.worth_of(nearer.span, tastes) >= @survey.worth_of(further.span, tastes)
   takes_nearer == (nearer.turn < further.turn)
 }

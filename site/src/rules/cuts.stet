@@ -18,6 +18,19 @@ pub const tail_end = Cut { top: beach_width, bottom: beach_width }
 // Whether this cut is nearer the head than the other one, all along its length.
 pub fn Cut.is_before(self, other: Cut) -> Bool { @top < other.top and @bottom < other.bottom }
 
+// Whether no part of this cut is further from the head than the other one.
+pub spec fn Cut.is_at_or_before(self, other: Cut) -> Bool {
+  @top <= other.top and @bottom <= other.bottom
+}
+
+// Whether it runs between two pegs, which may be those at the ends of the beach.
+pub spec fn Cut.is_on_beach(self) -> Bool {
+  head_end.is_at_or_before(self) and @is_at_or_before(tail_end)
+}
+
+// Whether a rope could lie here.
+pub spec fn Cut.is_inside(self) -> Bool { head_end.is_before(self) and @is_before(tail_end) }
+
 // The cuts, from head to tail. They never cross or touch, so n cuts always make n + 1 portions.
 pub type Cuts { pub readonly lines: List<Cut> }
   claim 1 <= @lines.size <= most_cuts

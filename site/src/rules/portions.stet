@@ -20,7 +20,17 @@ pub fn Unit.distance_past(self, cut: Cut) -> Int {
   (2 * @column + 1) * beach_depth - 2 * crossing
 }
 
-pub fn Unit.is_past(self, cut: Cut) -> Bool { @distance_past(cut) > 0 }
+// Whether the unit's center is on the tail's side of the line. This is the sign of a cross product,
+// of the line and the way from its top peg to the center, with distances along the beach doubled.
+pub spec fn Unit.lies_past(self, cut: Cut) -> Bool {
+  (2 * @column + 1 - 2 * cut.top) * beach_depth > 2 * (cut.bottom - cut.top) * @row
+}
+
+pub fn Unit.is_past(self, cut: Cut) -> Bool {
+  claim result == @lies_past(cut)
+
+  @distance_past(cut) > 0
+}
 
 // Which portion the unit is in, counting from 0 at the head.
 pub fn Unit.portion(self, cuts: Cuts) -> Size {
@@ -28,7 +38,7 @@ pub fn Unit.portion(self, cuts: Cuts) -> Size {
   claim result <= cuts.lines.size
 
   // It's to the right of every cut before its portion, and to the left of all the rest.
-  claim every i, cut in cuts.lines { @is_past(cut) == (i < result) }
+  claim every i, cut in cuts.lines { @lies_past(cut) == (i < result) }
 
   cuts.lines.find_where(cut => not @is_past(cut)) else cuts.lines.size
 }
