@@ -65,7 +65,7 @@ fn Attempt.frontiers(self) -> List<Frontier>? {
 // Adds the cuts at which this person's portion could end, if it starts within `others`.
 fn Attempt.serve_last(self, turn: Int, others: Frontier, edit frontier: Frontier) {
   if turn < @pickers.size {
-    frontier.add_ends(others, span => @is_content(turn, span))
+    frontier.add_ends(others, @survey, @pickers[turn], @pickers[turn].worth(@leftover))
     return
   }
 
