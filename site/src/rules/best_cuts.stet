@@ -3,81 +3,243 @@
 // Four cuts can be laid in 78 million ways, so the search works from the other end. It lists the
 // heaps of goods that one portion could hold, best first, and asks of each whether the rest of the
 // whale can be cut so that every neighbor takes something else.
-import ./cuts { Cut, Cuts, head_end, tail_end }
+import ./cuts { Cut, Cuts, head_end, most_cuts, tail_end }
+import ./division { Division }
 import ./frontier { Frontier }
 import ./goods { Goods, Tastes }
 import ./stranding { Stranding }
-import ./survey { Span, Survey, all_spans }
+import ./survey { Span, Survey, all_spans, span_of }
+
+part proofs/best_cuts
 
 pub fn best_cuts(stranding: Stranding) -> Cuts {
-  survey = Survey(stranding.whale.units())
-  var places = Map<Goods, List<Span>>()
-  for span in all_spans() { places.get_or_insert(survey.goods_in(span), []).push(span) }
+  claim result.lines.size == stranding.queue.size
 
+  // Nothing can beat it.
+  claim every rival: Cuts {
+    if rival.lines.size == stranding.queue.size {
+      stranding.score(stranding.divide(rival)) <= stranding.score(stranding.divide(result))
+    }
+  }
+
+  survey = Survey(stranding.whale.units())
+  places = places_of_heaps(survey)
   pickers = stranding.pickers()
-  for leftover in places.keys().sorted_by(goods => -stranding.need.tastes.worth(goods)) {
+  heaps = places.keys().sorted_by(goods => -stranding.need.tastes.worth(goods))
+  prove every rival: Cuts {
+    if rival.lines.size == stranding.queue.size { heaps.has(left_by(stranding, rival)) }
+  } by {
+    prove survey.holds(span_of(rival, stranding.divide(rival).leftover), left_by(stranding, rival))
+    prove places.has(left_by(stranding, rival))
+  }
+
+  for at, leftover in heaps {
+    invariant every rival: Cuts {
+      if rival.lines.size == stranding.queue.size { not heaps[..at].has(left_by(stranding, rival)) }
+    }
+
     attempt = Attempt { survey, pickers, leftover, places: places[leftover] }
-    if attempt.find_cuts() is some(cuts) { return cuts }
+    if attempt.find_cuts() is some(cuts) {
+      prove attempt.is_about(cuts, stranding.divide(cuts))
+      prove left_by(stranding, cuts) == leftover
+      return cuts
+    }
+
+    prove every rival: Cuts {
+      if rival.lines.size == stranding.queue.size { left_by(stranding, rival) != leftover }
+    } by {
+      prove attempt.is_about(rival, stranding.divide(rival))
+    }
   }
 
   panic("every way of cutting leaves something")
 }
 
+// For each heap of goods that one portion could hold, all the places where it can be cut out.
+fn places_of_heaps(survey: Survey) -> Map<Goods, List<Span>> {
+  claim every span: Span {
+    every goods: Goods {
+      if span.is_portion() and survey.holds(span, goods) {
+        result.get(goods) is some(spans) and spans.has(span)
+      }
+    }
+  }
+
+  claim every _, spans in result {
+    every span in spans { span.is_portion() }
+  }
+
+  var places = Map<Goods, List<Span>>()
+  all = all_spans()
+  for at, span in all {
+    invariant every done in all[..at] {
+      every goods: Goods {
+        if survey.holds(done, goods) { places.get(goods) is some(spans) and spans.has(done) }
+      }
+    }
+
+    invariant every _, spans in places {
+      every it in spans { it.is_portion() }
+    }
+
+    places.get_or_insert(survey.goods_in(span), []).push(span)
+  }
+
+  places
+}
+
 // A try at leaving the cutter exactly `leftover`, which can be cut out at any of `places`. People
 // are known by their turn, so the cutter is the one after the last picker.
 type Attempt { survey: read Survey, pickers: [Tastes], leftover: Goods, places: [Span] }
+  claim 1 <= @pickers.size <= most_cuts
+  claim every span in @places { span.is_portion() }
+  claim every span: Span {
+    if span.is_portion() and @survey.holds(span, @leftover) { @places.has(span) }
+  }
+
+type Turn = Int where 0 <= it <= most_cuts
 
 // A set of people, with a bit for each turn.
-type Group = Int
+type Group = Int where 0 <= it < 2 << most_cuts
 
-fn has(group: Group, turn: Int) -> Bool { (group & (1 << turn)) != 0 }
-fn without(group: Group, turn: Int) -> Group { group - (1 << turn) }
+fn has(group: Group, turn: Turn) -> Bool { (group & (1 << turn)) != 0 }
 
-data Share { turn: Int, span: Span }
+fn without(group: Group, turn: Turn) -> Group {
+  proved require has(group, turn)
+  claim result < group and size_of(result) == size_of(group) - 1
+  claim every other in 0..=most_cuts { has(result, other) == (has(group, other) and other != turn) }
+
+  group - (1 << turn)
+}
+
+data Share { turn: Turn, span: Span }
 
 fn Attempt.find_cuts(self) -> Cuts? {
+  claim if result is some(cuts) {
+    cuts.lines.size == @pickers.size and every division: Division {
+      if @is_about(cuts, division) { division.portions[division.leftover] == @leftover }
+    }
+  }
+
+  claim if result is none {
+    every cuts: Cuts {
+      every division: Division {
+        if @is_about(cuts, division) { division.portions[division.leftover] != @leftover }
+      }
+    }
+  }
+
+  plan = @find_plan() else {
+    prove every cuts: Cuts {
+      every division: Division {
+        if @is_about(cuts, division) { division.portions[division.leftover] != @leftover }
+      }
+    } by {
+      if division.portions[division.leftover] == @leftover {
+        division_is_a_plan(self, cuts, division)
+      }
+    }
+
+    return none
+  }
+
+  lines = List.filled_by(@pickers.size, i => plan[@pickers.size - i].span.to)
+  proof plan_runs_to_the_head(self, plan)
+  prove every cut in lines { cut.is_inside() }
+  prove every later in 0..lines.size {
+    every earlier in 0..later { lines[earlier].is_before(lines[later]) }
+  }
+
+  cuts = Cuts.of(lines) else panic("a plan's cuts are in order")
+  prove every i, share in plan { share.span == span_of(cuts, @pickers.size - i) }
+  prove every division: Division {
+    if @is_about(cuts, division) { division.portions[division.leftover] == @leftover }
+  } by {
+    plan_is_followed(self, plan, cuts, division)
+  }
+
+  cuts
+}
+
+// Everyone's share, from the tail to the head.
+fn Attempt.find_plan(self) -> List<Share>? {
+  claim match result {
+    some(plan) => @is_plan(plan)
+    none => every plan: List<Share> { not @is_plan(plan) }
+  }
+
   frontiers = try @frontiers()
   var shares = List<Share>()
   everyone = frontiers.size - 1
+  proof everyone_is_waiting(self)
   if not @share_out(everyone, tail_end, frontiers, edit shares) { return none }
-  Cuts.of(shares[1..].reversed().map(share => share.span.to))
+  shares
 }
 
 // For every group, the cuts that have enough whale before them to content all of its members. This
 // ignores what they'd rather have, and is none if the whole whale isn't enough for some group.
 fn Attempt.frontiers(self) -> List<Frontier>? {
+  claim match result {
+    some(frontiers) => frontiers.size == 2 << @pickers.size and @miss_nothing(frontiers)
+    none => every plan: List<Share> { not @is_plan(plan) }
+  }
+
   var frontiers: List<Frontier> = [Frontier.everywhere()]
   for group in 1..(2 << @pickers.size) {
+    invariant frontiers.size == group and @miss_nothing(frontiers)
+
     var frontier = Frontier.nowhere()
     for turn in 0..=@pickers.size {
+      invariant every served in 0..turn {
+        if has(group, served) {
+          @can_end_at(frontier, served, frontiers[without(group, served)])
+        }
+      }
+
       if has(group, turn) {
         @serve_last(turn, frontiers[without(group, turn)], edit frontier)
       }
     }
 
-    if not frontier.has(tail_end) { return none }
     frontiers.push(frontier)
+    prove @miss_nothing(frontiers)
+    if not frontiers[group].has(tail_end) {
+      prove every plan: List<Share> { not @is_plan(plan) } by {
+        if @is_plan(plan) { frontier_has_plan(self, frontiers, plan, 0, group) }
+      }
+
+      return none
+    }
   }
 
   frontiers
 }
 
 // Adds the cuts at which this person's portion could end, if it starts within `others`.
-fn Attempt.serve_last(self, turn: Int, others: Frontier, edit frontier: Frontier) {
+fn Attempt.serve_last(self, turn: Turn, others: Frontier, edit frontier: Frontier) {
+  claim frontier.covers(old frontier) and @can_end_at(frontier, turn, others)
+
   if turn < @pickers.size {
     frontier.add_ends(others, @survey, @pickers[turn], @pickers[turn].worth(@leftover))
     return
   }
 
-  for span in @places {
+  for at, span in @places {
+    invariant frontier.covers(old frontier)
+    invariant every done in @places[..at] {
+      if others.holds(done.from) { frontier.holds(done.to) }
+    }
+
     if others.has(span.from) { frontier.add(span.to) }
   }
 }
 
 // A neighbor needs a portion that's worth at least as much to them as the leftover.
-fn Attempt.is_content(self, turn: Int, span: Span) -> Bool {
-  tastes = @pickers.get(turn) else return @survey.goods_in(span) == @leftover
-  @survey.worth_of(span, tastes) >= tastes.worth(@leftover)
+fn Attempt.is_content(self, share: Share) -> Bool {
+  claim if share.span.is_portion() { result == @contents(share) }
+
+  tastes = @pickers.get(share.turn) else return @survey.goods_in(share.span) == @leftover
+  @survey.worth_of(share.span, tastes) >= tastes.worth(@leftover)
 }
 
 // Divides the whale before `end` among a group, working toward the head. If that can be done, it
@@ -89,18 +251,57 @@ fn Attempt.share_out(
   frontiers: [Frontier],
   edit shares: List<Share>,
 ) -> Bool {
+  proved require frontiers.size == 2 << @pickers.size and @miss_nothing(frontiers)
+  proved require @is_under_way(shares)
+    and @still_to_serve(shares, group)
+    and end == edge_after(shares)
+  claim if result { @is_plan(shares) } else { identical(shares, old shares) }
+  claim if not result {
+    every plan: List<Share> { not @completes(plan, old shares) }
+  }
+
   if group == 0 { return true }
 
-  for turn in 0..=@pickers.size {
+  spec given = shares
+  prove every plan: List<Share> {
+    if @completes(plan, given) {
+      @could_be_next(plan[given.size], group, end, frontiers, given)
+    }
+  } by {
+    next_share_is_tried(self, frontiers, plan, given, group)
+  }
+
+  for turn in 0..(@pickers.size + 1) {
+    invariant identical(shares, given)
+    invariant every plan: List<Share> {
+      if @completes(plan, given) { plan[given.size].turn >= turn }
+    }
+
     if not has(group, turn) { continue }
     others = without(group, turn)
-    for start in if others == 0 { [head_end] } else { frontiers[others].cuts_before(end) } {
+    starts = if others == 0 { [head_end] } else { frontiers[others].cuts_before(end) }
+    for at, start in starts {
+      invariant identical(shares, given)
+      invariant every plan: List<Share> {
+        if @completes(plan, given) and plan[given.size].turn == turn {
+          not starts[..at].has(plan[given.size].span.from)
+        }
+      }
+
       share = Share { turn, span: Span { from: start, to: end } }
-      if not @is_content(turn, share.span) { continue }
+      prove share.span.is_portion()
+      if not @is_content(share) { continue }
       if not shares.all(further => @would_be_picked(share, further)) { continue }
 
+      proof one_more_share(self, given, group, share)
       shares.push(share)
       if @share_out(others, start, frontiers, edit shares) { return true }
+      prove every plan: List<Share> {
+        if @completes(plan, given) { plan[given.size] != share }
+      } by {
+        prove not @completes(plan, shares)
+      }
+
       _ = shares.pop()
     }
   }
@@ -110,6 +311,10 @@ fn Attempt.share_out(
 
 // Whether the one who picks first, of these two, would take their own share and not the other's.
 fn Attempt.would_be_picked(self, nearer: Share, further: Share) -> Bool {
+  claim if nearer.span.is_portion() and further.span.is_portion() {
+    result == @agree(nearer, further)
+  }
+
   tastes = @pickers[min(nearer.turn, further.turn)]
   takes_nearer = @survey.worth_of(nearer.span, tastes) >= @survey.worth_of(further.span, tastes)
   takes_nearer == (nearer.turn < further.turn)

@@ -44,9 +44,12 @@ pub Cuts is Json
 
 // Returns none unless the lines are on the beach, in order and apart.
 pub fn Cuts.of(lines: [Cut]) -> Cuts? {
-  claim every cuts: Cuts {
-    if cuts.lines == lines { result is not none }
-  }
+  claim (result is not none)
+    == (1 <= lines.size <= most_cuts
+      and (every cut in lines { cut.is_inside() })
+      and every later in 0..lines.size {
+        every earlier in 0..later { lines[earlier].is_before(lines[later]) }
+      })
 
   claim if result is some(cuts) { cuts.lines == lines }
 

@@ -1,0 +1,288 @@
+// Why the search can't be beaten.
+//
+// A *plan* gives everyone a share, from the tail to the head, so that each would pick their own.
+// Cuts leave the cutter a heap exactly when they come from a plan for that heap. The frontiers rule
+// out no plan, and `share_out` tries all that they leave, so it finds one if there is one.
+part of best_cuts
+
+spec fn left_by(stranding: Stranding, cuts: Cuts) -> Goods {
+  require cuts.lines.size == stranding.queue.size
+
+  division = stranding.divide(cuts)
+  division.portions[division.leftover]
+}
+
+// Whether this is how the attempt's neighbors divide its whale at these cuts.
+spec fn Attempt.is_about(self, cuts: Cuts, division: Division) -> Bool {
+  cuts.lines.size == @pickers.size
+    and division.pickers == @pickers
+    and every i, goods in division.portions { @survey.holds(span_of(cuts, i), goods) }
+}
+
+spec fn size_of(group: Group) -> Int {
+  (group & 1) + ((group >> 1) & 1) + ((group >> 2) & 1) + ((group >> 3) & 1) + ((group >> 4) & 1)
+}
+
+spec fn Attempt.contents(self, share: Share) -> Bool {
+  tastes = @pickers.get(share.turn) else return @survey.holds(share.span, @leftover)
+  @survey.worth(share.span, tastes) >= tastes.worth(@leftover)
+}
+
+spec fn Attempt.agree(self, nearer: Share, further: Share) -> Bool {
+  tastes = @pickers.get(min(nearer.turn, further.turn)) else return false
+  (@survey.worth(nearer.span, tastes) >= @survey.worth(further.span, tastes))
+    == (nearer.turn < further.turn)
+}
+
+// Where the next share has to end.
+spec fn edge_after(shares: [Share]) -> Cut { edge_at(shares, shares.size) }
+
+spec fn edge_at(shares: [Share], i: Int) -> Cut {
+  require 0 <= i <= shares.size
+
+  if i == 0 { tail_end } else { shares[i - 1].span.from }
+}
+
+// Whether these could be the first shares of a plan.
+spec fn Attempt.is_under_way(self, shares: [Share]) -> Bool {
+  shares.size <= @pickers.size + 1
+    and (every i, share in shares {
+      share.turn <= @pickers.size
+        and share.span.is_portion()
+        and share.span.to == edge_at(shares, i)
+        and (share.span.from == head_end) == (i == @pickers.size)
+        and @contents(share)
+    })
+    and every i in 0..shares.size {
+      every j in 0..i {
+        shares[i].turn != shares[j].turn and @agree(shares[i], shares[j])
+      }
+    }
+}
+
+spec fn serves(shares: [Share], turn: Int) -> Bool {
+  any share in shares { share.turn == turn }
+}
+
+spec fn Attempt.is_plan(self, plan: [Share]) -> Bool {
+  @is_under_way(plan)
+    and plan.size == @pickers.size + 1
+    and every turn in 0..=@pickers.size { serves(plan, turn) }
+}
+
+spec fn Attempt.completes(self, plan: [Share], shares: [Share]) -> Bool {
+  @is_plan(plan) and shares.size <= plan.size and every i, share in shares { plan[i] == share }
+}
+
+spec fn Attempt.still_to_serve(self, shares: [Share], group: Group) -> Bool {
+  group < 2 << @pickers.size
+    and shares.size + size_of(group) == @pickers.size + 1
+    and every turn in 0..=@pickers.size { has(group, turn) != serves(shares, turn) }
+}
+
+// Whether a frontier has the end of every portion that contents someone and starts within `others`.
+spec fn Attempt.can_end_at(self, frontier: Frontier, turn: Turn, others: Frontier) -> Bool {
+  every span: Span {
+    if span.is_portion() and others.holds(span.from) and @contents(Share { turn, span }) {
+      frontier.holds(span.to)
+    }
+  }
+}
+
+spec fn Attempt.miss_nothing(self, frontiers: [Frontier]) -> Bool {
+  1 <= frontiers.size <= 2 << @pickers.size
+    and (every cut: Cut { frontiers[0].holds(cut) == cut.is_on_beach() })
+    and every group in 1..frontiers.size {
+      every turn in 0..=@pickers.size {
+        if has(group, turn) {
+          @can_end_at(frontiers[group], turn, frontiers[without(group, turn)])
+        }
+      }
+    }
+}
+
+// Whether `share_out` comes to this share, and accepts it.
+spec fn Attempt.could_be_next(
+  self,
+  share: Share,
+  group: Group,
+  end: Cut,
+  frontiers: [Frontier],
+  shares: [Share],
+) -> Bool {
+  require group < frontiers.size
+
+  share.turn <= @pickers.size
+    and has(group, share.turn)
+    and share.span.to == end
+    and share.span.is_portion()
+    and (share.span.from == head_end) == (without(group, share.turn) == 0)
+    and frontiers[without(group, share.turn)].holds(share.span.from)
+    and @contents(share)
+    and every further in shares { @agree(share, further) }
+}
+
+proof fn everyone_is_waiting(attempt: Attempt) {
+  claim attempt.still_to_serve([], (2 << attempt.pickers.size) - 1)
+}
+
+proof fn one_more_share(attempt: Attempt, shares: [Share], group: Group, share: Share) {
+  require attempt.is_under_way(shares), attempt.still_to_serve(shares, group)
+  require share.turn <= attempt.pickers.size, has(group, share.turn)
+  require share.span.is_portion(), share.span.to == edge_after(shares)
+  require (share.span.from == head_end) == (without(group, share.turn) == 0)
+  require attempt.contents(share), every further in shares { attempt.agree(share, further) }
+  claim attempt.is_under_way(shares + [share])
+  claim attempt.still_to_serve(shares + [share], without(group, share.turn))
+}
+
+// If a plan serves a group with the shares from `i` on, the group's frontier has the edge there.
+proof fn frontier_has_plan(
+  attempt: Attempt,
+  frontiers: [Frontier],
+  plan: [Share],
+  i: Int,
+  group: Group,
+) {
+  require attempt.miss_nothing(frontiers),
+    attempt.is_plan(plan),
+    group < frontiers.size,
+    0 <= i <= plan.size
+  require every j in 0..i { not has(group, plan[j].turn) }
+  claim frontiers[group].holds(edge_at(plan, i))
+  decreases plan.size - i
+
+  if i == plan.size {
+    prove every turn in 0..=attempt.pickers.size { not has(group, turn) }
+    prove group == 0
+    return
+  }
+
+  share = plan[i]
+  if has(group, share.turn) {
+    frontier_has_plan(attempt, frontiers, plan, i + 1, without(group, share.turn))
+    prove attempt.can_end_at(frontiers[group], share.turn, frontiers[without(group, share.turn)])
+    prove attempt.contents(Share { turn: share.turn, span: share.span })
+  } else {
+    frontier_has_plan(attempt, frontiers, plan, i + 1, group)
+  }
+}
+
+proof fn next_share_is_tried(
+  attempt: Attempt,
+  frontiers: [Frontier],
+  plan: [Share],
+  shares: [Share],
+  group: Group,
+) {
+  require frontiers.size == 2 << attempt.pickers.size, attempt.miss_nothing(frontiers)
+  require attempt.completes(plan, shares), attempt.still_to_serve(shares, group), group != 0
+  claim shares.size < plan.size
+  claim attempt.could_be_next(plan[shares.size], group, edge_after(shares), frontiers, shares)
+
+  prove shares.size < plan.size
+
+  next = plan[shares.size]
+  prove not serves(shares, next.turn)
+  prove has(group, next.turn)
+  prove every j in 0..shares.size { serves(shares, plan[j].turn) }
+  frontier_has_plan(attempt, frontiers, plan, shares.size + 1, without(group, next.turn))
+}
+
+proof fn plan_runs_to_the_head(attempt: Attempt, plan: [Share]) {
+  require attempt.is_plan(plan)
+  claim every i in 0..plan.size {
+    every j in 0..i { plan[i].span.to.is_before(plan[j].span.to) }
+  }
+}
+
+// Cuts that leave the heap come from a plan, which is to give everyone what they took.
+proof fn division_is_a_plan(attempt: Attempt, cuts: Cuts, division: Division) {
+  require attempt.is_about(cuts, division), division.portions[division.leftover] == attempt.leftover
+  claim any plan: List<Share> { attempt.is_plan(plan) }
+
+  last = attempt.pickers.size
+  plan = List.filled_by(last + 1, i => Share {
+    turn: division.turn_of(last - i),
+    span: span_of(cuts, last - i),
+  })
+
+  prove every i, goods in division.portions {
+    every tastes in attempt.pickers {
+      attempt.survey.worth(span_of(cuts, i), tastes) == tastes.worth(goods)
+    }
+  }
+
+  prove every share in plan { attempt.contents(share) }
+  prove every i in 0..plan.size {
+    every j in 0..i { plan[i].turn != plan[j].turn }
+  }
+
+  prove every i in 0..plan.size {
+    every j in 0..i { attempt.agree(plan[i], plan[j]) }
+  } by {
+    if plan[i].turn < plan[j].turn {
+      earlier_pick_is_preferred(division, last - i, last - j)
+    } else {
+      earlier_pick_is_preferred(division, last - j, last - i)
+    }
+  }
+
+  prove every turn in 0..=last { plan[last - division.portion_on(turn)].turn == turn }
+  prove attempt.is_plan(plan)
+}
+
+proof fn earlier_pick_is_preferred(division: Division, first: Int, second: Int) {
+  require 0 <= first < division.portions.size, 0 <= second < division.portions.size
+  require division.turn_of(first) < division.turn_of(second)
+
+  spec tastes = division.pickers[division.turn_of(first)]
+  spec lead = tastes.worth(division.portions[first]) - tastes.worth(division.portions[second])
+  claim lead > 0 or (lead == 0 and first < second)
+
+  prove division.picks[division.turn_of(first)] == first
+  prove not division.picks[..division.turn_of(first)].has(second)
+}
+
+// At a plan's cuts, everyone takes the share that it gave them.
+proof fn plan_is_followed(attempt: Attempt, plan: [Share], cuts: Cuts, division: Division) {
+  require attempt.is_plan(plan), attempt.is_about(cuts, division)
+  require every i, share in plan { share.span == span_of(cuts, attempt.pickers.size - i) }
+  claim division.portions[division.leftover] == attempt.leftover
+
+  last = attempt.pickers.size
+  picks_follow_plan(attempt, plan, cuts, division, last)
+  prove plan[last - division.leftover].turn == last
+}
+
+proof fn picks_follow_plan(
+  attempt: Attempt,
+  plan: [Share],
+  cuts: Cuts,
+  division: Division,
+  turns: Int,
+) {
+  require attempt.is_plan(plan),
+    attempt.is_about(cuts, division),
+    0 <= turns <= attempt.pickers.size
+  require every i, share in plan { share.span == span_of(cuts, attempt.pickers.size - i) }
+  claim every turn in 0..turns {
+    plan[attempt.pickers.size - division.picks[turn]].turn == turn
+  }
+
+  if turns == 0 { return }
+  (last, turn) = (attempt.pickers.size, turns - 1)
+  picks_follow_plan(attempt, plan, cuts, division, turn)
+  prove serves(plan, turn)
+  if plan.find_where(share => share.turn == turn) is some(own) {
+    (pick, tastes) = (division.picks[turn], attempt.pickers[turn])
+    prove not division.picks[..turn].has(last - own)
+    prove not division.picks[..turn].has(pick)
+    prove plan[last - pick].turn >= turn
+    prove attempt.survey.worth(plan[own].span, tastes)
+      == tastes.worth(division.portions[last - own])
+    prove attempt.survey.worth(plan[last - pick].span, tastes)
+      == tastes.worth(division.portions[pick])
+    prove own == last - pick
+  }
+}
