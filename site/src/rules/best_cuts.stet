@@ -115,49 +115,19 @@ fn without(group: Group, turn: Turn) -> Group {
 data Share { turn: Turn, span: Span }
 
 fn Attempt.find_cuts(self) -> Cuts? {
-  claim if result is some(cuts) {
-    cuts.lines.size == @pickers.size and every division: Division {
-      if @is_about(cuts, division) { division.portions[division.leftover] == @leftover }
-    }
-  }
-
-  claim if result is none {
-    every cuts: Cuts {
-      every division: Division {
-        if @is_about(cuts, division) { division.portions[division.leftover] != @leftover }
-      }
-    }
+  claim match result {
+    some(cuts) => @is_met_by(cuts)
+    none => @is_hopeless()
   }
 
   plan = @find_plan() else {
-    prove every cuts: Cuts {
-      every division: Division {
-        if @is_about(cuts, division) { division.portions[division.leftover] != @leftover }
-      }
-    } by {
-      if division.portions[division.leftover] == @leftover {
-        division_is_a_plan(self, cuts, division)
-      }
-    }
-
+    proof hopeless_without_a_plan(self)
     return none
   }
 
   lines = List.filled_by(@pickers.size, i => plan[@pickers.size - i].span.to)
-  proof plan_runs_to_the_head(self, plan)
-  prove every cut in lines { cut.is_inside() }
-  prove every later in 0..lines.size {
-    every earlier in 0..later { lines[earlier].is_before(lines[later]) }
-  }
-
   cuts = Cuts.of(lines) else panic("a plan's cuts are in order")
-  prove every i, share in plan { share.span == span_of(cuts, @pickers.size - i) }
-  prove every division: Division {
-    if @is_about(cuts, division) { division.portions[division.leftover] == @leftover }
-  } by {
-    plan_is_followed(self, plan, cuts, division)
-  }
-
+  proof plan_is_followed(self, plan, cuts)
   cuts
 }
 
@@ -171,7 +141,6 @@ fn Attempt.find_plan(self) -> List<Share>? {
   frontiers = try @frontiers()
   var shares = List<Share>()
   everyone = frontiers.size - 1
-  proof everyone_is_waiting(self)
   if not @share_out(everyone, tail_end, frontiers, edit shares) { return none }
   shares
 }
@@ -225,7 +194,6 @@ fn Attempt.serve_last(self, turn: Turn, others: Frontier, edit frontier: Frontie
   }
 
   for at, span in @places {
-    invariant frontier.covers(old frontier)
     invariant every done in @places[..at] {
       if others.holds(done.from) { frontier.holds(done.to) }
     }
@@ -272,7 +240,6 @@ fn Attempt.share_out(
   }
 
   for turn in 0..(@pickers.size + 1) {
-    invariant identical(shares, given)
     invariant every plan: List<Share> {
       if @completes(plan, given) { plan[given.size].turn >= turn }
     }
@@ -296,12 +263,6 @@ fn Attempt.share_out(
       proof one_more_share(self, given, group, share)
       shares.push(share)
       if @share_out(others, start, frontiers, edit shares) { return true }
-      prove every plan: List<Share> {
-        if @completes(plan, given) { plan[given.size] != share }
-      } by {
-        prove not @completes(plan, shares)
-      }
-
       _ = shares.pop()
     }
   }

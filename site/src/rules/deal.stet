@@ -27,6 +27,5 @@ pub fn Deal.new(number: YearNumber) -> Deal {
   prove every neighbor: Neighbor { Neighbor.all.count(it => it == neighbor) <= 1 }
   prove every neighbor: Neighbor { neighbors.count(it => it == neighbor) <= 1 }
   prove neighbors == neighbors[..most_cuts] + neighbors[most_cuts..]
-  prove every neighbor: Neighbor { neighbors[..most_cuts].count(it => it == neighbor) <= 1 }
   Deal { queue: neighbors[..most_cuts], needs }
 }

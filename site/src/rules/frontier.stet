@@ -59,16 +59,6 @@ pub fn Frontier.add(edit self, cut: Cut) {
   claim @holds(cut) and @covers(old self)
 
   for top in cut.top..past_the_end {
-    invariant @first_bottoms.size == past_the_end
-    invariant every i in 0..past_the_end {
-      @first_bottoms[i]
-        == if cut.top <= i < top {
-          min((old @first_bottoms)[i], cut.bottom)
-        } else {
-          (old @first_bottoms)[i]
-        }
-    }
-
     if @first_bottoms[top] <= cut.bottom { return }
     @first_bottoms[top] = cut.bottom
   }
@@ -86,7 +76,6 @@ pub fn Frontier.add_ends(edit self, starts: Frontier, survey: Survey, tastes: Ta
 
   corners = starts.corners()
   for at, from in corners {
-    invariant @covers(old self)
     invariant every span: Span {
       if span.is_on_beach()
           and corners[..at].has(span.from)
@@ -131,10 +120,7 @@ fn Frontier.add_ends_from(edit self, from: Cut, survey: Survey, tastes: Tastes, 
       }
     }
 
-    spec earlier = self
     loop {
-      invariant @covers(earlier)
-
       to = Cut { top, bottom: @first_bottoms[top] - 1 }
       if not from.is_before(to) or survey.worth_of(Span { from, to }, tastes) < least { break }
       @add(to)

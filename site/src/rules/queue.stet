@@ -16,7 +16,6 @@ pub fn slighted_first<T: Equal + Copy>(queue: [T], slighted: [T]) -> List<T> {
 
   var front = List<T>(), back = List<T>()
   for at, person in queue {
-    invariant front.size + back.size == at
     invariant front == queue[..at].filter(it => slighted.has(it))
     invariant back == queue[..at].filter(it => not slighted.has(it))
     invariant if at > 0 and not slighted.has(queue[0]) {

@@ -51,8 +51,6 @@ pub fn Stranding.slighted(self, division: Division) -> List<Neighbor> {
 
   var slighted = List<Neighbor>()
   for turn, neighbor in @queue {
-    invariant slighted.size <= turn
-
     if division.is_slighted(turn) { slighted.push(neighbor) }
   }
 

@@ -3,8 +3,6 @@ import ./cuts { Cut, Cuts, beach_width, head_end, tail_end }
 import ./goods { Good, Goods, Tastes }
 import ./portions { Unit, most_units, split }
 
-part proofs/survey
-
 // The part of the beach between two edges.
 pub data Span { from: Cut, to: Cut }
 
@@ -49,23 +47,23 @@ spec fn are_before(goods: Goods, units: [Unit], cut: Cut) -> Bool {
     and goods.bone == count_before(units, cut, :bone)
 }
 
-// How much of a good lies in a span.
-pub spec fn Survey.amount_in(self, span: Span, good: Good) -> Int {
-  count_before(@units, span.to, good) - count_before(@units, span.from, good)
+spec fn count_in(units: [Unit], span: Span, good: Good) -> Int {
+  count_before(units, span.to, good) - count_before(units, span.from, good)
 }
 
+// Whether these are the goods that lie in a span.
 pub spec fn Survey.holds(self, span: Span, goods: Goods) -> Bool {
-  goods.meat == @amount_in(span, :meat)
-    and goods.blubber == @amount_in(span, :blubber)
-    and goods.bone == @amount_in(span, :bone)
+  goods.meat == count_in(@units, span, :meat)
+    and goods.blubber == count_in(@units, span, :blubber)
+    and goods.bone == count_in(@units, span, :bone)
 }
 
 pub spec fn Survey.worth(self, span: Span, tastes: Tastes) -> Int {
   opaque
 
-  tastes.meat * @amount_in(span, :meat)
-    + tastes.blubber * @amount_in(span, :blubber)
-    + tastes.bone * @amount_in(span, :bone)
+  tastes.meat * count_in(@units, span, :meat)
+    + tastes.blubber * count_in(@units, span, :blubber)
+    + tastes.bone * count_in(@units, span, :bone)
 }
 
 pub fn Survey.new(units: [Unit]) -> Survey {
@@ -77,9 +75,11 @@ pub fn Survey.new(units: [Unit]) -> Survey {
   }
 
   prove every cuts: Cuts {
-    every i, goods in split(units, cuts) { lie_between(goods, units, span_of(cuts, i)) }
-  } by {
-    portions_lie_between(units, cuts)
+    every i, goods in split(units, cuts) {
+      every good: Good {
+        goods.amount(good) == count_in(units, span_of(cuts, i), good)
+      }
+    }
   }
 
   Survey {
@@ -126,11 +126,17 @@ pub proof fn wider_is_worth_more(survey: Survey, inner: Span, outer: Span, taste
   claim survey.worth(inner, tastes) <= survey.worth(outer, tastes)
 
   prove every good: Good {
-    survey.amount_in(inner, good) <= survey.amount_in(outer, good)
+    count_in(survey.units, inner, good) <= count_in(survey.units, outer, good)
   } by {
+    // Moving either edge outward takes in units, and lets none go.
     more_before_later(survey.units, outer.from, inner.from, good)
     more_before_later(survey.units, inner.to, outer.to, good)
   }
+}
+
+proof fn more_before_later(units: [Unit], near: Cut, far: Cut, good: Good) {
+  require near.is_at_or_before(far)
+  claim count_before(units, near, good) <= count_before(units, far, good)
 }
 
 // Every edge at which a portion that stops at `end` could start.
@@ -156,12 +162,7 @@ pub fn all_spans() -> List<Span> {
   ends = starts_before(tail_end)[1..] + [tail_end]
   var spans = List<Span>()
   for at, to in ends {
-    invariant every span: Span {
-      spans.has(span) == (span.is_portion() and ends[..at].has(span.to))
-    }
-
     starts = starts_before(to)
-    prove every from: Cut { starts.has(from) == Span { from, to }.is_portion() }
     for done, from in starts {
       invariant every span: Span {
         spans.has(span)

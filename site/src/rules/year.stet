@@ -161,5 +161,19 @@ pub fn Year.advance(edit self) {
 
   if not @is_divided() { return }
   whale = @whale.next() else return
+
+  // The record's last entry is this stranding, so it leaves the same queue.
+  proof next_queue_is_on_record(self)
   self = Year { ..self, whale, queue: @next_queue(), cuts: Cuts.evenly(whale.neighbors) }
+}
+
+proof fn next_queue_is_on_record(year: Year) {
+  require year.is_divided()
+
+  spec entry = year.log[Int(year.whale)]
+  spec deal = Deal(year.number)
+  claim year.next_queue() == entry.queue_after(deal)
+
+  prove entry.stranding == year.stranding() and entry.cuts == year.cuts
+  prove year.queue[year.whale.neighbors..] == deal.queue[year.whale.neighbors..]
 }

@@ -19,6 +19,22 @@ spec fn Attempt.is_about(self, cuts: Cuts, division: Division) -> Bool {
     and every i, goods in division.portions { @survey.holds(span_of(cuts, i), goods) }
 }
 
+// Whether these cuts leave the cutter the heap.
+spec fn Attempt.is_met_by(self, cuts: Cuts) -> Bool {
+  cuts.lines.size == @pickers.size and every division: Division {
+    if @is_about(cuts, division) { division.portions[division.leftover] == @leftover }
+  }
+}
+
+// Whether all cuts leave the cutter something else.
+spec fn Attempt.is_hopeless(self) -> Bool {
+  every cuts: Cuts {
+    every division: Division {
+      if @is_about(cuts, division) { division.portions[division.leftover] != @leftover }
+    }
+  }
+}
+
 spec fn size_of(group: Group) -> Int {
   (group & 1) + ((group >> 1) & 1) + ((group >> 2) & 1) + ((group >> 3) & 1) + ((group >> 4) & 1)
 }
@@ -122,10 +138,6 @@ spec fn Attempt.could_be_next(
     and every further in shares { @agree(share, further) }
 }
 
-proof fn everyone_is_waiting(attempt: Attempt) {
-  claim attempt.still_to_serve([], (2 << attempt.pickers.size) - 1)
-}
-
 proof fn one_more_share(attempt: Attempt, shares: [Share], group: Group, share: Share) {
   require attempt.is_under_way(shares), attempt.still_to_serve(shares, group)
   require share.turn <= attempt.pickers.size, has(group, share.turn)
@@ -161,8 +173,6 @@ proof fn frontier_has_plan(
   share = plan[i]
   if has(group, share.turn) {
     frontier_has_plan(attempt, frontiers, plan, i + 1, without(group, share.turn))
-    prove attempt.can_end_at(frontiers[group], share.turn, frontiers[without(group, share.turn)])
-    prove attempt.contents(Share { turn: share.turn, span: share.span })
   } else {
     frontier_has_plan(attempt, frontiers, plan, i + 1, group)
   }
@@ -180,19 +190,24 @@ proof fn next_share_is_tried(
   claim shares.size < plan.size
   claim attempt.could_be_next(plan[shares.size], group, edge_after(shares), frontiers, shares)
 
-  prove shares.size < plan.size
-
   next = plan[shares.size]
-  prove not serves(shares, next.turn)
-  prove has(group, next.turn)
-  prove every j in 0..shares.size { serves(shares, plan[j].turn) }
   frontier_has_plan(attempt, frontiers, plan, shares.size + 1, without(group, next.turn))
 }
 
-proof fn plan_runs_to_the_head(attempt: Attempt, plan: [Share]) {
-  require attempt.is_plan(plan)
-  claim every i in 0..plan.size {
-    every j in 0..i { plan[i].span.to.is_before(plan[j].span.to) }
+proof fn hopeless_without_a_plan(attempt: Attempt) {
+  require every plan: List<Share> { not attempt.is_plan(plan) }
+  claim attempt.is_hopeless()
+
+  prove every cuts: Cuts {
+    every division: Division {
+      if attempt.is_about(cuts, division) {
+        division.portions[division.leftover] != attempt.leftover
+      }
+    }
+  } by {
+    if division.portions[division.leftover] == attempt.leftover {
+      division_is_a_plan(attempt, cuts, division)
+    }
   }
 }
 
@@ -239,20 +254,21 @@ proof fn earlier_pick_is_preferred(division: Division, first: Int, second: Int) 
   spec tastes = division.pickers[division.turn_of(first)]
   spec lead = tastes.worth(division.portions[first]) - tastes.worth(division.portions[second])
   claim lead > 0 or (lead == 0 and first < second)
-
-  prove division.picks[division.turn_of(first)] == first
-  prove not division.picks[..division.turn_of(first)].has(second)
 }
 
 // At a plan's cuts, everyone takes the share that it gave them.
-proof fn plan_is_followed(attempt: Attempt, plan: [Share], cuts: Cuts, division: Division) {
-  require attempt.is_plan(plan), attempt.is_about(cuts, division)
+proof fn plan_is_followed(attempt: Attempt, plan: [Share], cuts: Cuts) {
+  require attempt.is_plan(plan), cuts.lines.size == attempt.pickers.size
   require every i, share in plan { share.span == span_of(cuts, attempt.pickers.size - i) }
-  claim division.portions[division.leftover] == attempt.leftover
+  claim attempt.is_met_by(cuts)
 
   last = attempt.pickers.size
-  picks_follow_plan(attempt, plan, cuts, division, last)
-  prove plan[last - division.leftover].turn == last
+  prove every division: Division {
+    if attempt.is_about(cuts, division) { division.portions[division.leftover] == attempt.leftover }
+  } by {
+    picks_follow_plan(attempt, plan, cuts, division, last)
+    prove plan[last - division.leftover].turn == last
+  }
 }
 
 proof fn picks_follow_plan(
