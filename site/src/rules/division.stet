@@ -71,7 +71,13 @@ fn favorite_among(choices: [Int], portions: [Goods], tastes: Tastes) -> Int {
 }
 
 // The turn on which a portion was taken. The leftover goes on the turn after all the neighbors'.
-pub fn Division.turn_of(self, portion: Int) -> Size { @picks.find(portion) else @picks.size }
+pub fn Division.turn_of(self, portion: Int) -> Size {
+  claim if 0 <= portion < @portions.size {
+    result <= @picks.size and @portion_on(result) == portion
+  }
+
+  @picks.find(portion) else @picks.size
+}
 
 // The portion that goes on a turn.
 pub fn Division.portion_on(self, turn: Int) -> Int { @picks.get(turn) else @leftover }
@@ -91,6 +97,17 @@ pub fn Division.worth_taken(self, turn: Int) -> Int {
 
 // The other portions that a neighbor could have taken, and liked just as well.
 pub fn Division.tied_with(self, turn: Int) -> List<Int> {
+  require 0 <= turn < @picks.size
+  claim every other: Int {
+    result.has(other)
+      == (0 <= other < @portions.size
+        and not @picks[..turn + 1].has(other)
+        and @pickers[turn].worth(@portions[other]) == @pickers[turn].worth(@portions[@picks[turn]]))
+  }
+
+  // So it's true to tell the player that the one taken was nearer the head.
+  claim every other in result { other > @picks[turn] }
+
   tastes = @pickers[turn]
   List.filled_by(@portions.size, i => i).filter(i => {
     @turn_of(i) > turn and tastes.worth(@portions[i]) == @worth_taken(turn)

@@ -43,5 +43,14 @@ pub fn Tastes.worth(self, goods: Goods) -> Int {
   @meat * goods.meat + @blubber * goods.blubber + @bone * goods.bone
 }
 
+pub proof fn worths_add_up(heaps: [Goods], tastes: Tastes) {
+  claim heaps.sum(heap => tastes.worth(heap))
+    == tastes.meat * heaps.sum(heap => heap.amount(:meat))
+      + tastes.blubber * heaps.sum(heap => heap.amount(:blubber))
+      + tastes.bone * heaps.sum(heap => heap.amount(:bone))
+
+  if heaps.size > 0 { worths_add_up(heaps[..heaps.size - 1], tastes) }
+}
+
 expect Tastes { meat: 6, blubber: 2, bone: 1 }.worth(Goods { meat: 1, blubber: 10, bone: 100 })
   == 126

@@ -2,7 +2,7 @@
 import json { Json }
 import ./cuts { Cuts }
 import ./division { Division }
-import ./goods { Good, Tastes }
+import ./goods { Tastes, worths_add_up }
 import ./people { Need, Neighbor }
 import ./portions { split }
 import ./queue { slighted_first }
@@ -28,6 +28,18 @@ pub fn Stranding.divide(self, cuts: Cuts) -> Division {
   // Everyone picks in their place in the queue, by the tastes that they're known to have.
   claim result.pickers.size == @queue.size
   claim every turn, neighbor in @queue { result.pickers[turn] == neighbor.tastes }
+
+  // No way of cutting changes what the whole is worth to anyone, and so nor what a fair share is.
+  claim every tastes: Tastes {
+    result.portions.sum(portion => tastes.worth(portion)) == @whale.worth_to(tastes)
+  }
+
+  spec portions = split(@whale.units(), cuts)
+  prove every tastes: Tastes {
+    portions.sum(portion => tastes.worth(portion)) == @whale.worth_to(tastes)
+  } by {
+    worths_add_up(portions, tastes)
+  }
 
   Division(split(@whale.units(), cuts), @pickers())
 }

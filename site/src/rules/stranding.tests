@@ -1,4 +1,4 @@
-import ./goods { Goods }
+import ./goods { Good, Goods }
 import ./samples { cuts_at }
 
 test "the beluga, cut through the middle, as counted by hand" {
@@ -22,4 +22,20 @@ test "every whale has plenty of every good" {
   whale = each(Whale.all)
   good = each(Good.all)
   expect whale.units().count(unit => unit.good == good) >= 10
+}
+
+// These were counted from the maps. A slip in reading one would add up just as well in the proofs.
+test "every whale has the meat, blubber and bone that its map shows, each in a place of its own" {
+  (whale, amounts) = each(
+    (Whale.beluga, [23, 23, 10]),
+    (Whale.narwhal, [21, 25, 16]),
+    (Whale.orca, [31, 22, 18]),
+    (Whale.right, [32, 34, 23]),
+    (Whale.humpback, [29, 32, 21]),
+    (Whale.sperm, [37, 40, 20]),
+    (Whale.blue, [39, 28, 21]),
+  )
+  units = whale.units()
+  expect Good.all.map(good => units.count(unit => unit.good == good)) == amounts
+  expect Set.of(units.map(unit => (unit.column, unit.row))).size == units.size
 }

@@ -1,7 +1,7 @@
 // The seven whales of a year, in the order in which they come ashore.
 import json { Json }
 import ./cuts { CutCount }
-import ./goods { Good }
+import ./goods { Good, Tastes }
 import ./portions { Unit, most_units }
 
 // A bigger whale draws more neighbors, and there's a cut for each of them.
@@ -20,6 +20,13 @@ pub Whale is Json
 pub fn Whale.next(self) -> Whale? { Whale.all.get(Int(self) + 1) }
 
 pub fn Whale.units(self) -> [Unit] { units_by_whale[Int(self)] }
+
+// What the whole whale is worth to someone.
+pub spec fn Whale.worth_to(self, tastes: Tastes) -> Int {
+  tastes.meat * @units().count(unit => unit.good == :meat)
+    + tastes.blubber * @units().count(unit => unit.good == :blubber)
+    + tastes.bone * @units().count(unit => unit.good == :bone)
+}
 
 type Units = List<Unit> where it.size <= most_units
 

@@ -14,7 +14,12 @@ pub data Entry is Json { stranding: Stranding, cuts: Cuts, best: u16 }
 
 pub fn Entry.division(self) -> Division { @stranding.divide(@cuts) }
 pub fn Entry.score(self) -> Int { @stranding.score(@division()) }
-pub fn Entry.stars(self) -> Int { Marks(@stranding, @best).stars(@score()) }
+
+pub fn Entry.stars(self) -> Int {
+  claim (result == 3) == (@score() >= @best)
+
+  Marks(@stranding, @best).stars(@score())
+}
 
 // The order in which this whale leaves all of the year's neighbors.
 fn Entry.queue_after(self, deal: Deal) -> List<Neighbor> {
