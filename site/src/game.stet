@@ -56,9 +56,14 @@ pub live taken = match @phase {
 }
 
 // A move is dropped if another tab has played on unheard, since it was meant for what's shown here.
-fn play(move: pure fn(edit Year)) {
+// Returns whether it was made.
+fn play(move: pure fn(edit Year)) -> ignorable Bool {
   seen = copy @year
-  @saved.change(it => if it == seen { move(edit it) })
+  @saved.change(it => {
+    is_current = it == seen
+    if is_current { move(edit it) }
+    is_current
+  })
 }
 
 // Forgets whatever was under way, when the whale on the beach may no longer be the same one.
@@ -117,10 +122,16 @@ pub fn redo_cut() {
 pub action divide() {
   skip if running
 
-  lay_cuts(copy @cuts)
+  // This is one move, so that it can't go on to divide a whale that another tab has brought ashore.
+  (laid, best_score) = (copy @cuts, u16(@marks.best))
+  @drag = none
   @history.clear()
-  best_score = u16(@marks.best)
-  play(it => it.divide(best_score))
+  is_made = play(it => {
+    it.set_cuts(laid)
+    it.divide(best_score)
+  })
+
+  if not is_made { return }
   for turn in 0..@stranding.queue.size {
     @aftermath = :taking(turn)
     await sleep(time_to_pick)

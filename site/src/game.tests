@@ -42,6 +42,36 @@ test "a tab that missed the news doesn't cut a whale that it never showed" {
   expect tab.texts(css("h2")) == ["Narwhal"] and pegs(tab) == [(8, 8), (16, 16)]
 }
 
+test "nor does it when the cut is made with a key, in the middle of a drag" {
+  tab = open_tab("/")
+  lay(tab, [(10, 10)])
+  stale = tab.stored(:local, "year") else panic("the cuts were saved")
+  cut(tab, [])
+  tab.click("Next whale")
+  newer = tab.stored(:local, "year") else panic("the narwhal was saved")
+  tab.store(:local, "year", stale)
+  tab.store(:local, "year", newer, is_heard: false)
+  tab.point_at(css(".beach"), 100.0, 45.0)
+  tab.pointer_down()
+  tab.point_at(css(".beach"), 110.0, 45.0)
+  tab.press_in("Cut, and let them choose", "enter")
+  wait(8s)
+  expect tab.stored(:local, "year") == newer
+  expect tab.texts(css("h2")) == ["Narwhal"] and pegs(tab) == [(8, 8), (16, 16)]
+}
+
+test "a tab that missed the cutting of its whale shows the verdict, and can go on" {
+  tab = open_tab("/")
+  lay(tab, [(10, 10)])
+  stale = tab.stored(:local, "year") else panic("the cuts were saved")
+  cut(tab, [(11, 11)])
+  newer = tab.stored(:local, "year") else panic("the division was saved")
+  tab.store(:local, "year", stale)
+  tab.store(:local, "year", newer, is_heard: false)
+  cut(tab, [])
+  expect tab.is_visible("Next whale") and tab.has_text(css(".verdict"), "You keep 122,")
+}
+
 test "a question that's left open doesn't cut the next whale" {
   (first, second) = (open_tab("/"), open_tab("/"))
   first.click("Cut, and let them choose")
