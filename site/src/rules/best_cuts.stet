@@ -13,6 +13,9 @@ import ./survey { Span, Survey, all_spans, span_of }
 part proofs/best_cuts
 
 pub fn best_cuts(stranding: Stranding) -> Cuts {
+  // It always has an answer. The recursion is only as deep as there are people.
+  claim never panics except ["deep recursion"]
+  claim terminates
   claim result.lines.size == stranding.queue.size
 
   // Nothing can beat it.
@@ -52,6 +55,7 @@ pub fn best_cuts(stranding: Stranding) -> Cuts {
     }
   }
 
+  prove heaps.has(left_by(stranding, Cuts.evenly(stranding.whale.neighbors)))
   panic("every way of cutting leaves something")
 }
 
@@ -204,7 +208,8 @@ fn Attempt.serve_last(self, turn: Turn, others: Frontier, edit frontier: Frontie
 
 // A neighbor needs a portion that's worth at least as much to them as the leftover.
 fn Attempt.is_content(self, share: Share) -> Bool {
-  claim if share.span.is_portion() { result == @contents(share) }
+  proved require share.span.is_portion()
+  claim result == @contents(share)
 
   tastes = @pickers.get(share.turn) else return @survey.goods_in(share.span) == @leftover
   @survey.worth_of(share.span, tastes) >= tastes.worth(@leftover)
@@ -227,6 +232,8 @@ fn Attempt.share_out(
   claim if not result {
     every plan: List<Share> { not @completes(plan, old shares) }
   }
+
+  decreases group
 
   if group == 0 { return true }
 
@@ -272,9 +279,9 @@ fn Attempt.share_out(
 
 // Whether the one who picks first, of these two, would take their own share and not the other's.
 fn Attempt.would_be_picked(self, nearer: Share, further: Share) -> Bool {
-  claim if nearer.span.is_portion() and further.span.is_portion() {
-    result == @agree(nearer, further)
-  }
+  proved require nearer.span.is_portion() and further.span.is_portion()
+  proved require min(nearer.turn, further.turn) < @pickers.size
+  claim result == @agree(nearer, further)
 
   tastes = @pickers[min(nearer.turn, further.turn)]
   takes_nearer = @survey.worth_of(nearer.span, tastes) >= @survey.worth_of(further.span, tastes)

@@ -34,14 +34,15 @@ pub fn Frontier.nowhere() -> Frontier {
 }
 
 pub fn Frontier.has(self, cut: Cut) -> Bool {
-  claim if cut.is_on_beach() { result == @holds(cut) }
+  proved require cut.is_on_beach()
+  claim result == @holds(cut)
 
   cut.bottom >= @first_bottoms[cut.top]
 }
 
 // The cuts in the set that are on the beach, and nearer the head than `end`.
 pub fn Frontier.cuts_before(self, end: Cut) -> List<Cut> {
-  require 0 <= end.top <= beach_width, 0 <= end.bottom <= beach_width
+  proved require end.is_on_beach()
   claim every cut: Cut {
     result.has(cut) == (@holds(cut) and cut.is_inside() and cut.is_before(end))
   }
@@ -55,7 +56,7 @@ pub fn Frontier.cuts_before(self, end: Cut) -> List<Cut> {
 }
 
 pub fn Frontier.add(edit self, cut: Cut) {
-  require 0 <= cut.top <= beach_width, 0 <= cut.bottom <= beach_width
+  proved require cut.is_on_beach()
   claim @holds(cut) and @covers(old self)
 
   for top in cut.top..past_the_end {
@@ -121,6 +122,8 @@ fn Frontier.add_ends_from(edit self, from: Cut, survey: Survey, tastes: Tastes, 
     }
 
     loop {
+      decreases @first_bottoms[top]
+
       to = Cut { top, bottom: @first_bottoms[top] - 1 }
       if not from.is_before(to) or survey.worth_of(Span { from, to }, tastes) < least { break }
       @add(to)

@@ -103,7 +103,9 @@ fn goods_before(units: [Unit], cut: Cut) -> Goods {
 }
 
 pub fn Survey.goods_in(self, span: Span) -> Goods {
-  claim if span.is_on_beach() { @holds(span, result) }
+  proved require span.is_on_beach()
+  claim never panics
+  claim @holds(span, result)
 
   start = @before[span.from.top * pegs + span.from.bottom]
   end = @before[span.to.top * pegs + span.to.bottom]
@@ -115,7 +117,8 @@ pub fn Survey.goods_in(self, span: Span) -> Goods {
 }
 
 pub fn Survey.worth_of(self, span: Span, tastes: Tastes) -> Int {
-  claim if span.is_on_beach() { result == @worth(span, tastes) }
+  proved require span.is_on_beach()
+  claim result == @worth(span, tastes)
 
   tastes.worth(@goods_in(span))
 }
