@@ -8,7 +8,9 @@ import ./rules/year { Year }
 
 // Opens the first year at this whale. The cutter has kept an empty strip of sand at each one so
 // far, which slights nobody, and so the queue is as it began.
-pub fn open_at(whale: Whale) -> BrowserTab {
+pub fn open_at(whale: Whale) -> BrowserTab { open_year(year_at(whale)) }
+
+pub fn year_at(whale: Whale) -> Year {
   var year = Year(first_year)
   while year.whale != whale {
     year.set_cuts(cuts_at(generous_cuts[year.whale.neighbors - 1]))
@@ -16,6 +18,11 @@ pub fn open_at(whale: Whale) -> BrowserTab {
     year.advance()
   }
 
+  year
+}
+
+// Opens the page on a year that was saved earlier.
+pub fn open_year(year: Year) -> BrowserTab {
   tab = open_blank_tab()
   tab.store(:local, "year", json.encode(year))
   tab.visit("/")
