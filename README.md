@@ -21,23 +21,37 @@ The brief left these open, and this is how the page settles them.
 - A tie goes to the portion nearest the head. The page says so under the ledger, and points out each tie.
 - "Treated too poorly" means getting less than an even share of the whole whale, by one's own tastes. The slighted move to the front of the queue, in the order that they had. A newcomer joins at the back.
 - A neighbor's tastes never change. Yours differ from whale to whale, and are set before you can cut.
+- A saved year is read only if it fits these rules and its own deal. Otherwise it's set aside, and the page begins the year 1000.
+- If another tab has played on unnoticed, a move here is dropped, and this tab catches up.
 
 ### What's proved
 
 These hold for all cuts and queues, whenever the code returns an answer.
 
-- **The portions add up.** For each good, they hold exactly as many whole units as the whale does. Each unit counts in the one portion whose cuts it lies between. No cut runs through a unit's center, and cuts never cross.
-- **Each neighbor takes the remaining portion that's worth most to them,** and on a tie the one nearest the head. No portion is taken twice, and nobody would rather have yours or a later picker's.
-- **Exactly one portion is left, and your score is its worth to you.**
-- **A neighbor is slighted exactly when they get less than an even share, and then picks strictly earlier** at the next whale. The first to pick is never slighted. Nobody drops out of the queue, and it stays as it was if nobody is slighted.
-- **Moving the cuts or dividing the whale changes nobody's tastes,** nor the order in which they pick, nor an earlier score. A whale is divided once, by the cuts as they lay, and those can't be moved afterward.
+- **The portions add up.** For each good, they hold exactly as many whole units as the whale does. Each unit counts in the one portion whose cuts its center lies between. No cut runs through a unit's center, and cuts never cross.
+- **Each neighbor takes the remaining portion that's worth most to them,** and on a tie the one nearest the head. No portion is taken twice, and nobody would rather have yours or a later picker's. Every tie is found, and nothing else is called one.
+- **Exactly one portion is left, and your score is its worth to you,** by the need that was dealt for that whale.
+- **Nothing can beat the "best possible".** For every whale, need and queue, the search ends with real cuts, and no other cuts leave you more.
+- **The stars are for a fair share, for the best, and for halfway between.** A fair share is an even part of the whole whale, rounded up, or the best if that's less.
+- **A neighbor is slighted exactly when they get less than an even share, and then picks strictly earlier** at the next whale. The first to pick is never slighted. The slighted keep their order, and so do the rest. Nobody drops out of the queue, and those who haven't come yet stay at the back.
+- **The turn that's promised for next time is the one that they get,** if the cuts are made as they lie.
+- **A moved end of a cut goes to the peg that's wanted,** or stops with one peg left for each cut beyond it. It pushes the others no further than it has to. Holding one end moves no cut's other end, and holding the middle keeps the slant.
+- **No move changes the year's number, its needs or an earlier score.** Moving the cuts or dividing the whale doesn't change the queue either. A whale is divided once, by the cuts as they lay, and those can't be moved afterward.
+- **A year's record fits its whales.** It has each in its turn, with the need that the year's number deals and the queue that the whale before it left, and no score is above its best. A year has four different neighbors, and each need once. Play is proved to keep all this, and a saved year is checked against it as it's read.
+
+The proofs are of the functions in rules/ and of sliding a cut. They take the whales' maps, the tables of tastes and the shuffle as they find them, and they stop where the page calls those functions.
+
+### What's checked as it runs
+
+- **The best that's recorded for a whale is at least the score.** The search isn't run again for a saved year, which would hold up the page. So a best that's been edited by hand is believed, as long as it isn't below the score.
 
 ### What's only tested
 
-- **Which side of a cut a unit is on.** The proofs rest on that sum, and a test compares it with plain geometry. Reading the whales' maps is only tested too.
-- **That the "best possible" can't be beaten.** It's always the score of real cuts. For one to three neighbors, tests compare the search with trying every way to cut, on a sample of strandings. For four, they only check that moving one cut does no better.
-- **All that the page draws and says,** including the ledger, the stars, the totals and the notes on ties. Page tests read them back against answers worked out by hand.
-- **Dragging, touch, the keys, undo, saving and two tabs at once.**
+- **That each year deals what it always has.** Six deals are written out, and a checksum pins all 333.
+- **Reading the whales' maps.** What each whale holds is compared with a count of its map.
+- **That the page gives the rules the right things,** such as the cuts on the screen, and the search's score as the best to record.
+- **All that the page draws and says,** including the ledger, the stars, the totals, and the wording of ties and slights. Page tests read them back against answers worked out by hand.
+- **Dragging, touch, the keys, undo, saving and two tabs at once,** and that a year which the first release saved is still read.
 
 The search for the best cuts runs when a whale comes ashore. With four neighbors, that holds the page for about a third of a second, and at a few rare queues for the sperm whale it may take several seconds.
 
@@ -45,7 +59,7 @@ The search for the best cuts runs when a whale comes ashore. With four neighbors
 
 | In site/src | What it has |
 |-|-|
-| rules/ | The rules and their claims, with no vars or views. Start at year.stet, division.stet and portions.stet. best_cuts.stet is the search |
+| rules/ | The rules and their claims, with no vars or views. Start at year.stet, division.stet and portions.stet. best_cuts.stet is the search, and proofs/best_cuts.stet says why it can't be beaten |
 | game.stet | The page's state, and the moves that change it |
 | layout.stet, grip.stet, words.stet | Plain functions for where things are drawn, what a press takes hold of, and what's said |
 | art/ | The whales, the people, the goods and the shore, in SVG |
