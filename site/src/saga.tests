@@ -1,5 +1,6 @@
+import json
 import test_tabs { BrowserTab, css, open_tab }
-import ./playing { cut, pegs }
+import ./playing { cut, pegs, year_at }
 
 with test_tabs
 
@@ -55,6 +56,34 @@ test "a year that's half played isn't given up without asking" {
   tab.click("Begin that year")
   tab.click("Give it up")
   expect tab.is_visible("Year 1066 · 0 kept") and not tab.is_visible(css("dialog"))
+}
+
+test "nor is one that another tab has played unheard" {
+  tab = open_tab("/")
+  tab.click("Year 1000 · 0 kept")
+  played = json.encode(year_at(:orca))
+  tab.store(:local, "year", played, is_heard: false)
+  tab.click("Begin that year")
+  expect tab.stored(:local, "year") == played and column(tab, 1) == ["Beluga", "Narwhal"]
+  tab.click("Begin that year")
+  tab.click("Give it up")
+  expect tab.is_visible("Year 1001 · 0 kept")
+}
+
+test "agreeing to give up one year doesn't give up the one that another tab has begun since" {
+  (first, second) = (open_tab("/"), open_tab("/"))
+  cut(first, [(11, 11)])
+  first.click("Year 1000 · 122 kept")
+  first.click("Begin that year")
+  second.click("Year 1000 · 122 kept")
+  second.type("Year", "1066")
+  second.click("Begin that year")
+  second.click("Give it up")
+  cut(second, [(17, 1)])
+  expect first.is_visible("Give up the year 1000?")
+  first.click("Give it up")
+  expect second.texts(css(".tally")) == ["Year 1066 · 121 kept"]
+  expect first.is_visible("The saga of the year 1066")
 }
 
 test "a year that's begun deals its own neighbors and needs, and keeps them over a reload" {
