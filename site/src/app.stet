@@ -3,12 +3,16 @@ import widgets/toasts
 import widgets/tooltips
 import ./beach { Beach }
 import ./controls { Controls }
+import ./game
 import ./gauge { Gauge }
 import ./help { Help }
 import ./keys
 import ./masthead { Masthead }
 import ./panel { Reckoning, Story }
 import ./saga { Saga }
+
+// Only `play` writes the saved year, so nothing gets round its check for another tab's play.
+claim never uses Storage.set except [game.play]
 
 view Page() {
   <div class="page light" on.keydown={keys.press(event)}>

@@ -1,5 +1,6 @@
+import json
 import test_tabs { css, open_blank_tab, open_tab, wait }
-import ./playing { cut, lay, open_at, pegs }
+import ./playing { cut, lay, open_at, pegs, year_at }
 
 with test_tabs
 
@@ -79,6 +80,43 @@ test "a question that's left open doesn't cut the next whale" {
   second.click("Next whale")
   first.click("Cut anyway")
   expect pegs(first) == [(8, 8), (16, 16)]
+}
+
+test "no button changes what another tab has played unheard" {
+  (earlier_clicks, last_click) = each(
+    (["Straighten the cuts"].list(), "Undo"),
+    (["Straighten the cuts", "Undo"].list(), "Redo"),
+    (List<Str>(), "Straighten the cuts"),
+    (List<Str>(), "Cut, and let them choose"),
+    (["Cut, and let them choose"].list(), "Next whale"),
+    (["Year 1000 · 0 kept"].list(), "Begin that year"),
+  )
+  tab = open_tab("/")
+  lay(tab, [(11, 11)])
+  for target in earlier_clicks {
+    tab.click(target)
+    wait(8s)
+  }
+
+  news = json.encode(each(year_at(:orca), Year(1066)))
+  tab.store(:local, "year", news, is_heard: false)
+  tab.click(last_click)
+  wait(8s)
+  expect tab.stored(:local, "year") == news
+}
+
+test "no answer changes what another tab has played since the question was asked" {
+  tab = open_at(:narwhal)
+  (clicks, answer) = each(
+    (["Cut, and let them choose"].list(), "Cut anyway"),
+    (["Year 1000 · 0 kept", "Begin that year"].list(), "Give it up"),
+  )
+  for target in clicks { tab.click(target) }
+  news = json.encode(each(year_at(:orca), Year(1066)))
+  tab.store(:local, "year", news, is_heard: each(true, false))
+  tab.click(answer)
+  wait(8s)
+  expect tab.stored(:local, "year") == news
 }
 
 test "a saved game that breaks the rules is set aside" {
