@@ -151,7 +151,8 @@ pub fn next_whale() {
   play(it => it.advance())
 }
 
-pub fn begin_year(number: YearNumber) {
+// Returns false if another tab has played on unheard, in which case its year is kept.
+pub fn begin_year(number: YearNumber) -> Bool {
   drop_everything()
-  @saved.set(Year(number))
+  play(it => it = Year(number))
 }

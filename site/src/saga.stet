@@ -114,12 +114,15 @@ view AnotherYear() {
   fn begin() {
     chosen = @number else return
     if not game.year.log.is_empty() and not game.year.is_over() {
-      question = "Give up the year {game.year.number}?"
-      if not await dialog.confirm(question, accept: "Give it up", is_destructive: true) { return }
+      asked_about = copy game.year
+      question = "Give up the year {asked_about.number}?"
+      is_sure = await dialog.confirm(question, accept: "Give it up", is_destructive: true)
+
+      // Another tab may have played on while the question was open.
+      if not is_sure or game.year != asked_about { return }
     }
 
-    game.begin_year(chosen)
-    @is_open = false
+    if game.begin_year(chosen) { @is_open = false }
   }
 
   <form on.submit={await begin()}>
