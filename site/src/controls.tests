@@ -33,6 +33,19 @@ test "cutting for less than a fair share asks first, and can be thought better o
   expect not tab.is_visible(css("dialog")) and tab.texts(css(".speech b")) == ["Gunnhild takes B."]
 }
 
+test "a question that's asked in the middle of a drag is about the cut that's then made" {
+  tab = open_tab("/")
+  tab.point_at(css(".beach"), 120.0, 45.0)
+  tab.pointer_down()
+  tab.point_at(css(".beach"), 90.0, 45.0)
+  tab.press_in("Cut, and let them choose", "enter")
+  expect tab.is_visible("Keep only 87?")
+  tab.point_at(css("dialog"), 3.0, 5.0)
+  tab.press_in("Cut anyway", "enter")
+  wait(2s)
+  expect tab.texts(css(".tally")) == ["Year 1000 · 87 kept"]
+}
+
 test "once the whale is cut, nothing moves the cuts" {
   tab = open_tab("/")
   cut(tab, [(11, 11)])
