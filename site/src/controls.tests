@@ -46,6 +46,27 @@ test "a question that's asked in the middle of a drag is about the cut that's th
   expect tab.texts(css(".tally")) == ["Year 1000 · 87 kept"]
 }
 
+type Hand = stays | moves | lifts | is_interrupted
+
+test "whatever the hand does behind a question, the answer is about the cuts as they lay" {
+  set_time_limit(120s)
+  tab = open_tab("/")
+  tab.finger_down(css(".beach"), 120.0, 45.0)
+  tab.finger_move(css(".beach"), 90.0, 45.0)
+  tab.press_in("Cut, and let them choose", "enter")
+  match each(Hand.all) {
+    :stays => {}
+    :moves => tab.finger_move(css("dialog"), 3.0, 5.0)
+    :lifts => tab.finger_up()
+    :is_interrupted => tab.cancel_touch()
+  }
+
+  (answer, kept) = each(("Cut anyway", 87), ("Keep trying", 0))
+  tab.press_in(answer, "enter")
+  expect tab.texts(css(".tally")) == ["Year 1000 · {kept} kept"]
+  expect tab.attribute(css(".cord"), "d") == "M90 0L90 90"
+}
+
 test "once the whale is cut, nothing moves the cuts" {
   tab = open_tab("/")
   cut(tab, [(11, 11)])

@@ -54,8 +54,11 @@ test "nor does it when the cut is made with a key, in the middle of a drag" {
   tab.store(:local, "year", newer, is_heard: false)
   tab.point_at(css(".beach"), 100.0, 45.0)
   tab.pointer_down()
-  tab.point_at(css(".beach"), 110.0, 45.0)
+
+  // One of these leaves a fair share, and the other would be asked about.
+  tab.point_at(css(".beach"), each(110.0, 90.0), 45.0)
   tab.press_in("Cut, and let them choose", "enter")
+  if tab.is_visible("Cut anyway") { tab.press_in("Cut anyway", "enter") }
   wait(8s)
   expect tab.stored(:local, "year") == newer
   expect tab.texts(css("h2")) == ["Narwhal"] and pegs(tab) == [(8, 8), (16, 16)]
