@@ -48,6 +48,9 @@ view Tool(label: Str, icon: icons.Drawing, ...button) {
 }
 
 fn ask_and_divide() {
+  // A drag would otherwise go on behind the question, and change what was asked about.
+  if not game.settle_cuts() { return }
+
   if game.score < game.marks.fair {
     asked_about = copy game.year
     is_sure = await dialog.confirm(

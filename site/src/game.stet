@@ -87,8 +87,11 @@ pub fn move_drag(pointer: Int, x: F64) {
 }
 
 pub fn end_drag(pointer: Int) {
-  if @drag?.pointer == pointer { lay_cuts(copy @cuts) }
+  if @drag?.pointer == pointer { settle_cuts() }
 }
+
+// Ends any drag where it is. Returns false if another tab has played on unheard.
+pub fn settle_cuts() -> ignorable Bool { lay_cuts(copy @cuts) }
 
 pub fn cancel_drag() { @drag = none }
 
@@ -98,10 +101,10 @@ pub fn slide(by: Grip, pegs: Int) {
 
 pub fn straighten() { lay_cuts(Cuts.evenly(@stranding.whale.neighbors)) }
 
-// Puts the cuts in place, as one step that can be undone.
-fn lay_cuts(laid: Cuts) {
+// Puts the cuts in place, as one step that can be undone. Returns false if the move was dropped.
+fn lay_cuts(laid: Cuts) -> ignorable Bool {
   @drag = none
-  if @phase != :cutting or laid == @year.cuts { return }
+  if @phase != :cutting or laid == @year.cuts { return true }
   @history.record(@year.cuts)
   play(it => it.set_cuts(laid))
 }
