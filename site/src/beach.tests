@@ -40,6 +40,13 @@ test "dragging an end slants a cut, and dragging the middle slides it" {
   expect pegs(tab) == [(10, 7)]
 }
 
+test "a press on a stake drags that stake, though a slanted rope passes close by" {
+  tab = open_at(:narwhal)
+  lay(tab, [(5, 17), (6, 18)])
+  drag_from(tab, 5.8, 0.3, 8.8)
+  expect pegs(tab) == [(5, 17), (9, 18)]
+}
+
 test "a whole drag is one step to undo, and a press that moves nothing is none" {
   tab = open_tab("/")
   drag_from(tab, 12.0, 9.0, 12.2)
