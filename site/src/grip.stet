@@ -11,8 +11,15 @@ pub data Grip { index: Int, part: Part }
 const reach = 16.0
 const end_length = 20.0
 
-// What a press at this point of the picture takes hold of, which is the nearest cut within reach.
+// What a press at this point of the picture takes hold of. That's the stake that it's on, or else
+// the nearest cut within reach.
 pub fn grip_at(cuts: Cuts, x: F64, y: F64) -> Grip? {
+  // At the edge of a stake, a slanted neighbor can be nearer than the stake's own rope.
+  for index, cut in cuts.lines {
+    if is_on_stake(x, y, cut.top, 0) { return Grip { index, part: :top } }
+    if is_on_stake(x, y, cut.bottom, bottom_y) { return Grip { index, part: :bottom } }
+  }
+
   depth = F64(bottom_y)
   if not -reach <= y <= depth + reach { return none }
 
@@ -32,6 +39,11 @@ pub fn grip_at(cuts: Cuts, x: F64, y: F64) -> Grip? {
   }
 
   Grip { index, part }
+}
+
+// A stake reaches halfway to the next peg, so no two overlap.
+fn is_on_stake(x: F64, y: F64, peg: Int, peg_y: Int) -> Bool {
+  (x - F64(peg * peg_gap)).hypot(y - F64(peg_y)) < F64(peg_gap) / 2.0
 }
 
 // The nearest whole number of pegs to a distance in the picture.
