@@ -128,7 +128,7 @@ pub fn Division.is_slighted(self, turn: Int) -> Bool {
   require 0 <= turn < @picks.size
   spec whole = @portions.sum(portion => @pickers[turn].worth(portion))
   claim never panics
-  claim result == (@worth_taken(turn) * @portions.size < whole)
+  claim result == (@pickers[turn].worth(@portions[@picks[turn]]) * @portions.size < whole)
 
   // Whoever had first pick can't be slighted, so there's always someone to move ahead of.
   claim if turn == 0 { not result }

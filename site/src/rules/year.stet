@@ -5,6 +5,7 @@ import ./deal { Deal, YearNumber }
 import ./division { Division }
 import ./marks { Marks }
 import ./people { Need, Neighbor }
+import ./portions { split }
 import ./stranding { Stranding }
 import ./whales { Whale }
 
@@ -12,10 +13,28 @@ import ./whales { Whale }
 pub data Entry is Json { stranding: Stranding, cuts: Cuts, best: u16 }
   where cuts.lines.size == stranding.queue.size
 
-pub fn Entry.division(self) -> Division { @stranding.divide(@cuts) }
-pub fn Entry.score(self) -> Int { @stranding.score(@division()) }
+pub fn Entry.division(self) -> Division {
+  claim result.portions == split(@stranding.whale.units(), @cuts)
+  claim every turn, neighbor in @stranding.queue { result.pickers[turn] == neighbor.tastes }
+
+  @stranding.divide(@cuts)
+}
+
+pub fn Entry.score(self) -> Int {
+  // The record credits the cutter with the portion that nobody took, by that whale's need.
+  claim any untaken, goods in @division().portions {
+    not @division().picks.has(untaken) and result == @stranding.need.tastes.worth(goods)
+  }
+
+  @stranding.score(@division())
+}
 
 pub fn Entry.stars(self) -> Int {
+  spec whole = @stranding.whale.worth_to(@stranding.need.tastes)
+  spec fair = min(whole.ceil_div(@stranding.queue.size + 1), Int(@best))
+  claim 0 <= result <= 3
+  claim (result >= 1) == (@score() >= fair)
+  claim (result >= 2) == (2 * @score() >= fair + @best)
   claim (result == 3) == (@score() >= @best)
 
   Marks(@stranding, @best).stars(@score())
@@ -88,7 +107,13 @@ pub fn Year.stranding(self) -> Stranding {
   Stranding { whale: @whale, need: @needs[Int(@whale)], queue: @queue[..@whale.neighbors] }
 }
 
-pub fn Year.division(self) -> Division { @stranding().divide(@cuts) }
+pub fn Year.division(self) -> Division {
+  claim result.portions == split(@whale.units(), @cuts)
+  claim every turn in 0..@whale.neighbors { result.pickers[turn] == @queue[turn].tastes }
+
+  @stranding().divide(@cuts)
+}
+
 pub fn Year.is_divided(self) -> Bool { @log.size > Int(@whale) }
 pub fn Year.is_over(self) -> Bool { @log.size == Whale.all.size }
 pub fn Year.total(self) -> Int { @log.sum(entry => entry.score()) }
