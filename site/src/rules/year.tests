@@ -112,6 +112,15 @@ test "a saved year is refused unless its record fits its deal and its cuts" {
   expect json.try_decode<Year>(saved_year.replace(good, bad)) is none
 }
 
+test "a saved year with any digit damaged is refused, or can still be scored" {
+  damage = each("", "0", "9", "-1", "65535", "9223372036854775807", "-9223372036854775808")
+  for at, byte in saved_year.bytes {
+    if not byte.is_digit() { continue }
+    year = json.try_decode<Year>("{saved_year[..at]}{damage}{saved_year[at + 1..]}") else continue
+    expect 0 <= year.total() <= year.possible() and 0 <= year.stars() <= 21
+  }
+}
+
 type Move = slide(index: Int, top: Column, bottom: Column) | divide | advance | finish_whale
 
 test "whatever is played can be read back after every move" (
