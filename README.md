@@ -7,6 +7,15 @@ A whale has washed up between some Norse farms, and you're trusted to divide it,
 
 It's written in Stet, whose pages are experimental. It needs Node 22.15 or later to build, and has only been tried in Chromium.
 
+## Questions for the owner
+
+The brief doesn't settle these.
+
+- **Should a finished year be kept?** Beginning another erases its saga without asking. The page could ask first, or keep past years.
+- **Should the player be told when a saved year can't be read?** The page begins the year 1000 without a word, and keeps the old text where only a programmer would find it. A change to the tastes, the maps or the shuffle could do that to honest players, though `stet check` and the tests warn of such a change. The page could show a notice.
+- **Does it matter that a saved best can be edited?** Lowering it to the score gives three stars in the masthead and the saga. Checking would take a search for each whale at every load.
+- **Is the search's pause acceptable?** It holds the page when a whale comes ashore, and again at a reload. With four neighbors that's about a third of a second, and about two seconds at the slowest stranding that any year can reach. It could run in a worker, with the marks and the hint arriving late.
+
 ## Playing
 
 Drag a rope to slide it, or drag one of its ends to slant it. With the keyboard, Tab to a rope and use the arrow keys. Everyone walks to the portion that they'd take, and the ledger shows why. When you like what's left for you, make the cut. That can't be undone.
@@ -22,7 +31,8 @@ The brief left these open, and this is how the page settles them.
 - "Treated too poorly" means getting less than an even share of the whole whale, by one's own tastes. The slighted move to the front of the queue, in the order that they had. A newcomer joins at the back.
 - A neighbor's tastes never change. Yours differ from whale to whale, and are set before you can cut.
 - A saved year is read only if it fits these rules and its own deal. Otherwise it's set aside, and the page begins the year 1000.
-- If another tab has played on unnoticed, a move here is dropped, and this tab catches up.
+- If another tab has played on unnoticed, a move here is dropped, and this tab catches up. That includes beginning a year, and agreeing to a question that was asked before the other tab played.
+- Pressing the Cut button in the middle of a drag lays the rope where it is.
 
 ### What's proved
 
@@ -39,7 +49,7 @@ These hold for all cuts and queues, whenever the code returns an answer.
 - **No move changes the year's number, its needs or an earlier score.** Moving the cuts or dividing the whale doesn't change the queue either. A whale is divided once, by the cuts as they lay, and those can't be moved afterward.
 - **A year's record fits its whales.** It has each in its turn, with the need that the year's number deals and the queue that the whale before it left, and no score is above its best. A year has four different neighbors, and each need once. Play is proved to keep all this, and a saved year is checked against it as it's read.
 
-The proofs are of the functions in rules/ and of sliding a cut. They take the whales' maps, the tables of tastes and the shuffle as they find them, and they stop where the page calls those functions.
+The proofs are of the functions in rules/ and of sliding a cut. They take the whales' maps, the tables of tastes and the shuffle as they find them, and they stop where the page calls those functions. The compiler also checks that just one function writes the saved year. That it drops a move which was meant for another year is only tested.
 
 ### What's checked as it runs
 
@@ -52,8 +62,6 @@ The proofs are of the functions in rules/ and of sliding a cut. They take the wh
 - **That the page gives the rules the right things,** such as the cuts on the screen, and the search's score as the best to record.
 - **All that the page draws and says,** including the ledger, the stars, the totals, and the wording of ties and slights. Page tests read them back against answers worked out by hand.
 - **Dragging, touch, the keys, undo, saving and two tabs at once,** and that a year which the first release saved is still read.
-
-The search for the best cuts runs when a whale comes ashore. With four neighbors, that holds the page for about a third of a second, and at a few rare queues for the sperm whale it may take several seconds.
 
 ## The code
 
