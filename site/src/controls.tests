@@ -158,3 +158,13 @@ test "a slight in the best cuts isn't said to change the queue" {
   tab.click("See the best cuts")
   expect tab.count(css(".cloud")) > 0 and tab.count(css(".slight")) == 0
 }
+
+test "after Next whale, an arrow key moves the first rope at once" {
+  tab = open_tab("/")
+  cut(tab, [])
+  expect tab.is_focused("Next whale")
+  tab.press("enter")
+  expect tab.is_focused("Cut 1, top") and pegs(tab) == [(8, 8), (16, 16)]
+  tab.press("right")
+  expect pegs(tab) == [(9, 8), (16, 16)]
+}
