@@ -21,6 +21,13 @@ pub fn year_at(whale: Whale) -> Year {
   year
 }
 
+// The same, once that whale has been cut as it lies.
+pub fn year_after(whale: Whale) -> Year {
+  var year = year_at(whale)
+  year.divide(999)
+  year
+}
+
 // Opens the page on a year that was saved earlier.
 pub fn open_year(year: Year) -> BrowserTab {
   tab = open_blank_tab()
