@@ -5,6 +5,7 @@ import widgets/dialog
 import ./art/figure { Portrait }
 import ./crowd { mood_on }
 import ./game
+import ./rope
 import ./saga
 import ./words
 
@@ -100,8 +101,13 @@ view Verdict() {
       <Icon name={icons.scroll_text}/>"Hear your saga"
     </button>
   } else {
-    <button class="primary" autofocus on.click={game.next_whale()}>
+    <button class="primary" autofocus on.click={go_to_next_whale()}>
       "Next whale"<Icon name={icons.arrow_right}/>
     </button>
   }
+}
+
+fn go_to_next_whale() {
+  game.next_whale()
+  rope.focus_first_stake()
 }

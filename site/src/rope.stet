@@ -5,6 +5,9 @@ import ./grip { Grip, Part }
 import ./layout { bottom_y, peg_gap }
 import ./rules/cuts { Cut, beach_width }
 
+// Puts the keyboard where the cutting of a new whale starts.
+pub fn focus_first_stake() { Window.focus("cut-0-top") }
+
 pub view Rope(index: Int, cut: Cut) {
   live is_untouched = game.stranding.whale == :beluga and not game.can_undo and game.held is none
 
@@ -24,6 +27,7 @@ view Handle(grip: Grip, cut: Cut) {
   live x = layout.crossing(cut, @y)
 
   <g
+    id="cut-{grip.index}-{grip.part.name}"
     class="handle handle-{grip.part.name}"
     style.translate="{@x}px {@y}px"
     role="slider"

@@ -8,6 +8,7 @@ import ./art/carcass { Carcass }
 import ./game
 import ./gauge { Stars }
 import ./layout
+import ./rope
 import ./rules/deal { YearNumber, first_year }
 import ./rules/year { Entry }
 import ./words
@@ -122,7 +123,9 @@ view AnotherYear() {
       if not is_sure or game.year != asked_about { return }
     }
 
-    if game.begin_year(chosen) { @is_open = false }
+    if not game.begin_year(chosen) { return }
+    @is_open = false
+    rope.focus_first_stake()
   }
 
   <form on.submit={await begin()}>
