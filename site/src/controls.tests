@@ -168,3 +168,13 @@ test "after Next whale, an arrow key moves the first rope at once" {
   tab.press("right")
   expect pegs(tab) == [(9, 8), (16, 16)]
 }
+
+test "the neighbors only think you a fine cutter if none of them is slighted" {
+  tab = open_tab("/")
+  cut(tab, [])
+  expect tab.texts(css(".verdict"))
+    == ["You keep 46, less than a fair share. The neighbors think you a fine cutter."]
+  tab.click("Next whale")
+  cut(tab, [])
+  expect tab.texts(css(".verdict")) == ["You keep 43, less than a fair share. Ketil is slighted."]
+}
