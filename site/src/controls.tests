@@ -1,5 +1,9 @@
+import json
+import random
 import test_tabs { css, open_tab, role, wait }
-import ./playing { cut, lay, open_at, pegs, tokens_in }
+import ./playing { cut, lay, open_at, pegs, scatter, tokens_in, year_at }
+import ./rules/people { Neighbor }
+import ./rules/whales { Whale }
 
 with test_tabs
 
@@ -177,4 +181,30 @@ test "the neighbors only think you a fine cutter if none of them is slighted" {
   tab.click("Next whale")
   cut(tab, [])
   expect tab.texts(css(".verdict")) == ["You keep 43, less than a fair share. Ketil is slighted."]
+}
+
+test "no verdict is at odds with the slights that are listed beside it" {
+  set_time_limit(120s)
+  var rng = random.new(1), slight_counts = Set<Int>()
+  tab = open_tab("/")
+  for whale in Whale.all {
+    for _ in 0..12 {
+      var year = year_at(whale)
+      year.set_cuts(scatter(whale, edit rng))
+      year.divide(999)
+      tab.store(:local, "year", json.encode(year))
+
+      (verdict, slights) = (tab.texts(css(".verdict"))[0], tab.texts(css(".slight")))
+      has_no_star = tab.count(css(".marks .lit")) == 0
+      expect verdict.contains("fine cutter") == (has_no_star and slights.is_empty())
+      for neighbor in Neighbor.all {
+        is_slighted = slights.any(slight => slight.starts_with(neighbor.title))
+        expect verdict.contains(neighbor.title) == (has_no_star and is_slighted)
+      }
+
+      if has_no_star { slight_counts.add(slights.size) }
+    }
+  }
+
+  expect slight_counts.size == 4
 }

@@ -1,6 +1,8 @@
 // Steps and readings that the page tests share.
 import json
+import random
 import test_tabs { BrowserTab, css, open_blank_tab, wait }
+import ./rules/cuts { Cut, Cuts, beach_width }
 import ./rules/deal { first_year }
 import ./rules/samples { cuts_at }
 import ./rules/whales { Whale }
@@ -42,6 +44,16 @@ const generous_cuts: List<List<(Int, Int)>> = [
   [(7, 7), (12, 12), (23, 23)],
   [(6, 6), (9, 9), (14, 14), (23, 23)],
 ]
+
+// Cuts for this whale that lie anywhere, at any slant.
+pub fn scatter(whale: Whale, edit rng: random.Rng) -> Cuts {
+  var cuts = Cuts.evenly(whale.neighbors)
+  for index in 0..whale.neighbors {
+    cuts = cuts.moved(index, Cut { top: rng.below(beach_width), bottom: rng.below(beach_width) })
+  }
+
+  cuts
+}
 
 // Each cut's top peg and bottom peg, as its stakes report them.
 pub fn pegs(tab: BrowserTab) -> List<(Int, Int)> {
