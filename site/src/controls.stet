@@ -88,7 +88,7 @@ view Verdict() {
     if @is_reviewing {
       "These cuts would have left you {game.marks.best}. You kept {@kept}."
     } else {
-      {words.verdict(@kept, game.marks)}
+      {words.verdict(@kept, game.marks, game.stranding.slighted(game.division))}
     }
   </p>
   if @kept < game.marks.best {

@@ -70,14 +70,25 @@ pub fn hint(stranding: Stranding, best: Division) -> Text {
   "Aim for the outlined piece. From the head: {takers.join(", ")}."
 }
 
-pub fn verdict(score: Int, marks: Marks) -> Text {
+pub fn verdict(score: Int, marks: Marks, slighted: [Neighbor]) -> Text {
   match marks.stars(score) {
-    0 => "You keep {score}, less than a fair share. The neighbors think you a fine cutter."
+    0 => "You keep {score}, less than a fair share. {opinion(slighted)}"
     1 => "You keep {score}, an honest share. There was {marks.best} to be had."
     2 => "You keep {score}, just {marks.best - score} short of the best. Shrewdly cut."
     else => "You keep {score}. No knife in Iceland could have done better."
   }
 }
+
+fn opinion(slighted: [Neighbor]) -> Text {
+  names = listed(slighted.map(neighbor => "{neighbor.title}"))
+  match slighted.size {
+    0 => "The neighbors think you a fine cutter."
+    1 => "{names} is slighted."
+    else => "{names} are slighted."
+  }
+}
+
+expect opinion([:ketil, :thora, :ulf]) == "Ketil, Thora and Ulf are slighted."
 
 pub table byname(stars: Int) -> Str {
   0..=6   => "the Open-Handed"
