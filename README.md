@@ -7,15 +7,6 @@ A whale has washed up between some Norse farms, and you're trusted to divide it,
 
 It's written in Stet, whose pages are experimental. It needs Node 22.15 or later to build, and has only been tried in Chromium.
 
-## Questions for the owner
-
-The brief doesn't settle these.
-
-- **Should a finished year be kept?** Beginning another erases its saga without asking. The page could ask first, or keep past years.
-- **Should the player be told when a saved year can't be read?** The page begins the year 1000 without a word, and keeps the old text where only a programmer would find it. A change to the tastes, the maps or the shuffle could do that to honest players, though `stet check` and the tests warn of such a change. The page could show a notice.
-- **Does it matter that a saved best can be edited?** Lowering it to the score gives three stars in the masthead and the saga. Checking would take a search for each whale at every load.
-- **Is the search's pause acceptable?** It holds the page when a whale comes ashore, and again at a reload. With four neighbors that's about a third of a second, and about two seconds at the slowest stranding that any year can reach. It could run in a worker, with the marks and the hint arriving late.
-
 ## Playing
 
 Drag a rope to slide it, or drag one of its ends to slant it. With the keyboard, Tab to a rope and use the arrow keys. Everyone walks to the portion that they'd take, and the ledger shows why. When you like what's left for you, make the cut. That can't be undone.
@@ -30,9 +21,21 @@ The brief left these open, and this is how the page settles them.
 - A tie goes to the portion nearest the head. The page says so under the ledger, and points out each tie.
 - "Treated too poorly" means getting less than an even share of the whole whale, by one's own tastes. The slighted move to the front of the queue, in the order that they had. A newcomer joins at the back.
 - A neighbor's tastes never change. Yours differ from whale to whale, and are set before you can cut.
-- A saved year is read only if it fits these rules and its own deal. Otherwise it's set aside, and the page begins the year 1000.
+- The verdict for no star names the slighted. Only if there are none do the neighbors think you a fine cutter.
+- The units that are marked as yours are exactly those in the portion that's left for you. While you look at the best cuts, that's the portion that those would have left.
+- Skipping the picks changes nothing but the wait. A double click on "Skip" stops at the verdict.
+- After "Next whale", and after beginning a year, the first rope's top stake has the focus.
+- A finished year is kept. It gets a line among the saga's past years when its seventh whale is cut, or when the page finds it saved without one. A year that's given up gets none.
+- A year has one line, which says what its saga said. Finishing it again replaces the line only if more was kept, or as much with more stars. Playing never loses a line or lowers its total, even in a tab that missed another's news.
+- A saved year is read only if it fits these rules and its own deal. Otherwise it's set aside, and the page begins the year 1000 with a notice. The past years are saved apart from it, so either survives the loss of the other, and the notice says which couldn't be read.
+- The notice stays, through moves and reloads, until it's dismissed. It only comes back for another loss. A tab that's open when a save is damaged has lost nothing, so it plays on without one.
 - If another tab has played on unnoticed, a move here is dropped, and this tab catches up. That includes beginning a year, and agreeing to a question that was asked before the other tab played.
 - Pressing the Cut button in the middle of a drag lays the rope where it is.
+
+### Limits
+
+- **A best or a past year that's been edited by hand is believed.** That cheats only the one who edits it.
+- **The search holds the page** when a whale comes ashore, and again at a reload. With four neighbors that's about a third of a second, and about two seconds at the slowest stranding that any year can reach.
 
 ### What's proved
 
