@@ -1,7 +1,20 @@
 // Helpers that the tests share.
 import ./cuts { Cut, Cuts }
+import ./deal { YearNumber }
+import ./year { Year }
 
 // Each pair is a cut's top peg and its bottom peg.
 pub fn cuts_at(pegs: [(Int, Int)]) -> Cuts {
   Cuts.of(pegs.map(((top, bottom)) => Cut { top, bottom })) else panic("the cuts must be in order")
+}
+
+// A year whose first whales have been cut as they lie. Making up the best spares a test the search.
+pub fn played(number: YearNumber, whales: Int = 7, best: u16 = 999) -> Year {
+  var year = Year(number)
+  for _ in 0..whales {
+    year.divide(best)
+    year.advance()
+  }
+
+  year
 }
