@@ -9,10 +9,12 @@ import ./help { Help }
 import ./keys
 import ./masthead { Masthead }
 import ./panel { Reckoning, Story }
+import ./past
 import ./saga { Saga }
 
-// Only `play` writes the saved year, so nothing gets round its check for another tab's play.
-claim never uses Storage.set except [game.play]
+// Only `play` writes the saved year, so nothing gets round its check for another tab's play. The
+// other writer has a slot of its own, and can't reach the year's.
+claim never uses Storage.set except [game.play, past.keep]
 
 view Page() {
   <div class="page light" on.keydown={keys.press(event)}>

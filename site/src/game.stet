@@ -2,6 +2,7 @@
 import storage
 import extra/undo
 import ./grip { Grip }
+import ./past
 import ./rules/best_cuts { best_cuts }
 import ./rules/cuts { Cuts }
 import ./rules/deal { YearNumber, first_year }
@@ -53,6 +54,13 @@ pub live taken = match @phase {
   :cutting | :reviewing => 0
   :taking(turn) => turn + 1
   :divided => @stranding.queue.size
+}
+
+// A finished year gets its line, whether it was just cut, saved earlier or played in another tab.
+task keep_finished_year {
+  restart on @year
+
+  past.keep(@year)
 }
 
 // A move is dropped if another tab has played on unheard, since it was meant for what's shown here.
@@ -157,5 +165,10 @@ pub fn next_whale() {
 // Returns false if another tab has played on unheard, in which case its year is kept.
 pub fn begin_year(number: YearNumber) -> Bool {
   drop_everything()
-  play(it => it = Year(number))
+  ended = copy @year
+  is_begun = play(it => it = Year(number))
+
+  // If storage was too full for the last year's line, there's room now that the year has gone.
+  past.keep(ended)
+  is_begun
 }

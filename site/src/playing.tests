@@ -89,3 +89,11 @@ pub fn cut(tab: BrowserTab, cuts: [(Int, Int)]) {
 pub fn tokens_in(tab: BrowserTab, letter: Str) -> List<Int> {
   ["meat", "blubber", "bone"].map(good => tab.count(css("[data-portion={letter}] .{good}")))
 }
+
+// The saga's lines for past years. It opens the saga to read them, and closes it again.
+pub fn past_years(tab: BrowserTab) -> List<Text> {
+  tab.click(css("nav button:first-child"))
+  lines = tab.texts(css(".past tbody tr"))
+  tab.click("Close")
+  lines
+}

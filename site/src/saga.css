@@ -2,10 +2,10 @@
 .byname { margin: 0; padding: .6rem; border-radius: 10px; background: var(--pale-gold); font: 1.1rem var(--font-heading); text-align: center; }
 .byname b { font-size: 1.7rem; }
 
-.whales { width: 100%; margin: .5rem 0 .8rem; padding: 0; border: 0; background: none; }
-.whales :global(table) { width: 100%; min-width: 0; table-layout: auto; background: none; }
-.whales :global(tr) { --row-background: transparent; }
-.whales :global(:is(th, td)) { height: auto; padding: .25rem .5rem; border-color: var(--rule); background: none; }
+.record { width: 100%; margin: .5rem 0 .8rem; padding: 0; border: 0; background: none; }
+.record :global(table) { width: 100%; min-width: 0; table-layout: auto; background: none; }
+.record :global(tr) { --row-background: transparent; }
+.record :global(:is(th, td)) { height: auto; padding: .25rem .5rem; border-color: var(--rule); background: none; }
 .whale { display: flex; align-items: center; gap: .6rem; font: 700 1rem var(--font-heading); }
 .keepsake { flex: none; width: 6.5rem; height: 2.3rem; }
 
@@ -17,9 +17,15 @@ form p { font-size: .85rem; color: var(--faint-ink); }
 input { width: 5rem; }
 form :is(input, button) { align-self: center; height: 2.25rem; margin: 0; }
 
+.past { margin: 0; padding-top: .8rem; border-top: 1px solid var(--rule); }
+h3 { margin: 0; font: 700 1.15rem var(--font-heading); }
+.years { max-height: 14rem; margin-bottom: 0; }
+.years :global(th) { background: var(--paper); }
+
 @media (max-width: 600px) {
   .keepsake { display: none; }
-  .whales :global(:is(th, td)) { min-width: 0; padding: .4rem .2rem; font-size: .8rem; white-space: normal; }
+  .record :global(:is(th, td)) { min-width: 0; padding: .4rem .2rem; font-size: .8rem; white-space: normal; }
+  .years :global(:is(th, td):last-child) { padding-inline-start: .8rem; }
   .whale { font-size: .9rem; }
   .saga { padding-inline: .75rem; }
 }

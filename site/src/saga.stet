@@ -1,4 +1,4 @@
-// The record of the year so far, which is also where a new year is begun.
+// The record of the year so far and of past years, which is also where a new year is begun.
 import fields
 import icons { Icon }
 import extra/data_table
@@ -8,7 +8,9 @@ import ./art/carcass { Carcass }
 import ./game
 import ./gauge { Stars }
 import ./layout
+import ./past
 import ./rope
+import ./rules/annals { Outcome }
 import ./rules/deal { YearNumber, first_year }
 import ./rules/year { Entry }
 import ./words
@@ -42,6 +44,8 @@ pub view Saga() {
       </div>
     }
     <AnotherYear/>
+    // This comes last, so that however long it grows, it pushes nothing out of reach.
+    if past.annals.outcomes.size > 0 { <PastYears/> }
   </dialog.Dialog>
 }
 
@@ -83,7 +87,12 @@ view Whales() {
     @columns,
   )
 
-  <data_table.Table table={@table} label="The whales that you've cut" cards={false} class="whales">
+  <data_table.Table
+    table={@table}
+    label="The whales that you've cut"
+    cards={false}
+    class="record whales"
+  >
     view cell(line, field) {
       match field {
         "whale" => <span class="whale">
@@ -137,4 +146,30 @@ view AnotherYear() {
       "Begin that year"
     </button>
   </form>
+}
+
+pub data PastLine { year: Text, kept: Int, possible: Int, stars: Int, byname: Text }
+pub PastLine is fields.Fields
+
+fn past_line(number: YearNumber, outcome: Outcome) -> PastLine {
+  Outcome { kept, possible, stars } = outcome
+  PastLine { year: "{number}", kept, possible, stars, byname: words.byname(stars) }
+}
+
+view PastYears() {
+  live lines = past.annals.numbers().map(number => past_line(number, past.annals.outcomes[number]))
+  live columns = [
+    data_table.column("year", "Year", sortable: false),
+    data_table.column("kept", "Kept", sortable: false),
+    data_table.column("possible", "Possible", sortable: false),
+    data_table.column("stars", "Stars", sortable: false),
+    data_table.column("byname", "Byname", sortable: false),
+  ]
+  live one_page = data_table.Query { page_size: @lines.size }
+  live table = data_table.table(@lines, line => line.year, @columns, @one_page)
+
+  <section class="past">
+    <h3>"Past years"</h3>
+    <data_table.Table table={@table} label="Past years" cards={false} class="record years"/>
+  </section>
 }
