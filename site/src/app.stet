@@ -8,17 +8,19 @@ import ./gauge { Gauge }
 import ./help { Help }
 import ./keys
 import ./masthead { Masthead }
+import ./notice { Notice }
 import ./panel { Reckoning, Story }
 import ./past
 import ./saga { Saga }
 
 // Only `play` writes the saved year, so nothing gets round its check for another tab's play. The
-// other writer has a slot of its own, and can't reach the year's.
-claim never uses Storage.set except [game.play, past.keep]
+// other writers have slots of their own, and can't reach the year's.
+claim never uses Storage.set except [game.play, past.keep, notice.report, notice.dismiss]
 
 view Page() {
   <div class="page light" on.keydown={keys.press(event)}>
     <Masthead/>
+    <Notice/>
     <main class="stranding">
       <Story/>
       <section class="board" aria-label="The whale">

@@ -97,11 +97,11 @@ view Verdict() {
     </button>
   }
   if game.year.is_over() {
-    <button class="primary" autofocus on.click={saga.open()}>
+    <button id="go-on" class="primary" autofocus on.click={saga.open()}>
       <Icon name={icons.scroll_text}/>"Hear your saga"
     </button>
   } else {
-    <button class="primary" autofocus on.click={go_to_next_whale()}>
+    <button id="go-on" class="primary" autofocus on.click={go_to_next_whale()}>
       "Next whale"<Icon name={icons.arrow_right}/>
     </button>
   }
@@ -109,5 +109,10 @@ view Verdict() {
 
 fn go_to_next_whale() {
   game.next_whale()
-  rope.focus_first_stake()
+  focus_next_step()
+}
+
+// Gives the focus to the first stake or, once the whale is cut, to the button that goes on.
+pub fn focus_next_step() {
+  if game.phase == :cutting { rope.focus_first_stake() } else { Window.focus("go-on") }
 }

@@ -2,6 +2,7 @@
 import storage
 import extra/undo
 import ./grip { Grip }
+import ./notice
 import ./past
 import ./rules/best_cuts { best_cuts }
 import ./rules/cuts { Cuts }
@@ -27,6 +28,10 @@ var history = undo.History<Cuts>.new()
 var aftermath = Phase.divided
 
 pub live year = @saved.value
+
+// A slot that was read before it was damaged still has its value.
+live is_lost = @saved.is_unreadable and @saved.found is none
+
 pub live phase: Phase = if @year.is_divided() { @aftermath } else { :cutting }
 pub live stranding = @year.stranding()
 pub live held: Grip? = @drag?.grip
@@ -56,10 +61,14 @@ pub live taken = match @phase {
   :divided => @stranding.queue.size
 }
 
-// A finished year gets its line, whether it was just cut, saved earlier or played in another tab.
-task keep_finished_year {
-  restart on @year
+task look_after_saves {
+  restart on @year, @is_lost, past.is_lost
 
+  // These come first, since a new line writes over past years that can't be read.
+  notice.report(:year, @is_lost)
+  notice.report(:past_years, past.is_lost)
+
+  // A finished year gets its line, whether it was just cut, saved earlier or played in another tab.
   past.keep(@year)
 }
 

@@ -6,6 +6,7 @@ import ./rules/year { Year }
 live saved = storage.slot("past_years", Annals())
 
 pub live annals = @saved.value
+pub live is_lost = @saved.is_unreadable and @saved.found is none
 
 // This adds to the newest list that's saved, so it keeps the lines that this tab hasn't heard of.
 pub fn keep(year: Year) {

@@ -1,24 +1,9 @@
 import json
-import test_tabs { BrowserTab, css, open_blank_tab, open_tab }
-import ./playing { cut, open_at, open_year, past_years, year_at }
+import test_tabs { css, open_blank_tab, open_tab }
+import ./playing { begin, cut, open_at, open_year, past_years, play_through, year_at }
 import ./rules/samples { played }
 
 with test_tabs
-
-fn begin(tab: BrowserTab, number: Int) {
-  tab.click(css("nav button:first-child"))
-  tab.type("Year", "{number}")
-  tab.click("Begin that year")
-  if tab.is_visible("Give it up") { tab.click("Give it up") }
-}
-
-// Plays a whole year. A whale with no cuts given is cut as it lies.
-fn play_through(tab: BrowserTab, cuts: [List<(Int, Int)>] = []) {
-  for whale in 0..7 {
-    if whale > 0 { tab.click("Next whale") }
-    cut(tab, cuts.get(whale) else [])
-  }
-}
 
 const deep_minded_cuts: List<List<(Int, Int)>> = [
   [(16, 9)],

@@ -97,3 +97,18 @@ pub fn past_years(tab: BrowserTab) -> List<Text> {
   tab.click("Close")
   lines
 }
+
+pub fn begin(tab: BrowserTab, number: Int) {
+  tab.click(css("nav button:first-child"))
+  tab.type("Year", "{number}")
+  tab.click("Begin that year")
+  if tab.is_visible("Give it up") { tab.click("Give it up") }
+}
+
+// Plays a whole year. A whale with no cuts given is cut as it lies.
+pub fn play_through(tab: BrowserTab, cuts: [List<(Int, Int)>] = []) {
+  for whale in 0..7 {
+    if whale > 0 { tab.click("Next whale") }
+    cut(tab, cuts.get(whale) else [])
+  }
+}
