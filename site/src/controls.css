@@ -7,5 +7,6 @@ button:not(.icon) { min-height: 2.5rem; }
 
 @media (max-width: 600px) {
   button:not(.icon) { flex: 1 1 auto; }
-  .verdict { flex-basis: 100%; }
+  button.skip { flex: none; align-self: start; }
+  .verdict { flex-basis: 100%; min-height: 2.5rem; }
 }

@@ -71,6 +71,10 @@ fn ask_and_divide() {
 view Taking(turn: Int) {
   neighbor = game.stranding.queue.get(turn) else return
 
+  // This is where the verdict's words will be, so that a late or second click hits no button.
+  <button id="go-on" class="skip" autofocus on.click={game.skip_picks()}>
+    "Skip"<Icon name={icons.chevrons_right}/>
+  </button>
   <p class="speech" role="status">
     <Portrait person={neighbor} mood={mood_on(turn)}/>
     <span>

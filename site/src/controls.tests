@@ -1,8 +1,9 @@
 import json
 import random
-import test_tabs { css, open_tab, role, wait }
-import ./playing { cut, lay, open_at, pegs, scatter, tokens_in, year_at }
+import test_tabs { BrowserTab, css, open_tab, role, wait }
+import ./playing { cut, lay, open_at, open_year, pegs, scatter, tokens_in, year_at }
 import ./rules/people { Neighbor }
+import ./rules/samples { played }
 import ./rules/whales { Whale }
 
 with test_tabs
@@ -207,4 +208,78 @@ test "no verdict is at odds with the slights that are listed beside it" {
   }
 
   expect slight_counts.size == 4
+}
+
+fn start_the_picks(tab: BrowserTab) {
+  tab.press_in("Cut, and let them choose", "enter")
+  if tab.is_visible("Cut anyway") { tab.press_in("Cut anyway", "enter") }
+}
+
+test "a double click on Skip stops at the verdict" {
+  tab = open_year(played(1000, whales: 5))
+  (width, height) = each((1280, 800), (360, 700))
+  tab.resize(width, height)
+  start_the_picks(tab)
+  tab.double_click("Skip")
+  wait(8s)
+  expect tab.texts(css("h2")) == ["Sperm whale"] and tab.has_text(css(".verdict"), "You keep 43,")
+  expect tab.texts(css(".tally")) == ["Year 1000 · 192 kept"]
+}
+
+test "so does Enter, though it's held down" {
+  tab = open_tab("/")
+  lay(tab, [(11, 11)])
+  start_the_picks(tab)
+  tab.key_down("enter")
+  tab.key_repeat("enter")
+  tab.key_up("enter")
+  expect tab.has_text(css(".verdict"), "You keep 122,") and tab.is_focused("Next whale")
+}
+
+test "no button of the verdict's comes where Skip was, for a late click to land on" {
+  set_time_limit(120s)
+  tab = open_tab("/")
+  tab.resize(each(320, 390, 600, 601, 1280), 900)
+  lay(tab, [each((12, 12), (16, 9))])
+  start_the_picks(tab)
+  skip = tab.bounding_box("Skip")
+  wait(2s)
+  expect tab.is_visible("Next whale")
+  expect not tab.bounding_boxes(css(".controls button")).any(button => button.overlaps(skip))
+}
+
+// All that shows and all that's saved.
+fn everything(tab: BrowserTab) -> List<Text> {
+  [tab.screen(), "{tab.count(css(".taken"))} taken"]
+    + tab.stored_keys(:local).map(key => "{key}: {tab.stored(:local, key) else ""}")
+}
+
+test "skipping at any pick changes nothing but the wait" {
+  set_time_limit(120s)
+  whale = each(Whale.beluga, Whale.right, Whale.blue)
+  (waits, skips) = (open_at(whale), open_year(year_at(whale), browser: "another"))
+  start_the_picks(waits)
+  wait(8s)
+  start_the_picks(skips)
+  wait(1.7s * each(0..whale.neighbors) + 100ms)
+  expect skips.is_focused("Skip")
+  skips.press("enter")
+  expect everything(skips) == everything(waits) and not skips.is_visible("Skip")
+  expect skips.is_focused(css(".controls .primary")) and waits.is_focused(css(".controls .primary"))
+
+  // No pick is left to come back and interrupt.
+  for tab in [waits, skips] { tab.click("See the best cuts") }
+  wait(8s)
+  expect everything(skips) == everything(waits)
+}
+
+test "the picks at the next whale still play after a skip" {
+  tab = open_tab("/")
+  start_the_picks(tab)
+  tab.click("Skip")
+  tab.click("Next whale")
+  start_the_picks(tab)
+  expect tab.texts(css(".speech b")) == ["Gunnhild takes B."] and tab.is_focused("Skip")
+  wait(2s)
+  expect tab.texts(css(".speech b")) == ["Ketil takes A."]
 }

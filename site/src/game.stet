@@ -160,6 +160,12 @@ pub action divide() {
   @aftermath = :divided
 }
 
+// The division is on record before the first pick is shown, so there's only the wait to end.
+pub fn skip_picks() {
+  divide.stop()
+  @aftermath = :divided
+}
+
 pub fn toggle_hint() { @wants_hint = not @wants_hint }
 
 pub fn toggle_review() {

@@ -31,8 +31,8 @@ pub fn year_after(whale: Whale) -> Year {
 }
 
 // Opens the page on a year that was saved earlier.
-pub fn open_year(year: Year) -> BrowserTab {
-  tab = open_blank_tab()
+pub fn open_year(year: Year, browser: Str = "tab") -> BrowserTab {
+  tab = open_blank_tab(browser: browser)
   tab.store(:local, "year", json.encode(year))
   tab.visit("/")
   tab
