@@ -8,6 +8,7 @@
 .ground, clipPath path { transition: d var(--slide), fill 200ms; }
 .unit { pointer-events: none; transition: translate var(--slide); }
 .unit.taken { opacity: 0; transition: translate 600ms ease-in, opacity 600ms cubic-bezier(1, 0, 1, 0); }
+.ring { fill: var(--ink); stroke: var(--pale-gold); stroke-width: .8; pointer-events: none; transition: cx var(--slide); }
 .flesh { transition: opacity 200ms; }
 .taken .flesh { opacity: .13; transition: opacity 1s 300ms; }
 

@@ -34,6 +34,7 @@ pub view Beach() {
       <Portion portion={portion} from={@edges[portion]} to={@edges[portion + 1]}/>
     }
     <Pegs/>
+    <Rings/>
     if game.shows_hint { <Hint/> }
     for index, cut in game.cuts.lines key index { <Rope index={index} cut={cut}/> }
     <Units/>
@@ -83,6 +84,18 @@ view Pegs() {
     <circle class="peg" cx={peg * peg_gap} cy="0" r=".8"/>
     <circle class="peg" cx={peg * peg_gap} cy={bottom_y} r=".8"/>
   }
+}
+
+// A ring for each unit that's left for the player. They lie under the hint, the ropes and every
+// token, so they hide none of those.
+view Rings() {
+  <g key={@whale}>
+    for i, unit in @whale.units() key i {
+      if unit.portion(game.cuts) == game.division.leftover {
+        <circle class="ring" cx={layout.token_x(unit, game.cuts)} cy={unit.row * peg_gap} r="4.6"/>
+      }
+    }
+  </g>
 }
 
 view Units() {

@@ -1,5 +1,8 @@
-import test_tabs { BrowserTab, css, open_blank_tab, open_tab }
-import ./playing { lay, open_at, pegs, tokens_in }
+import json
+import random
+import test_tabs { BoundingBox, BrowserTab, css, open_blank_tab, open_tab }
+import ./playing { cut, lay, open_at, pegs, scatter, tokens_in, year_at }
+import ./rules/whales { Whale }
 
 with test_tabs
 
@@ -120,4 +123,72 @@ test "units are drawn at their places on the map" {
   // The beluga's map starts at column 5 of row 3, and ends at column 12 of row 7.
   expect tab.attribute(css(".unit:first-child"), "style")?.contains("translate: 55px 30px") == true
   expect tab.attribute(css(".unit:last-child"), "style")?.contains("translate: 125px 70px") == true
+}
+
+fn share_a_center(a: BoundingBox, b: BoundingBox) -> Bool {
+  (a.x - b.x + (a.width - b.width) / 2.0).hypot(a.y - b.y + (a.height - b.height) / 2.0) < 2.0
+}
+
+// How much meat, blubber and bone is drawn in the middle of a ring. No ring may be empty.
+fn ringed(tab: BrowserTab) -> List<Int> {
+  if tab.count(css(".ring")) == 0 { return [0, 0, 0] }
+  rings = tab.bounding_boxes(css(".ring"))
+  counts = ["meat", "blubber", "bone"].map(good => {
+    tab.bounding_boxes(css(".unit .{good}"))
+      .count(token => rings.any(ring => share_a_center(ring, token)))
+  })
+
+  expect counts.sum() == rings.size
+  counts
+}
+
+// With no sliding, everything is in its place as soon as it's drawn.
+fn open_still() -> BrowserTab {
+  tab = open_tab("/")
+  tab.set_reduced_motion(true)
+  tab
+}
+
+test "your units are ringed, with or without the hint, and the rings follow a drag" {
+  tab = open_still()
+  expect ringed(tab) == [15, 2, 3]
+  rope = tab.bounding_box(css(".cord"))
+  expect tab.bounding_boxes(css(".ring")).all(ring => ring.x + ring.width / 2.0 > rope.x)
+  tab.click("Hint")
+  expect ringed(tab) == [15, 2, 3] and tab.count(css(".hint")) == 1
+
+  // Gunnhild now prefers the tail.
+  drag_from(tab, 12.0, 0.0, 9.0)
+  expect ringed(tab) == tokens_in(tab, "A") and ringed(tab) != [15, 2, 3]
+  tab.press("escape")
+  expect ringed(tab) == [15, 2, 3]
+}
+
+test "they stay ringed once it's cut, and the best cuts ring what those would have left" {
+  tab = open_still()
+  cut(tab, [])
+  expect tab.count(css(".ring")) == 20
+  tab.click("See the best cuts")
+  expect ringed(tab) == [7, 23, 7]
+}
+
+test "wherever the cuts lie, the ringed units are just those that are left for you" {
+  set_time_limit(120s)
+  var rng = random.new(2)
+  tab = open_still()
+  for whale in Whale.all {
+    for _ in 0..6 {
+      var year = year_at(whale)
+      year.set_cuts(scatter(whale, edit rng))
+      tab.store(:local, "year", json.encode(year))
+      expect ringed(tab).map(count => "{count}") == tab.texts(css(".haul span"))
+      if tab.count(css(".ring")) == 0 { continue }
+
+      letter = tab.texts(css(".who-you .blazon"))[0]
+      rings = tab.bounding_boxes(css(".ring"))
+      for token in tab.bounding_boxes(css("[data-portion={letter}]")) {
+        expect rings.any(ring => share_a_center(ring, token))
+      }
+    }
+  }
 }

@@ -29,7 +29,7 @@ pub view Help() {
       </li>
       <li>
         <b>"You keep what's left. "</b>
-        "Its worth to you is your score. The trick is to tempt each neighbor with what they prize and you don't."
+        "Its units are ringed on the whale, and its worth to you is your score. The trick is to tempt each neighbor with what they prize and you don't."
       </li>
       <li>
         <b>"They remember. "</b>
