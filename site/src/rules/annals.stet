@@ -24,18 +24,18 @@ pub fn Annals.new() -> Annals {
 
 // Gives a finished year its line, unless it has one that's as good.
 pub fn Annals.record(edit self, year: Year) {
-  spec told = Outcome {
-    kept: year.log.sum(entry => entry.score()),
-    possible: year.log.sum(entry => Int(entry.best)),
-    stars: year.log.sum(entry => entry.stars()),
-  }
-
+  spec kept = year.log.sum(entry => entry.score())
+  spec possible = year.log.sum(entry => Int(entry.best))
+  spec stars = year.log.sum(entry => entry.stars())
   spec is_better = if old @outcomes.get(year.number) is some(earlier) {
-    told.kept > earlier.kept or (told.kept == earlier.kept and told.stars > earlier.stars)
+    kept > earlier.kept or (kept == earlier.kept and stars > earlier.stars)
   }
 
   claim if year.log.size == 7 and is_better {
-    @outcomes.get(year.number) == told
+    @outcomes.get(year.number) is some(line)
+      and line.kept == kept
+      and line.possible == possible
+      and line.stars == stars
   } else {
     identical(self, old self)
   }
@@ -46,6 +46,7 @@ pub fn Annals.record(edit self, year: Year) {
 
   if not year.is_over() { return }
   outcome = Outcome { kept: year.total(), possible: year.possible(), stars: year.stars() }
+  prove outcome.kept == kept and outcome.possible == possible and outcome.stars == stars
   if @outcomes.get(year.number) is some(earlier)
       and (earlier.kept, earlier.stars) >= (outcome.kept, outcome.stars) {
     return
