@@ -9,32 +9,32 @@ It's written in Stet, whose pages are experimental. It needs Node 22.15 or later
 
 ## Playing
 
-Drag a rope to slide it, or drag one of its ends to slant it. With the keyboard, Tab to a rope and use the arrow keys. Everyone walks to the portion that they'd take, and the ledger shows why. When you like what's left for you, make the cut. That can't be undone.
+Drag a rope to slide it, or drag one of its ends to slant it. With the keyboard, Tab to a rope and use the arrow keys. Everyone walks to the portion that they'd take, and the ledger shows why. The units that are left for you are ringed. When you like them, make the cut. That can't be undone. Then watch the neighbors pick, or skip to the verdict.
 
-A game is a year of seven whales, which draw from one neighbor up to four. Each whale has three stars: for a fair share, for the best that any cuts could leave you, and for halfway between. There's a hint, and afterward you can see the best cuts. Each year from 930 to 1262 deals the same neighbors and needs to whoever plays it. The game is saved in your browser.
+A game is a year of seven whales, which draw from one neighbor up to four. Each whale has three stars: for a fair share, for the best that any cuts could leave you, and for halfway between. There's a hint, and afterward you can see the best cuts. Each year from 930 to 1262 deals the same neighbors and needs to whoever plays it. The game is saved in your browser, and the saga lists the years that you've finished.
 
 ## The rules
 
-The brief left these open, and this is how the page settles them.
+The brief left these open. The owner has since settled some, and the page settles the rest.
 
 - There's one cut for each neighbor, from a peg above the whale to a peg below it. Cuts can't cross or touch, so there's exactly one portion each. A unit goes to the side that its center is on.
 - A tie goes to the portion nearest the head. The page says so under the ledger, and points out each tie.
 - "Treated too poorly" means getting less than an even share of the whole whale, by one's own tastes. The slighted move to the front of the queue, in the order that they had. A newcomer joins at the back.
 - A neighbor's tastes never change. Yours differ from whale to whale, and are set before you can cut.
 - The verdict for no star names the slighted. Only if there are none do the neighbors think you a fine cutter.
-- The units that are marked as yours are exactly those in the portion that's left for you. While you look at the best cuts, that's the portion that those would have left.
-- Skipping the picks changes nothing but the wait. A double click on "Skip" stops at the verdict.
+- The units that are ringed are exactly those in the portion that's left for you. While you look at the best cuts, that's the portion that those would have left.
+- Skipping the picks changes nothing but the wait. A double click on "Skip", or a held Enter, stops at the verdict. "Next whale" then has the focus, so another press of Enter goes on.
 - After "Next whale", and after beginning a year, the first rope's top stake has the focus.
 - A finished year is kept. It gets a line among the saga's past years when its seventh whale is cut, or when the page finds it saved without one. A year that's given up gets none.
 - A year has one line, which says what its saga said. Finishing it again replaces the line only if more was kept, or as much with more stars. Playing never loses a line or lowers its total, even in a tab that missed another's news.
 - A saved year is read only if it fits these rules and its own deal. Otherwise it's set aside, and the page begins the year 1000 with a notice. The past years are saved apart from it, so either survives the loss of the other, and the notice says which couldn't be read.
-- The notice stays, through moves and reloads, until it's dismissed. It only comes back for another loss. A tab that's open when a save is damaged has lost nothing, so it plays on without one.
+- The notice stays, through moves and reloads, until it's dismissed. It only comes back for another loss. A tab that had already read a save before it was damaged has lost nothing, so it plays on without one.
 - If another tab has played on unnoticed, a move here is dropped, and this tab catches up. That includes beginning a year, and agreeing to a question that was asked before the other tab played.
 - Pressing the Cut button in the middle of a drag lays the rope where it is.
 
 ### Limits
 
-- **A best or a past year that's been edited by hand is believed.** That cheats only the one who edits it.
+- **A best or a past year that's been edited by hand is believed,** so long as a whale's best isn't below its score. That cheats only the one who edits it.
 - **The search holds the page** when a whale comes ashore, and again at a reload. With four neighbors that's about a third of a second, and about two seconds at the slowest stranding that any year can reach.
 
 ### What's proved
@@ -51,19 +51,22 @@ These hold for all cuts and queues, whenever the code returns an answer.
 - **A moved end of a cut goes to the peg that's wanted,** or stops with one peg left for each cut beyond it. It pushes the others no further than it has to. Holding one end moves no cut's other end, and holding the middle keeps the slant.
 - **No move changes the year's number, its needs or an earlier score.** Moving the cuts or dividing the whale doesn't change the queue either. A whale is divided once, by the cuts as they lay, and those can't be moved afterward.
 - **A year's record fits its whales.** It has each in its turn, with the need that the year's number deals and the queue that the whale before it left, and no score is above its best. A year has four different neighbors, and each need once. Play is proved to keep all this, and a saved year is checked against it as it's read.
+- **Recording a year never loses a past year's line or lowers its total.** Only a year with all seven whales cut gets a line, which has the sums of their scores, their bests and their stars. It replaces that year's line exactly when more was kept, or as much with more stars, and changes no other. The years are listed once each, in order.
 
-The proofs are of the functions in rules/ and of sliding a cut. They take the whales' maps, the tables of tastes and the shuffle as they find them, and they stop where the page calls those functions. The compiler also checks that just one function writes the saved year. That it drops a move which was meant for another year is only tested.
+The proofs are of the functions in rules/ and of sliding a cut. They take the whales' maps, the tables of tastes and the shuffle as they find them, and they stop where the page calls those functions. The compiler also checks that just four functions write to storage: one for the year, one for the past years and two for the notice. That the first drops a move which was meant for another year is only tested.
 
 ### What's checked as it runs
 
-- **The best that's recorded for a whale is at least the score.** The search isn't run again for a saved year, which would hold up the page. So a best that's been edited by hand is believed, as long as it isn't below the score.
+- **The best that's recorded for a whale is at least the score.** The search isn't run again for a saved year, which would hold up the page.
 
 ### What's only tested
 
 - **That each year deals what it always has.** Six deals are written out, and a checksum pins all 333.
 - **Reading the whales' maps.** What each whale holds is compared with a count of its map.
 - **That the page gives the rules the right things,** such as the cuts on the screen, and the search's score as the best to record.
-- **All that the page draws and says,** including the ledger, the stars, the totals, and the wording of ties and slights. Page tests read them back against answers worked out by hand.
+- **All that the page draws and says,** including the ledger, the stars, the totals, the bynames, the rings, and the wording of ties, slights and verdicts. Page tests read them back against answers worked out by hand.
+- **That each finished year is recorded, in the newest list that's saved,** even by a tab that missed the news.
+- **The notice, the focus, and that skipping changes nothing but the wait.**
 - **Dragging, touch, the keys, undo, saving and two tabs at once,** and that a year which the first release saved is still read.
 
 ## The code
@@ -72,8 +75,9 @@ The proofs are of the functions in rules/ and of sliding a cut. They take the wh
 |-|-|
 | rules/ | The rules and their claims, with no vars or views. Start at year.stet, division.stet and portions.stet. best_cuts.stet is the search, and proofs/best_cuts.stet says why it can't be beaten |
 | game.stet | The page's state, and the moves that change it |
+| past.stet, notice.stet | The saved past years, and the notice of a save that couldn't be read |
 | layout.stet, grip.stet, words.stet | Plain functions for where things are drawn, what a press takes hold of, and what's said |
 | art/ | The whales, the people, the goods and the shore, in SVG |
 | the rest | The views, each with its own styles |
 
-The page uses Stet's look, icons, dialogs, toasts, tooltips and shortcuts, with extra/data_table for both tables and extra/undo. The ropes are written by hand, since widgets/range_slider is one level track with two thumbs, and these are slanting lines that push each other along.
+The page uses Stet's look, icons, dialogs, toasts, tooltips and shortcuts, with extra/data_table for all three tables and extra/undo. The ropes are written by hand, since widgets/range_slider is one level track with two thumbs, and these are slanting lines that push each other along. The notice is the look's alert and not a toast, since it follows what's saved, and has to go when another tab dismisses it.

@@ -114,7 +114,7 @@ test "a line that storage had no room for is saved when the next year is begun" 
   expect lines.size == 1 and past_years(tab) == lines
 }
 
-test "all 333 years are listed, and don't move the button that begins another" {
+test "all 333 years are listed, and the button that begins another stays in sight" {
   set_time_limit(120s)
   (width, height) = each((360, 700), (1366, 768))
   tab = open_year(played(1000))
