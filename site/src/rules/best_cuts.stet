@@ -7,8 +7,11 @@ import ./cuts { Cut, Cuts, head_end, most_cuts, tail_end }
 import ./division { Division }
 import ./frontier { Frontier }
 import ./goods { Goods, Tastes }
+import ./people { Need }
+import ./portions { split }
 import ./stranding { Stranding }
 import ./survey { Span, Survey, all_spans, span_of }
+import ./whales { Whale }
 
 part proofs/best_cuts
 
@@ -25,8 +28,48 @@ pub fn best_cuts(stranding: Stranding) -> Cuts {
     }
   }
 
+  best_cuts_by_need(stranding, [stranding.need])[0]
+}
+
+// The best cuts for each of these needs, in place of the stranding's own. Whether a heap can be
+// left doesn't depend on who wants it, so one that's been found hopeless isn't tried again.
+pub fn best_cuts_by_need(stranding: Stranding, needs: [Need]) -> List<Cuts> {
+  claim never panics except ["deep recursion"]
+  claim terminates
+  claim result.size == needs.size
+  claim every i, cuts in result { are_unbeatable(cuts, stranding.with_need(needs[i])) }
+
   survey = Survey(stranding.whale.units())
   places = places_of_heaps(survey)
+  var hopeless = Set<Goods>(), found = List<Cuts>()
+  for need in needs {
+    found.push(search(stranding.with_need(need), survey, places, edit hopeless))
+  }
+
+  found
+}
+
+// Whether these cuts are for this stranding, and no others would leave the cutter more.
+pub spec fn are_unbeatable(cuts: Cuts, stranding: Stranding) -> Bool {
+  cuts.lines.size == stranding.queue.size and every rival: Cuts {
+    if rival.lines.size == stranding.queue.size {
+      stranding.score(stranding.divide(rival)) <= stranding.score(stranding.divide(cuts))
+    }
+  }
+}
+
+fn search(
+  stranding: Stranding,
+  survey: Survey,
+  places: Map<Goods, List<Span>>,
+  edit hopeless: Set<Goods>,
+) -> Cuts {
+  proved require is_survey_of(survey, stranding.whale) and has_all_places(places, survey)
+  proved require are_never_left(hopeless, stranding)
+  claim never panics except ["deep recursion"]
+  claim terminates
+  claim are_unbeatable(result, stranding) and are_never_left(hopeless, stranding)
+
   pickers = stranding.pickers()
   heaps = places.keys().sorted_by(goods => -stranding.need.tastes.worth(goods))
   prove every rival: Cuts {
@@ -37,10 +80,12 @@ pub fn best_cuts(stranding: Stranding) -> Cuts {
   }
 
   for at, leftover in heaps {
+    invariant are_never_left(hopeless, stranding)
     invariant every rival: Cuts {
       if rival.lines.size == stranding.queue.size { not heaps[..at].has(left_by(stranding, rival)) }
     }
 
+    if hopeless.has(leftover) { continue }
     attempt = Attempt { survey, pickers, leftover, places: places[leftover] }
     if attempt.find_cuts() is some(cuts) {
       prove attempt.is_about(cuts, stranding.divide(cuts))
@@ -53,6 +98,8 @@ pub fn best_cuts(stranding: Stranding) -> Cuts {
     } by {
       prove attempt.is_about(rival, stranding.divide(rival))
     }
+
+    hopeless.add(leftover)
   }
 
   prove heaps.has(left_by(stranding, Cuts.evenly(stranding.whale.neighbors)))
@@ -61,17 +108,7 @@ pub fn best_cuts(stranding: Stranding) -> Cuts {
 
 // For each heap of goods that one portion could hold, all the places where it can be cut out.
 fn places_of_heaps(survey: Survey) -> Map<Goods, List<Span>> {
-  claim every span: Span {
-    every goods: Goods {
-      if span.is_portion() and survey.holds(span, goods) {
-        result.get(goods) is some(spans) and spans.has(span)
-      }
-    }
-  }
-
-  claim every _, spans in result {
-    every span in spans { span.is_portion() }
-  }
+  claim has_all_places(result, survey)
 
   var places = Map<Goods, List<Span>>()
   all = all_spans()

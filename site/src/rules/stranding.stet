@@ -19,6 +19,13 @@ pub spec fn Stranding.has_nobody_twice(self) -> Bool {
   }
 }
 
+// The same whale and the same queue, had the cutter wanted something else.
+pub fn Stranding.with_need(self, need: Need) -> Stranding {
+  claim result.whale == @whale and result.need == need and result.queue == @queue
+
+  Stranding { ..self, need }
+}
+
 pub fn Stranding.pickers(self) -> List<Tastes> { @queue.map(neighbor => neighbor.tastes) }
 
 pub fn Stranding.divide(self, cuts: Cuts) -> Division {

@@ -12,6 +12,32 @@ spec fn left_by(stranding: Stranding, cuts: Cuts) -> Goods {
   division.portions[division.leftover]
 }
 
+spec fn are_never_left(heaps: Set<Goods>, stranding: Stranding) -> Bool {
+  every rival: Cuts {
+    if rival.lines.size == stranding.queue.size { not heaps.has(left_by(stranding, rival)) }
+  }
+}
+
+spec fn is_survey_of(survey: Survey, whale: Whale) -> Bool {
+  every cuts: Cuts {
+    every i, goods in split(whale.units(), cuts) { survey.holds(span_of(cuts, i), goods) }
+  }
+}
+
+// Whether every portion is listed under the heap that it holds, and only portions are listed.
+spec fn has_all_places(places: Map<Goods, List<Span>>, survey: Survey) -> Bool {
+  (every span: Span {
+    every goods: Goods {
+      if span.is_portion() and survey.holds(span, goods) {
+        places.get(goods) is some(spans) and spans.has(span)
+      }
+    }
+  })
+    and every _, spans in places {
+      every span in spans { span.is_portion() }
+    }
+}
+
 // Whether this is how the attempt's neighbors divide its whale at these cuts.
 spec fn Attempt.is_about(self, cuts: Cuts, division: Division) -> Bool {
   cuts.lines.size == @pickers.size
