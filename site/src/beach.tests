@@ -1,7 +1,7 @@
 import json
 import random
-import test_tabs { BoundingBox, BrowserTab, css, open_blank_tab, open_tab }
-import ./playing { cut, lay, open_at, pegs, scatter, tokens_in, year_at }
+import test_tabs { BoundingBox, BrowserTab, css, open_blank_tab }
+import ./playing { cut, lay, open_at, open_to_cut, pegs, scatter, tokens_in, year_at }
 import ./rules/whales { Whale }
 
 with test_tabs
@@ -18,13 +18,13 @@ fn drag_from(tab: BrowserTab, along: F64, down: F64, to: F64) {
 }
 
 test "the beach shows every unit of the beluga, on its side of the cut" {
-  tab = open_tab("/")
+  tab = open_to_cut()
   expect tab.texts(css(".letter")) == ["A", "B"]
   expect tokens_in(tab, "A") == [8, 21, 7] and tokens_in(tab, "B") == [15, 2, 3]
 }
 
 test "the arrow keys slant and slide a cut, and the units change sides" {
-  tab = open_tab("/")
+  tab = open_to_cut()
   lay(tab, [(15, 8)])
   tab.press_in("Cut 1, middle", "left")
   expect pegs(tab) == [(14, 7)]
@@ -33,7 +33,7 @@ test "the arrow keys slant and slide a cut, and the units change sides" {
 }
 
 test "dragging an end slants a cut, and dragging the middle slides it" {
-  tab = open_tab("/")
+  tab = open_to_cut()
   drag_from(tab, 12.0, 0.0, 15.2)
   expect pegs(tab) == [(15, 12)]
   tab.pointer_up()
@@ -51,7 +51,7 @@ test "a press on a stake drags that stake, though a slanted rope passes close by
 }
 
 test "a whole drag is one step to undo, and a press that moves nothing is none" {
-  tab = open_tab("/")
+  tab = open_to_cut()
   drag_from(tab, 12.0, 9.0, 12.2)
   tab.pointer_up()
   expect tab.is_disabled("Undo")
@@ -65,7 +65,7 @@ test "a whole drag is one step to undo, and a press that moves nothing is none" 
 }
 
 test "Escape puts back a cut in the middle of a drag" {
-  tab = open_tab("/")
+  tab = open_to_cut()
   drag_from(tab, 12.0, 0.0, 4.0)
   tab.press("escape")
   point(tab, 2.0, 0.0)
@@ -74,7 +74,7 @@ test "Escape puts back a cut in the middle of a drag" {
 }
 
 test "straightening can be undone" {
-  tab = open_tab("/")
+  tab = open_to_cut()
   lay(tab, [(13, 10)])
   tab.click("Straighten the cuts")
   expect pegs(tab) == [(12, 12)]
@@ -118,7 +118,7 @@ test "a cut that was pushed aside comes back if the drag does" {
 }
 
 test "units are drawn at their places on the map" {
-  tab = open_tab("/")
+  tab = open_to_cut()
 
   // The beluga's map starts at column 5 of row 3, and ends at column 12 of row 7.
   expect tab.attribute(css(".unit:first-child"), "style")?.contains("translate: 55px 30px") == true
@@ -144,7 +144,7 @@ fn ringed(tab: BrowserTab) -> List<Int> {
 
 // With no sliding, everything is in its place as soon as it's drawn.
 fn open_still() -> BrowserTab {
-  tab = open_tab("/")
+  tab = open_to_cut()
   tab.set_reduced_motion(true)
   tab
 }

@@ -1,7 +1,9 @@
 import json
 import random
-import test_tabs { BrowserTab, css, open_tab, role, wait }
-import ./playing { cut, lay, open_at, open_year, pegs, scatter, tokens_in, year_at }
+import test_tabs { BrowserTab, css, role, wait }
+import ./playing {
+  cut, go_on, lay, open_at, open_to_cut, open_year, pegs, scatter, tokens_in, year_at,
+}
 import ./rules/people { Neighbor }
 import ./rules/samples { played }
 import ./rules/whales { Whale }
@@ -9,9 +11,9 @@ import ./rules/whales { Whale }
 with test_tabs
 
 test "the neighbors carry off their portions in turn, and the leftover stays" {
-  tab = open_tab("/")
+  tab = open_to_cut()
   cut(tab, [(11, 11)])
-  tab.click("Next whale")
+  go_on(tab)
   expect tab.texts(css("h2")) == ["Narwhal"] and pegs(tab) == [(8, 8), (16, 16)]
   expect tab.is_disabled("Undo")
 
@@ -29,7 +31,7 @@ test "the neighbors carry off their portions in turn, and the leftover stays" {
 }
 
 test "cutting for less than a fair share asks first, and can be thought better of" {
-  tab = open_tab("/")
+  tab = open_to_cut()
   tab.click("Cut, and let them choose")
   expect tab.is_visible("Keep only 46?")
   tab.click("Keep trying")
@@ -39,7 +41,7 @@ test "cutting for less than a fair share asks first, and can be thought better o
 }
 
 test "a question that's asked in the middle of a drag is about the cut that's then made" {
-  tab = open_tab("/")
+  tab = open_to_cut()
   tab.point_at(css(".beach"), 120.0, 45.0)
   tab.pointer_down()
   tab.point_at(css(".beach"), 90.0, 45.0)
@@ -55,7 +57,7 @@ type Hand = stays | moves | lifts | is_interrupted
 
 test "whatever the hand does behind a question, the answer is about the cuts as they lay" {
   set_time_limit(120s)
-  tab = open_tab("/")
+  tab = open_to_cut()
   tab.finger_down(css(".beach"), 120.0, 45.0)
   tab.finger_move(css(".beach"), 90.0, 45.0)
   tab.press_in("Cut, and let them choose", "enter")
@@ -73,7 +75,7 @@ test "whatever the hand does behind a question, the answer is about the cuts as 
 }
 
 test "once the whale is cut, nothing moves the cuts" {
-  tab = open_tab("/")
+  tab = open_to_cut()
   cut(tab, [(11, 11)])
   tab.press("ctrl+z")
   tab.point_at(css(".beach"), 110.0, 0.0)
@@ -85,7 +87,7 @@ test "once the whale is cut, nothing moves the cuts" {
 }
 
 test "the best cuts can be seen afterward, and don't change what was kept" {
-  tab = open_tab("/")
+  tab = open_to_cut()
   cut(tab, [(11, 11)])
   expect tab.texts(css(".verdict")) == ["You keep 122, just 21 short of the best. Shrewdly cut."]
   tab.click("See the best cuts")
@@ -96,16 +98,16 @@ test "the best cuts can be seen afterward, and don't change what was kept" {
 }
 
 test "there's nothing better to see after the best cuts" {
-  tab = open_tab("/")
+  tab = open_to_cut()
   cut(tab, [(16, 9)])
   expect tab.texts(css(".verdict")) == ["You keep 143. No knife in Iceland could have done better."]
   expect not tab.is_visible("See the best cuts")
 }
 
 test "someone who is slighted is warned of, and picks first at the next whale" {
-  tab = open_tab("/")
+  tab = open_to_cut()
   cut(tab, [(11, 11)])
-  tab.click("Next whale")
+  go_on(tab)
   lay(tab, [(3, 3), (7, 7)])
 
   // Ketil is left four bone and one blubber, and the whole whale is worth 203 to him.
@@ -114,31 +116,31 @@ test "someone who is slighted is warned of, and picks first at the next whale" {
   expect tab.texts(css(".missed")) == ["68"]
     and tab.texts(css(".who b")) == ["Gunnhild", "Ketil", "You"]
   cut(tab, [])
-  tab.click("Next whale")
+  go_on(tab)
   expect tab.texts(css(".who b")) == ["Ketil", "Gunnhild", "You"]
 }
 
 test "a double click on Next whale doesn't cut the next whale" {
-  tab = open_tab("/")
+  tab = open_to_cut()
   cut(tab, [(11, 11)])
   tab.double_click("Next whale")
   expect pegs(tab) == [(8, 8), (16, 16)] and not tab.is_visible(css("dialog"))
 }
 
 test "the hint outlines the best leftover, and doesn't spoil the next whale" {
-  tab = open_tab("/")
+  tab = open_to_cut()
   tab.click("Hint")
   expect tab.attribute(css(".hint"), "d") == "M-8 0H160L90 90H-8Z"
   expect tab.texts(css(".advice")) == ["Aim for the outlined piece. From the head: You, Gunnhild."]
   cut(tab, [(16, 9)])
-  tab.click("Next whale")
+  go_on(tab)
   expect tab.count(css(".hint")) == 0
   tab.press("h")
   expect tab.count(css(".hint")) == 1
 }
 
 test "the first whale teaches sliding, then slanting" {
-  tab = open_tab("/")
+  tab = open_to_cut()
   expect tab.has_text(css(".advice"), "Drag the rope until") and tab.count(css(".beckoning")) == 1
   lay(tab, [(10, 10)])
   expect tab.has_text(css(".advice"), "Now drag just one end") and tab.count(css(".beckoning")) == 0
@@ -165,7 +167,7 @@ test "a slight in the best cuts isn't said to change the queue" {
 }
 
 test "after Next whale, an arrow key moves the first rope at once" {
-  tab = open_tab("/")
+  tab = open_to_cut()
   cut(tab, [])
   expect tab.is_focused("Next whale")
   tab.press("enter")
@@ -175,11 +177,11 @@ test "after Next whale, an arrow key moves the first rope at once" {
 }
 
 test "the neighbors only think you a fine cutter if none of them is slighted" {
-  tab = open_tab("/")
+  tab = open_to_cut()
   cut(tab, [])
   expect tab.texts(css(".verdict"))
     == ["You keep 46, less than a fair share. The neighbors think you a fine cutter."]
-  tab.click("Next whale")
+  go_on(tab)
   cut(tab, [])
   expect tab.texts(css(".verdict")) == ["You keep 43, less than a fair share. Ketil is slighted."]
 }
@@ -187,7 +189,7 @@ test "the neighbors only think you a fine cutter if none of them is slighted" {
 test "no verdict is at odds with the slights that are listed beside it" {
   set_time_limit(120s)
   var rng = random.new(1), slight_counts = Set<Int>()
-  tab = open_tab("/")
+  tab = open_to_cut()
   for whale in Whale.all {
     for _ in 0..12 {
       var year = year_at(whale)
@@ -227,7 +229,7 @@ test "a double click on Skip stops at the verdict" {
 }
 
 test "so does Enter, though it's held down" {
-  tab = open_tab("/")
+  tab = open_to_cut()
   lay(tab, [(11, 11)])
   start_the_picks(tab)
   tab.key_down("enter")
@@ -238,7 +240,7 @@ test "so does Enter, though it's held down" {
 
 test "no button of the verdict's comes where Skip was, for a late click to land on" {
   set_time_limit(120s)
-  tab = open_tab("/")
+  tab = open_to_cut()
   tab.resize(each(320, 390, 600, 601, 1280), 900)
   lay(tab, [each((12, 12), (16, 9))])
   start_the_picks(tab)
@@ -274,10 +276,10 @@ test "skipping at any pick changes nothing but the wait" {
 }
 
 test "the picks at the next whale still play after a skip" {
-  tab = open_tab("/")
+  tab = open_to_cut()
   start_the_picks(tab)
   tab.click("Skip")
-  tab.click("Next whale")
+  go_on(tab)
   start_the_picks(tab)
   expect tab.texts(css(".speech b")) == ["Gunnhild takes B."] and tab.is_focused("Skip")
   wait(2s)

@@ -1,18 +1,18 @@
 import json
-import test_tabs { css, open_blank_tab, open_tab, wait }
-import ./playing { cut, lay, open_at, pegs, year_at }
+import test_tabs { css, open_blank_tab, wait }
+import ./playing { cut, go_on, lay, open_at, open_to_cut, pegs, year_at }
 
 with test_tabs
 
 test "a reload keeps the cuts that have been laid" {
-  tab = open_tab("/")
+  tab = open_to_cut()
   lay(tab, [(14, 10)])
   tab.reload()
   expect pegs(tab) == [(14, 10)]
 }
 
 test "a reload while the neighbors are picking doesn't take the cuts back" {
-  tab = open_tab("/")
+  tab = open_to_cut()
   lay(tab, [(11, 11)])
   tab.click("Cut, and let them choose")
   tab.reload()
@@ -20,22 +20,22 @@ test "a reload while the neighbors are picking doesn't take the cuts back" {
 }
 
 test "two tabs play the same game, and neither undoes the other's work" {
-  (first, second) = (open_tab("/"), open_tab("/"))
+  (first, second) = (open_to_cut(), open_to_cut())
   lay(first, [(13, 12)])
   expect first.is_enabled("Undo")
   lay(second, [(11, 11)])
   expect pegs(first) == [(11, 11)] and first.is_disabled("Undo")
   cut(second, [])
-  second.click("Next whale")
+  go_on(second)
   expect first.texts(css("h2")) == ["Narwhal"]
 }
 
 test "a tab that missed the news doesn't cut a whale that it never showed" {
-  tab = open_tab("/")
+  tab = open_to_cut()
   lay(tab, [(11, 11)])
   stale = tab.stored(:local, "year") else panic("the cuts were saved")
   cut(tab, [])
-  tab.click("Next whale")
+  go_on(tab)
   newer = tab.stored(:local, "year") else panic("the narwhal was saved")
   tab.store(:local, "year", stale)
   tab.store(:local, "year", newer, is_heard: false)
@@ -44,11 +44,11 @@ test "a tab that missed the news doesn't cut a whale that it never showed" {
 }
 
 test "nor does it when the cut is made with a key, in the middle of a drag" {
-  tab = open_tab("/")
+  tab = open_to_cut()
   lay(tab, [(10, 10)])
   stale = tab.stored(:local, "year") else panic("the cuts were saved")
   cut(tab, [])
-  tab.click("Next whale")
+  go_on(tab)
   newer = tab.stored(:local, "year") else panic("the narwhal was saved")
   tab.store(:local, "year", stale)
   tab.store(:local, "year", newer, is_heard: false)
@@ -65,7 +65,7 @@ test "nor does it when the cut is made with a key, in the middle of a drag" {
 }
 
 test "a tab that missed the cutting of its whale shows the verdict, and can go on" {
-  tab = open_tab("/")
+  tab = open_to_cut()
   lay(tab, [(10, 10)])
   stale = tab.stored(:local, "year") else panic("the cuts were saved")
   cut(tab, [(11, 11)])
@@ -77,10 +77,10 @@ test "a tab that missed the cutting of its whale shows the verdict, and can go o
 }
 
 test "a question that's left open doesn't cut the next whale" {
-  (first, second) = (open_tab("/"), open_tab("/"))
+  (first, second) = (open_to_cut(), open_to_cut())
   first.click("Cut, and let them choose")
   cut(second, [(11, 11)])
-  second.click("Next whale")
+  go_on(second)
   first.click("Cut anyway")
   expect pegs(first) == [(8, 8), (16, 16)]
 }
@@ -94,7 +94,7 @@ test "no button changes what another tab has played unheard" {
     (["Cut, and let them choose"].list(), "Next whale"),
     (["Year 1000 · 0 kept"].list(), "Begin that year"),
   )
-  tab = open_tab("/")
+  tab = open_to_cut()
   lay(tab, [(11, 11)])
   for target in earlier_clicks {
     tab.click(target)
@@ -123,7 +123,7 @@ test "no answer changes what another tab has played since the question was asked
 }
 
 test "a saved game that breaks the rules is set aside" {
-  tab = open_tab("/")
+  tab = open_to_cut()
   lay(tab, [(14, 10)])
   text = tab.stored(:local, "year") else panic("the cuts were saved")
   (good, bad) =
@@ -150,9 +150,9 @@ test "a saved game whose record doesn't fit its whales is set aside" {
 }
 
 test "the game goes on when nothing can be saved" {
-  tab = open_tab("/")
+  tab = open_to_cut()
   tab.set_storage_full(true)
   cut(tab, [(11, 11)])
-  tab.click("Next whale")
+  go_on(tab)
   expect tab.texts(css("h2")) == ["Narwhal"]
 }

@@ -1,11 +1,11 @@
-import test_tabs { css, open_tab }
-import ./playing { cut, lay, open_year, year_at }
+import test_tabs { css }
+import ./playing { cut, lay, open_to_cut, open_year, year_at }
 import ./rules/samples { cuts_at }
 
 with test_tabs
 
 test "the gauge follows the leftover, and lights a star at each mark" {
-  tab = open_tab("/")
+  tab = open_to_cut()
   expect tab.texts(css(".marks .label")) == ["Fair share 91", "Shrewd 117", "Best possible 143"]
   expect tab.texts(css("output")) == ["46"] and tab.texts(css(".haul span")) == ["15", "2", "3"]
   expect tab.count(css(".gauge .lit")) == 0
@@ -23,7 +23,7 @@ test "the gauge follows the leftover, and lights a star at each mark" {
 }
 
 test "each stretch of the bar fills from one mark to the next" {
-  tab = open_tab("/")
+  tab = open_to_cut()
   lay(tab, [(10, 10)])
 
   // 106 is 15 of the 26 points from a fair share to a shrewd one.

@@ -1,11 +1,11 @@
-import test_tabs { css, open_tab }
-import ./playing { cut, lay, open_at, tokens_in }
+import test_tabs { css }
+import ./playing { cut, go_on, lay, open_at, open_to_cut, tokens_in }
 import ./rules/whales { Whale }
 
 with test_tabs
 
 test "the ledger has everyone's tastes, each portion's goods, and what they're worth" {
-  tab = open_tab("/")
+  tab = open_to_cut()
   lay(tab, [(11, 11)])
   expect tab.texts(css(".who b")) == ["Gunnhild", "You"]
   expect tab.texts(css(".tastes span")) == ["6", "2", "1", "2", "5", "2"]
@@ -18,7 +18,7 @@ test "the ledger has everyone's tastes, each portion's goods, and what they're w
 }
 
 test "a tie is explained for as long as there is one" {
-  tab = open_tab("/")
+  tab = open_to_cut()
   expect tab.texts(css(".notes li"))
     == ["Gunnhild values A and B the same, and takes A, nearer the head."]
   lay(tab, [(11, 11)])
@@ -76,6 +76,6 @@ test "the slighted pick when they were told to, and a newcomer stays behind them
   })
 
   expect notes.join(", ") == promised
-  tab.click("Next whale")
+  go_on(tab)
   expect tab.texts(css(".who b")).join(" ") == queue
 }

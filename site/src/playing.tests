@@ -1,12 +1,18 @@
 // Steps and readings that the page tests share.
 import json
 import random
-import test_tabs { BrowserTab, css, open_blank_tab, wait }
+import test_tabs { BrowserTab, css, open_blank_tab, open_tab, wait }
 import ./rules/cuts { Cut, Cuts, beach_width }
 import ./rules/deal { first_year }
 import ./rules/samples { cuts_at }
 import ./rules/whales { Whale }
 import ./rules/year { Year }
+
+// Opens the page, ready to move the ropes.
+pub fn open_to_cut() -> BrowserTab { open_tab("/") }
+
+// Goes on from a verdict until the next whale's ropes can be moved.
+pub fn go_on(tab: BrowserTab) { tab.click("Next whale") }
 
 // Opens the first year at this whale. The cutter has kept an empty strip of sand at each one so
 // far, which slights nobody, and so the queue is as it began.
@@ -108,7 +114,7 @@ pub fn begin(tab: BrowserTab, number: Int) {
 // Plays a whole year. A whale with no cuts given is cut as it lies.
 pub fn play_through(tab: BrowserTab, cuts: [List<(Int, Int)>] = []) {
   for whale in 0..7 {
-    if whale > 0 { tab.click("Next whale") }
+    if whale > 0 { go_on(tab) }
     cut(tab, cuts.get(whale) else [])
   }
 }

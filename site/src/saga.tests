@@ -1,6 +1,6 @@
 import json
-import test_tabs { BrowserTab, css, open_tab }
-import ./playing { cut, pegs, year_at }
+import test_tabs { BrowserTab, css }
+import ./playing { cut, go_on, open_to_cut, pegs, year_at }
 
 with test_tabs
 
@@ -9,9 +9,9 @@ fn column(tab: BrowserTab, number: Int) -> List<Text> {
 }
 
 test "the saga has a line for each whale that's been cut, and adds them up" {
-  tab = open_tab("/")
+  tab = open_to_cut()
   cut(tab, [(16, 9)])
-  tab.click("Next whale")
+  go_on(tab)
 
   // Gunnhild takes the tail, and Ketil the root of the tusk. That leaves three bone, at 2 each.
   cut(tab, [(3, 3), (7, 7)])
@@ -30,10 +30,10 @@ test "the saga has a line for each whale that's been cut, and adds them up" {
 
 test "a whole year ends in a byname, and another can be begun" {
   set_time_limit(120s)
-  tab = open_tab("/")
+  tab = open_to_cut()
   for _ in 0..6 {
     cut(tab, [])
-    tab.click("Next whale")
+    go_on(tab)
   }
 
   cut(tab, [])
@@ -45,7 +45,7 @@ test "a whole year ends in a byname, and another can be begun" {
 }
 
 test "a year that's half played isn't given up without asking" {
-  tab = open_tab("/")
+  tab = open_to_cut()
   cut(tab, [(11, 11)])
   tab.click("Year 1000 · 122 kept")
   tab.type("Year", "1066")
@@ -59,7 +59,7 @@ test "a year that's half played isn't given up without asking" {
 }
 
 test "nor is one that another tab has played unheard" {
-  tab = open_tab("/")
+  tab = open_to_cut()
   tab.click("Year 1000 · 0 kept")
   played = json.encode(year_at(:orca))
   tab.store(:local, "year", played, is_heard: false)
@@ -71,7 +71,7 @@ test "nor is one that another tab has played unheard" {
 }
 
 test "agreeing to give up one year doesn't give up the one that another tab has begun since" {
-  (first, second) = (open_tab("/"), open_tab("/"))
+  (first, second) = (open_to_cut(), open_to_cut())
   cut(first, [(11, 11)])
   first.click("Year 1000 · 122 kept")
   first.click("Begin that year")
@@ -87,20 +87,20 @@ test "agreeing to give up one year doesn't give up the one that another tab has 
 }
 
 test "a year that's begun deals its own neighbors and needs, and keeps them over a reload" {
-  tab = open_tab("/")
+  tab = open_to_cut()
   tab.click("Year 1000 · 0 kept")
   tab.type("Year", "1066")
   tab.click("Begin that year")
   expect tab.texts(css(".who b")) == ["Ketil", "You"] and tab.has_text(css(".story"), "a sledge")
   cut(tab, [])
   tab.reload()
-  tab.click("Next whale")
+  go_on(tab)
   expect tab.texts(css(".who b")) == ["Ketil", "Orm", "You"]
   expect tab.has_text(css(".story"), "Your roof needs rafters")
 }
 
 test "only a year of the Commonwealth can be begun" {
-  tab = open_tab("/")
+  tab = open_to_cut()
   tab.click("Year 1000 · 0 kept")
   expect tab.is_visible("There's nothing to tell until you've cut a whale.")
   for year in ["929", "1263", "soon", ""] {
