@@ -9,7 +9,7 @@ import ./help { Help }
 import ./keys
 import ./masthead { Masthead }
 import ./notice { Notice }
-import ./panel { Reckoning, Story }
+import ./panel { Queue, Reckoning, Story }
 import ./past
 import ./saga { Saga }
 
@@ -18,17 +18,17 @@ import ./saga { Saga }
 claim never uses Storage.set except [game.play, past.keep, notice.report, notice.dismiss]
 
 view Page() {
-  <div class="page light" on.keydown={keys.press(event)}>
+  <div class="page light" on.keydown={keys.press(event)} on.mousedown={controls.keep_focus(event)}>
     <Masthead/>
     <Notice/>
     <main class="stranding">
       <Story/>
       <section class="board" aria-label="The whale">
         <Beach/>
-        <Gauge/>
+        if game.phase != :choosing { <Gauge/> }
         <Controls/>
       </section>
-      <Reckoning/>
+      if game.phase == :choosing { <Queue/> } else { <Reckoning/> }
     </main>
     if saga.is_open { <Saga/> }
     if help.is_open { <Help/> }

@@ -1,6 +1,7 @@
 import test_tabs { BrowserTab, css }
 import ./playing { cut, open_at, open_year, pegs, year_after, year_at }
 import ./rules/whales { Whale }
+import ./rules/year { Year }
 
 with test_tabs
 
@@ -15,8 +16,14 @@ test "the busiest screens fit a small phone" {
   expect not tab.overflows_horizontally(css(".whales"))
 }
 
+test "so does the choice of seven needs, with room for each one's tastes" {
+  tab = open_year(Year(1000))
+  tab.resize(each(320, 360, 390, 700, 1000), 560)
+  expect not tab.overflows_horizontally(css("html, .offers, .offer"))
+}
+
 test "the whale and its button fit a laptop without scrolling" {
-  tab = open_at(:blue)
+  tab = open_year(each(Year(1000), year_at(:beluga), year_at(:sperm), year_at(:blue)))
   tab.resize(1366, 680)
   board = tab.bounding_box(css(".board"))
   expect board.y + board.height <= 680.0
@@ -36,17 +43,27 @@ fn expect_first_stake_in_hand(tab: BrowserTab) {
   expect pegs(tab)[0] == (top + 1, bottom)
 }
 
-test "every next whale comes ashore with the focus on its first stake" {
+fn expect_first_need_in_hand(tab: BrowserTab) {
+  first = css(".offer:first-child input")
+  expect tab.is_focused(first) and tab.is_checked(first)
+  tab.press("enter")
+  expect_first_stake_in_hand(tab)
+}
+
+test "every next whale comes ashore with the focus on its first need, and then its first stake" {
   set_time_limit(120s)
-  tab = open_year(year_after(each(Whale.all.filter(whale => whale != :blue))))
+  whale = each(Whale.all.filter(it => it != :blue))
+  tab = open_year(year_after(whale))
   if each(false, true) { tab.click("See the best cuts") }
   tab.press_in("Next whale", each("enter", "space"))
-  expect_first_stake_in_hand(tab)
+  if whale == :sperm { expect_first_stake_in_hand(tab) } else { expect_first_need_in_hand(tab) }
 }
 
 test "so does a year's first whale, whatever the year before it had come to" {
   set_time_limit(120s)
-  tab = open_year(each(year_at(:beluga), year_after(:beluga), year_at(:orca), year_after(:blue)))
+  tab = open_year(
+    each(Year(1000), year_at(:beluga), year_after(:beluga), year_at(:orca), year_after(:blue))
+  )
   opener = if tab.is_visible("Hear your saga") {
     "Hear your saga"
   } else {
@@ -57,5 +74,5 @@ test "so does a year's first whale, whatever the year before it had come to" {
   tab.type("Year", each("1000", "1066"))
   tab.press_in(each("Year", "Begin that year"), "enter")
   if tab.is_visible("Give it up") { tab.press_in("Give it up", "enter") }
-  expect_first_stake_in_hand(tab)
+  expect_first_need_in_hand(tab)
 }

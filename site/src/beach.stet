@@ -30,13 +30,17 @@ pub view Beach() {
     on.pointercancel={game.cancel_drag()}
   >
     <Shore whale={@whale}/>
-    for portion in 0..=game.cuts.lines.size {
-      <Portion portion={portion} from={@edges[portion]} to={@edges[portion + 1]}/>
+    if game.phase == :choosing {
+      <Carcass whale={@whale}/>
+    } else {
+      for portion in 0..=game.cuts.lines.size {
+        <Portion portion={portion} from={@edges[portion]} to={@edges[portion + 1]}/>
+      }
+      <Pegs/>
+      <Rings/>
+      if game.shows_hint { <Hint/> }
+      for index, cut in game.cuts.lines key index { <Rope index={index} cut={cut}/> }
     }
-    <Pegs/>
-    <Rings/>
-    if game.shows_hint { <Hint/> }
-    for index, cut in game.cuts.lines key index { <Rope index={index} cut={cut}/> }
     <Units/>
     <Crowd/>
   </svg>

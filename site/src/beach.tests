@@ -86,6 +86,7 @@ test "a touch that the browser takes over changes nothing, and the next one work
   tab = open_blank_tab()
   tab.add_touch_screen()
   tab.visit("/")
+  tab.tap("Begin cutting")
   for is_canceled in [true, false] {
     expect pegs(tab) == [(12, 12)]
     tab.finger_down(css(".beach"), 120.0, 0.0)
@@ -100,6 +101,7 @@ test "a second finger neither moves the cut nor ends the drag" {
   tab = open_blank_tab()
   tab.add_touch_screen()
   tab.visit("/")
+  tab.tap("Begin cutting")
   tab.finger_down(css(".beach"), 120.0, 0.0)
   tab.finger_move(css(".beach"), 150.0, 0.0)
   tab.finger_down(css(".beach"), 120.0, 90.0, finger: 2)

@@ -1,4 +1,5 @@
 .controls { display: flex; flex-wrap: wrap; align-items: center; gap: .4rem .6rem; min-height: 3.6rem; padding: .5rem .75rem; border-top: 1px solid var(--rule); }
+.choosing { border-top: 2px solid var(--ink); }
 .tools { display: flex; }
 p { flex: 1 1 11rem; margin: 0; font-size: .87rem; line-height: 1.25; color: var(--faint-ink); }
 .speech, .verdict { font: 1.05rem/1.2 var(--font-heading); color: var(--ink); }

@@ -1,8 +1,9 @@
-// What's under the beach: the tools while cutting, then the picks as they're made, then the
-// verdict.
+// What's under the beach: the choice of a need, then the tools while cutting, then the picks as
+// they're made, then the verdict.
 import icons { Icon }
 import widgets/dialog
 import ./art/figure { Portrait }
+import ./choice { Choice }
 import ./crowd { mood_on }
 import ./game
 import ./rope
@@ -10,13 +11,19 @@ import ./saga
 import ./words
 
 pub view Controls() {
-  <div class="controls">
+  <div class="controls" class.choosing={game.phase == :choosing}>
     match game.phase {
+      :choosing => <Choice on.begin={begin_cutting()}/>
       :cutting => <Tools/>
       :taking(turn) => <Taking turn={turn}/>
       :divided | :reviewing => <Verdict/>
     }
   </div>
+}
+
+fn begin_cutting() {
+  game.begin_cutting()
+  focus_next_step()
 }
 
 view Tools() {
@@ -116,7 +123,21 @@ fn go_to_next_whale() {
   focus_next_step()
 }
 
-// Gives the focus to the first stake or, once the whale is cut, to the button that goes on.
+var has_just_moved_focus = false
+
+// The rest of a double click lands on whatever its first click brought, and would take the focus.
+pub fn keep_focus(press: PointerEvent) {
+  if press.click_count < 2 { @has_just_moved_focus = false }
+  if @has_just_moved_focus { press.prevent_default() }
+}
+
+// Gives the focus to the selected need, to the first stake or, once the whale is cut, to the button
+// that goes on.
 pub fn focus_next_step() {
-  if game.phase == :cutting { rope.focus_first_stake() } else { Window.focus("go-on") }
+  @has_just_moved_focus = true
+  match game.phase {
+    :choosing => choice.focus_selected()
+    :cutting => rope.focus_first_stake()
+    else => Window.focus("go-on")
+  }
 }

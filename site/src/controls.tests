@@ -2,7 +2,7 @@ import json
 import random
 import test_tabs { BrowserTab, css, role, wait }
 import ./playing {
-  cut, go_on, lay, open_at, open_to_cut, open_year, pegs, scatter, tokens_in, year_at,
+  cut, go_on, lay, open_at, open_to_cut, open_year, pegs, scatter, tokens_in, year_after, year_at,
 }
 import ./rules/people { Neighbor }
 import ./rules/samples { played }
@@ -120,11 +120,10 @@ test "someone who is slighted is warned of, and picks first at the next whale" {
   expect tab.texts(css(".who b")) == ["Ketil", "Gunnhild", "You"]
 }
 
-test "a double click on Next whale doesn't cut the next whale" {
-  tab = open_to_cut()
-  cut(tab, [(11, 11)])
+test "a double click on Next whale doesn't cut the blue whale, which needs no choosing" {
+  tab = open_year(year_after(:sperm))
   tab.double_click("Next whale")
-  expect pegs(tab) == [(8, 8), (16, 16)] and not tab.is_visible(css("dialog"))
+  expect pegs(tab) == [(4, 4), (8, 8), (12, 12), (16, 16)] and not tab.is_visible(css("dialog"))
 }
 
 test "the hint outlines the best leftover, and doesn't spoil the next whale" {
@@ -166,10 +165,11 @@ test "a slight in the best cuts isn't said to change the queue" {
   expect tab.count(css(".cloud")) > 0 and tab.count(css(".slight")) == 0
 }
 
-test "after Next whale, an arrow key moves the first rope at once" {
+test "after Next whale and Begin cutting, an arrow key moves the first rope at once" {
   tab = open_to_cut()
   cut(tab, [])
   expect tab.is_focused("Next whale")
+  tab.press("enter")
   tab.press("enter")
   expect tab.is_focused("Cut 1, top") and pegs(tab) == [(8, 8), (16, 16)]
   tab.press("right")

@@ -1,4 +1,5 @@
-// The people on the beach, each of whom stands at the portion that they'd end up with.
+// The people on the beach, each of whom stands at the portion that they'd end up with. Until the
+// need is chosen, they wait in the order in which they'll pick.
 import ./art/figure { Figure, Mood, colors }
 import ./game
 import ./layout { letter }
@@ -9,13 +10,14 @@ pub view Crowd() {
 
   <g key={game.stranding.whale}>
     for turn in 0..=game.stranding.queue.size {
-      portion = game.division.portion_on(turn)
+      portion = if game.phase == :choosing { turn } else { game.division.portion_on(turn) }
       <Person turn={turn} portion={portion} x={@places[portion]}/>
     }
   </g>
 }
 
 pub fn mood_on(turn: Int) -> Mood {
+  if game.phase == :choosing { return :calm }
   if turn >= game.stranding.queue.size {
     return if game.score >= game.marks.shrewd { :glad } else { :calm }
   }
@@ -30,7 +32,9 @@ view Person(turn: Int, portion: Int, x: Int) {
     <g class.picking={game.phase == :taking(turn)}>
       <Figure person={@person} mood={mood_on(turn)}/>
       <circle class="shield" cx="5.6" cy="-7.6" r="4.7"/>
-      <text class="blazon" x="5.6" y="-5.5">{letter(portion)}</text>
+      if game.phase != :choosing {
+        <text class="blazon" x="5.6" y="-5.5">{letter(portion)}</text>
+      }
     </g>
     <text class="name" y="-31.5">{name_of(@person)}</text>
     if mood_on(turn) == :sour {

@@ -8,11 +8,13 @@ import ./rules/best_cuts { best_cuts }
 import ./rules/cuts { Cuts }
 import ./rules/deal { YearNumber, first_year }
 import ./rules/marks { Marks }
+import ./rules/offer { Offer, offers_at }
+import ./rules/people { Need }
 import ./rules/year { Year }
 
 // While `reviewing`, the whale has been divided, and the best cuts are shown in place of the
 // player's.
-pub type Phase = cutting | taking(turn: Int) | divided | reviewing
+pub type Phase = choosing | cutting | taking(turn: Int) | divided | reviewing
 
 // A drag is kept apart from the year until it ends, so one that's interrupted changes nothing.
 data Drag { pointer: Int, grip: Grip, start_x: F64, pegs: Int = 0 }
@@ -20,6 +22,8 @@ data Drag { pointer: Int, grip: Grip, start_x: F64, pegs: Int = 0 }
 const time_to_pick = 1.7s
 
 live saved = storage.slot("year", Year(first_year), on.outside_change: drop_everything())
+var selection: Need? = none
+var accepted: Offer? = none
 var drag: Drag? = none
 var wants_hint = false
 var history = undo.History<Cuts>.new()
@@ -32,7 +36,14 @@ pub live year = @saved.value
 // A slot that was read before it was damaged still has its value.
 live is_lost = @saved.is_unreadable and @saved.found is none
 
-pub live phase: Phase = if @year.is_divided() { @aftermath } else { :cutting }
+pub live phase: Phase = if @year.is_choosing {
+  :choosing
+} else if @year.is_divided() {
+  @aftermath
+} else {
+  :cutting
+}
+
 pub live stranding = @year.stranding()
 pub live held: Grip? = @drag?.grip
 
@@ -45,8 +56,21 @@ pub live cuts = match (@phase, @drag) {
 pub live division = @stranding.divide(@cuts)
 pub live score = @stranding.score(@division)
 
-// The search only runs again when there's a new stranding.
-pub live best = best_cuts(@stranding)
+pub live offers: List<Offer> = if @year.is_choosing {
+  offers_at(@stranding, @year.needs_left())
+} else {
+  []
+}
+
+pub live selected = @selection else @stranding.need
+
+// The search only runs again when there's a new stranding, and not if it was just run for an offer.
+pub live best = if @accepted is some(offer) and offer.stranding == @stranding {
+  offer.cuts
+} else {
+  best_cuts(@stranding)
+}
+
 pub live best_division = @stranding.divide(@best)
 pub live marks = Marks(@stranding, @stranding.score(@best_division))
 pub live shows_hint = @wants_hint and @phase == :cutting
@@ -56,7 +80,7 @@ pub live can_redo = @history.can_redo()
 
 // How many of the neighbors have carried their portions off the beach.
 pub live taken = match @phase {
-  :cutting | :reviewing => 0
+  :choosing | :cutting | :reviewing => 0
   :taking(turn) => turn + 1
   :divided => @stranding.queue.size
 }
@@ -86,10 +110,19 @@ fn play(move: pure fn(edit Year)) -> ignorable Bool {
 // Forgets whatever was under way, when the whale on the beach may no longer be the same one.
 fn drop_everything() {
   divide.stop()
+  @selection = none
   @wants_hint = false
   @drag = none
   @history.clear()
   @aftermath = :divided
+}
+
+pub fn select(need: Need) { @selection = need }
+
+pub fn begin_cutting() {
+  need = copy @selected
+  @accepted = @offers.first_where(offer => offer.stranding.need == need)
+  play(it => it.choose(need))
 }
 
 pub fn start_drag(pointer: Int, x: F64, y: F64) {
@@ -166,7 +199,9 @@ pub fn skip_picks() {
   @aftermath = :divided
 }
 
-pub fn toggle_hint() { @wants_hint = not @wants_hint }
+pub fn toggle_hint() {
+  if @phase == :cutting { @wants_hint = not @wants_hint }
+}
 
 pub fn toggle_review() {
   @aftermath = if @aftermath == :reviewing { :divided } else { :reviewing }

@@ -131,6 +131,7 @@ test "a saved game that breaks the rules is set aside" {
   expect text.contains(good)
   tab.store(:local, "year", text.replace(good, bad))
   tab.reload()
+  tab.click("Begin cutting")
   expect tab.texts(css("h2")) == ["Beluga"] and pegs(tab) == [(12, 12)]
 }
 

@@ -1,6 +1,6 @@
 import test_tabs { css }
 import ./playing { cut, lay, open_to_cut, open_year, year_at }
-import ./rules/samples { cuts_at }
+import ./rules/samples { accept_need, cuts_at }
 
 with test_tabs
 
@@ -38,6 +38,7 @@ test "with four neighbors, the third star is for what trying every way to cut gi
     year.set_cuts(cuts_at(cuts))
     year.divide(999)
     year.advance()
+    accept_need(edit year)
   }
 
   tab = open_year(year)

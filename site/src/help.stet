@@ -18,6 +18,11 @@ pub view Help() {
     </header>
     <ol>
       <li>
+        <b>"You choose a need. "</b>
+        "A year has seven whales and seven needs, and each whale meets one, however little you keep. The need sets what meat, blubber and bone are worth to you. "
+        "Each shows the best possible at this whale, but a later whale may suit it better. Once you begin cutting, the need is fixed, and the blue whale gets the one that's left."
+      </li>
+      <li>
         <b>"You cut. "</b>
         "There's one straight cut for each neighbor, so there's a portion for everyone. Cuts can slant, but can't cross. "
         "No unit of meat, blubber or bone is ever split or lost."
@@ -38,7 +43,7 @@ pub view Help() {
       </li>
     </ol>
     <p>
-      "With the keyboard, Tab goes to each end and middle of a cut, and the left and right arrows move it."
+      "With the keyboard, the arrows choose a need and Enter begins cutting. Then Tab goes to each end and middle of a cut, and the left and right arrows move it."
     </p>
     <shortcuts.Sheet commands={keys.commands}/>
   </dialog.Dialog>

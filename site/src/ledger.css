@@ -9,11 +9,10 @@ th:last-child { width: 2.4rem; }
 
 .contents { display: inline-grid; justify-items: end; gap: 1px; color: var(--ink); font-size: .8rem; font-weight: 400; }
 .contents b { justify-self: center; font: 700 1.15rem var(--font-heading); }
-.contents span, .tastes span { display: inline-flex; align-items: center; gap: 1px; }
+.contents span { display: inline-flex; align-items: center; gap: 1px; }
 
 .who { display: flex; align-items: center; gap: .45rem; line-height: 1.2; }
 .who b { font: 700 1rem/1.2 var(--font-heading); }
-.tastes { display: flex; gap: .3rem; font-size: .85rem; font-weight: 600; }
 
 .worth { display: inline-block; min-width: 2.2rem; padding: .25rem 0; border-radius: 1rem; font-size: .95rem; }
 s.worth { color: #8a7e6d; }
@@ -28,5 +27,5 @@ mark.who-you { color: var(--ink); }
   .ledger :global(:is(th, td)) { padding-inline: 0; }
   .ledger :global(.portrait) { display: none; }
   .worth { min-width: 2rem; font-size: .87rem; }
-  .contents, .tastes { font-size: .75rem; }
+  .contents { font-size: .75rem; }
 }

@@ -2,7 +2,7 @@
 import fields
 import extra/data_table
 import ./art/figure { Portrait, colors }
-import ./art/tokens { GoodIcon }
+import ./art/tokens { GoodIcon, Likings }
 import ./crowd { mood_on }
 import ./game
 import ./layout { letter }
@@ -60,11 +60,7 @@ view Cell(turn: Int, field: Str) {
       <Portrait person={person} mood={mood_on(turn)}/>
       <div>
         <b>{name_of(person)}</b>
-        <div class="tastes">
-          for good in Good.all {
-            <span><GoodIcon good={good}/>"{tastes.liking(good)}"</span>
-          }
-        </div>
+        <Likings tastes={tastes}/>
       </div>
     </div>
     "fair" => <span class="fair" class.missed={mood_on(turn) == :sour}>

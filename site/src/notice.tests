@@ -1,5 +1,7 @@
 import test_tabs { BrowserTab, css, open_blank_tab, open_tab, role }
-import ./playing { begin, cut, lay, open_at, open_year, past_years, pegs, play_through }
+import ./playing {
+  begin, cut, lay, open_at, open_to_cut, open_year, past_years, pegs, play_through,
+}
 import ./rules/samples { played }
 
 with test_tabs
@@ -24,7 +26,7 @@ test "a first visit shows no notice, and saves nothing" {
 
 test "a year that can't be read is owned up to, and the past years survive it" {
   set_time_limit(120s)
-  tab = open_tab("/")
+  tab = open_to_cut()
   play_through(tab)
   begin(tab, 1001)
   damage(tab, "year")
@@ -39,7 +41,11 @@ test "a year that can't be read is owned up to, and the past years survive it" {
 test "the notice stays through moves and reloads until it's dismissed" {
   tab = open_at(:orca)
   damage(tab, "year", each("\{broken", "", "null", "\{}"))
-  if each(false, true) { cut(tab, [(11, 11)]) }
+  if each(false, true) {
+    tab.click("Begin cutting")
+    cut(tab, [(11, 11)])
+  }
+
   expect notices(tab) == [year_lost]
   tab.reload()
   expect notices(tab) == [year_lost]
@@ -53,6 +59,7 @@ test "another loss brings the notice back" {
   damage(tab, "year")
   tab.click("Dismiss")
   if each(true, false) {
+    tab.click("Begin cutting")
     lay(tab, [(11, 11)])
     damage(tab, "year")
   } else {
@@ -92,7 +99,7 @@ test "a tab that has the year already plays on without a notice" {
 test "dismissing it in one tab does so in both, and leaves what the other has played" {
   first = open_at(:orca)
   damage(first, "year")
-  second = open_tab("/")
+  second = open_to_cut()
   lay(second, [(11, 11)])
   expect notices(second) == [year_lost]
   first.press_in("Dismiss", "enter")
@@ -107,6 +114,7 @@ test "it shows, and can be dismissed, when nothing can be saved" {
   tab.reload()
   expect notices(tab) == [year_lost]
   tab.click("Dismiss")
+  tab.click("Begin cutting")
   lay(tab, [(11, 11)])
   expect notices(tab).is_empty()
 }

@@ -1,6 +1,8 @@
-// What's beside the beach: the story, the ledger, and the reasons for any pick that needs one.
+// What's beside the beach: the story, the queue or the ledger, and the reasons for any pick that
+// needs one.
 import icons { Icon }
-import ./art/tokens { GoodIcon }
+import ./art/figure { Portrait }
+import ./art/tokens { GoodIcon, Likings }
 import ./game
 import ./ledger { Ledger }
 import ./words
@@ -10,21 +12,50 @@ pub view Story() {
 
   <header class="story">
     <h2>{@whale.title}</h2>
-    <p>"{words.arrival(@whale)} " <strong>{words.wish(game.stranding.need)}</strong></p>
+    <p>
+      "{words.arrival(@whale)} "
+      <strong>
+        if game.phase == :choosing {
+          "Which of your needs will it meet?"
+        } else {
+          {words.wish(game.stranding.need)}
+        }
+      </strong>
+    </p>
   </header>
+}
+
+// This stands in for the ledger while there are no portions.
+pub view Queue() {
+  <section class="reckoning" aria-label="Who has come">
+    <h3>"They pick in this order"</h3>
+    <ol class="queue">
+      for neighbor in game.stranding.queue {
+        <li>
+          <Portrait person={neighbor}/>
+          <div><b>{neighbor.title}</b><Likings tastes={neighbor.tastes}/></div>
+        </li>
+      }
+    </ol>
+    <p class="rule"><Legend/></p>
+  </section>
+}
+
+view Legend() {
+  "Under each name is what one "
+  <GoodIcon good={:meat}/>
+  " meat, "
+  <GoodIcon good={:blubber}/>
+  " blubber and "
+  <GoodIcon good={:bone}/>
+  " bone is worth to them. "
 }
 
 pub view Reckoning() {
   <section class="reckoning" aria-label="Who takes what">
     <Ledger/>
     <p class="rule">
-      "Under each name is what one "
-      <GoodIcon good={:meat}/>
-      " meat, "
-      <GoodIcon good={:blubber}/>
-      " blubber and "
-      <GoodIcon good={:bone}/>
-      " bone is worth to them. "
+      <Legend/>
       "Each takes the remaining portion that's worth most to them, or on a tie the one nearest the head. "
       "Anyone who gets less than a fair share picks earlier next time."
     </p>

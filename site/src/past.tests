@@ -1,6 +1,6 @@
 import json
 import test_tabs { css, open_blank_tab, open_tab }
-import ./playing { begin, cut, open_at, open_year, past_years, play_through, year_at }
+import ./playing { begin, cut, open_at, open_to_cut, open_year, past_years, play_through, year_at }
 import ./rules/samples { played }
 
 with test_tabs
@@ -29,7 +29,7 @@ test "there's no list until a year is finished" {
 test "each finished year keeps its best line, and one that's given up gets none" {
   set_time_limit(240s)
   (first, second) = ("1000 207 637 0 the Open-Handed", "1001 163 646 0 the Open-Handed")
-  tab = open_tab("/")
+  tab = open_to_cut()
   play_through(tab)
   expect past_years(tab) == [first]
   begin(tab, 1001)

@@ -4,26 +4,46 @@ import random
 import test_tabs { BrowserTab, css, open_blank_tab, open_tab, wait }
 import ./rules/cuts { Cut, Cuts, beach_width }
 import ./rules/deal { first_year }
-import ./rules/samples { cuts_at }
+import ./rules/people { Need }
+import ./rules/samples { accept_need, cuts_at }
 import ./rules/whales { Whale }
 import ./rules/year { Year }
 
 // Opens the page, ready to move the ropes.
-pub fn open_to_cut() -> BrowserTab { open_tab("/") }
+pub fn open_to_cut() -> BrowserTab {
+  tab = open_tab("/")
+  accept_suggestion(tab)
+  tab
+}
 
 // Goes on from a verdict until the next whale's ropes can be moved.
-pub fn go_on(tab: BrowserTab) { tab.click("Next whale") }
+pub fn go_on(tab: BrowserTab) {
+  tab.click("Next whale")
+  accept_suggestion(tab)
+}
 
-// Opens the first year at this whale. The cutter has kept an empty strip of sand at each one so
-// far, which slights nobody, and so the queue is as it began.
+// Begins cutting with the need that's selected, if the choice is open.
+pub fn accept_suggestion(tab: BrowserTab) {
+  if tab.is_visible("Begin cutting") { tab.click("Begin cutting") }
+}
+
+pub fn choose(tab: BrowserTab, need: Need) {
+  tab.click(css("#need-{need.name}"))
+  tab.click("Begin cutting")
+}
+
+// Opens the first year at this whale, ready to cut. The cutter has kept an empty strip of sand at
+// each one so far, which slights nobody, and so the queue is as it began.
 pub fn open_at(whale: Whale) -> BrowserTab { open_year(year_at(whale)) }
 
 pub fn year_at(whale: Whale) -> Year {
   var year = Year(first_year)
+  accept_need(edit year)
   while year.whale != whale {
     year.set_cuts(cuts_at(generous_cuts[year.whale.neighbors - 1]))
     year.divide(0)
     year.advance()
+    accept_need(edit year)
   }
 
   year
@@ -104,11 +124,13 @@ pub fn past_years(tab: BrowserTab) -> List<Text> {
   lines
 }
 
+// Begins a year, and goes on until its first rope can be moved.
 pub fn begin(tab: BrowserTab, number: Int) {
   tab.click(css("nav button:first-child"))
   tab.type("Year", "{number}")
   tab.click("Begin that year")
   if tab.is_visible("Give it up") { tab.click("Give it up") }
+  accept_suggestion(tab)
 }
 
 // Plays a whole year. A whale with no cuts given is cut as it lies.

@@ -5,11 +5,11 @@ import extra/data_table
 import widgets/dialog
 import widgets/toasts
 import ./art/carcass { Carcass }
+import ./controls
 import ./game
 import ./gauge { Stars }
 import ./layout
 import ./past
-import ./rope
 import ./rules/annals { Outcome }
 import ./rules/deal { YearNumber, first_year }
 import ./rules/year { Entry }
@@ -134,7 +134,7 @@ view AnotherYear() {
 
     if not game.begin_year(chosen) { return }
     @is_open = false
-    rope.focus_first_stake()
+    controls.focus_next_step()
   }
 
   <form on.submit={await begin()}>

@@ -41,6 +41,7 @@ test "a whole year ends in a byname, and another can be begun" {
   tab.click("Hear your saga")
   expect column(tab, 1).size == 7 and tab.texts(css(".byname b")) == ["the Open-Handed"]
   tab.click("Begin that year")
+  tab.click("Begin cutting")
   expect tab.is_visible("Year 1001 · 0 kept") and pegs(tab) == [(12, 12)]
 }
 
@@ -79,6 +80,7 @@ test "agreeing to give up one year doesn't give up the one that another tab has 
   second.type("Year", "1066")
   second.click("Begin that year")
   second.click("Give it up")
+  second.click("Begin cutting")
   cut(second, [(17, 1)])
   expect first.is_visible("Give up the year 1000?")
   first.click("Give it up")
@@ -91,6 +93,7 @@ test "a year that's begun deals its own neighbors and needs, and keeps them over
   tab.click("Year 1000 · 0 kept")
   tab.type("Year", "1066")
   tab.click("Begin that year")
+  tab.click("Begin cutting")
   expect tab.texts(css(".who b")) == ["Ketil", "You"] and tab.has_text(css(".story"), "a sledge")
   cut(tab, [])
   tab.reload()

@@ -5,3 +5,10 @@
 .blubber .body { fill: #ffcf4d; }
 .bone .body { fill: #fffdf5; }
 .good-icon { display: inline-block; width: 1.25em; height: 1.25em; vertical-align: -.27em; flex: none; }
+
+.tastes { display: flex; gap: .3rem; font-size: .85rem; font-weight: 600; }
+.tastes span { display: inline-flex; align-items: center; gap: 1px; }
+
+@media (max-width: 600px) {
+  .tastes { font-size: .75rem; }
+}

@@ -1,5 +1,5 @@
 // The pictures of the three goods. Each has its own shape, so none relies on its color.
-import ../rules/goods { Good }
+import ../rules/goods { Good, Tastes }
 
 // One unit, about seven across and centered on the origin.
 pub view Token(good: Good) {
@@ -33,4 +33,13 @@ pub view GoodIcon(good: Good) {
   <svg class="good-icon" viewBox="-4.2 -4.2 8.4 8.4" role="img" aria-label={good.name}>
     <Token good={good}/>
   </svg>
+}
+
+// What one unit of each good is worth to someone.
+pub view Likings(tastes: Tastes) {
+  <span class="tastes">
+    for good in Good.all {
+      <span><GoodIcon good={good}/>"{tastes.liking(good)}"</span>
+    }
+  </span>
 }

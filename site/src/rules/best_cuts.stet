@@ -43,6 +43,8 @@ pub fn best_cuts_by_need(stranding: Stranding, needs: [Need]) -> List<Cuts> {
   places = places_of_heaps(survey)
   var hopeless = Set<Goods>(), found = List<Cuts>()
   for need in needs {
+    invariant are_never_left(hopeless, stranding)
+
     found.push(search(stranding.with_need(need), survey, places, edit hopeless))
   }
 

@@ -8,7 +8,8 @@ pub type YearNumber = Int where 930 <= it <= 1262, "Choose a year from 930 to 12
 
 pub const first_year = 1000
 
-// The year's neighbors in the order in which they first come, and a need for each whale.
+// The year's neighbors in the order in which they first come, and the needs in the order in which
+// they're offered.
 pub data Deal { queue: List<Neighbor>, needs: List<Need> } where queue.size == most_cuts
 
 pub fn Deal.new(number: YearNumber) -> Deal {
@@ -28,4 +29,9 @@ pub fn Deal.new(number: YearNumber) -> Deal {
   prove every neighbor: Neighbor { neighbors.count(it => it == neighbor) <= 1 }
   prove neighbors == neighbors[..most_cuts] + neighbors[most_cuts..]
   Deal { queue: neighbors[..most_cuts], needs }
+}
+
+// Whether the first of these needs is dealt before the second.
+pub fn Deal.has_before(self, first: Need, second: Need) -> Bool {
+  @needs.find(first) is some(earlier) and @needs.find(second) is some(later) and earlier < later
 }

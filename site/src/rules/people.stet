@@ -16,14 +16,14 @@ pub table Neighbor | title: Str | tastes: Tastes {
 pub Neighbor is Json
 
 // What the cutter's own farm is short of when a whale comes ashore.
-pub table Need | tastes: Tastes {
-  lamps        | Tastes { meat: 2, blubber: 5, bone: 2 }
-  larder       | Tastes { meat: 5, blubber: 2, bone: 2 }
-  roof         | Tastes { meat: 2, blubber: 2, bone: 5 }
-  feast        | Tastes { meat: 4, blubber: 4, bone: 1 }
-  boat         | Tastes { meat: 1, blubber: 4, bone: 4 }
-  sledge       | Tastes { meat: 4, blubber: 1, bone: 4 }
-  debt         | Tastes { meat: 3, blubber: 3, bone: 3 }
+pub table Need | title: Str | tastes: Tastes {
+  lamps        | "Lamps"    | Tastes { meat: 2, blubber: 5, bone: 2 }
+  larder       | "Larder"   | Tastes { meat: 5, blubber: 2, bone: 2 }
+  roof         | "Roof"     | Tastes { meat: 2, blubber: 2, bone: 5 }
+  feast        | "Feast"    | Tastes { meat: 4, blubber: 4, bone: 1 }
+  boat         | "Boat"     | Tastes { meat: 1, blubber: 4, bone: 4 }
+  sledge       | "Sledge"   | Tastes { meat: 4, blubber: 1, bone: 4 }
+  debt         | "Debt"     | Tastes { meat: 3, blubber: 3, bone: 3 }
 }
 
 pub Need is Json

@@ -8,12 +8,18 @@ pub fn cuts_at(pegs: [(Int, Int)]) -> Cuts {
   Cuts.of(pegs.map(((top, bottom)) => Cut { top, bottom })) else panic("the cuts must be in order")
 }
 
-// A year whose first whales have been cut as they lie. Making up the best spares a test the search.
+// Takes the need that's suggested, if the choice is open.
+pub fn accept_need(edit year: Year) { year.choose(year.stranding().need) }
+
+// A year whose first whales have been cut as they lie, with the needs that were suggested, and
+// whose next is ready to cut. Making up the best spares a test the search.
 pub fn played(number: YearNumber, whales: Int = 7, best: u16 = 999) -> Year {
   var year = Year(number)
+  accept_need(edit year)
   for _ in 0..whales {
     year.divide(best)
     year.advance()
+    accept_need(edit year)
   }
 
   year

@@ -50,6 +50,9 @@ fn Entry.queue_after(self, deal: Deal) -> List<Neighbor> {
 }
 
 // `queue` has all of the year's neighbors. Those at the back only come for the bigger whales.
+// `needs` starts with those that are fixed, one for each whale, and goes on with those that are
+// left. A year that was saved before there was any choosing has a fixed need at the whale on the
+// beach.
 pub type Year {
   pub readonly number: YearNumber,
   pub readonly needs: List<Need>,
@@ -57,6 +60,7 @@ pub type Year {
   pub readonly whale: Whale,
   pub readonly cuts: Cuts,
   pub readonly log: List<Entry>,
+  pub readonly is_choosing: Bool = false,
 }
   claim @needs.size == Whale.all.size and @queue.size == most_cuts
   // allow(slow-guard): the queue has four people in it.
@@ -64,9 +68,24 @@ pub type Year {
   claim @cuts.lines.size == @whale.neighbors
   claim Int(@whale) <= @log.size <= Int(@whale) + 1
   // A saved year is tested against all of these as it's read, so it has to be one that could have
-  // been played. Its needs are those that its number deals.
-  claim @needs == Deal(@number).needs
-  // The record has each whale in its turn, with the need that was dealt for it.
+  // been played. It has each need once, and those that are left are in the order that its number
+  // deals.
+  claim every need in Need.all { @needs.has(need) }
+  // allow(slow-guard): there are seven needs.
+  claim every later in 0..@needs.size {
+    every earlier in 0..later { @needs[earlier] != @needs[later] }
+  }
+  // allow(slow-guard): there are seven needs.
+  claim every later in 0..@needs.size {
+    every earlier in fixed_needs(@whale, @is_choosing)..later {
+      Deal(@number).has_before(@needs[earlier], @needs[later])
+    }
+  }
+  // Nothing is cut before the need is chosen, and the last need takes no choosing.
+  claim if @is_choosing {
+    @log.size == Int(@whale) and @cuts == Cuts.evenly(@whale.neighbors) and @whale != :blue
+  }
+  // The record has each whale in its turn, with the need that was fixed for it.
   claim every i, entry in @log {
     Int(entry.stranding.whale) == i and entry.stranding.need == @needs[i]
   }
@@ -85,20 +104,46 @@ pub type Year {
   claim every entry in @log { entry.score() <= entry.best }
   // A divided whale is shown with the cuts that were scored.
   claim if @log.get(Int(@whale)) is some(entry) { entry.cuts == @cuts }
-  // No move changes the year's number or its needs, or rewrites a whale that has been divided.
+  // No move changes the year's number, or rewrites a whale that has been divided.
+  claim every method { @number == old @number and @log.starts_with(old @log) }
+  // Once cutting has begun at a whale, its choice is never reopened and its need never changes.
   claim every method {
-    @number == old @number and @needs == old @needs and @log.starts_with(old @log)
+    fixed_needs(@whale, @is_choosing) >= fixed_needs(old @whale, old @is_choosing)
+      and every i in 0..fixed_needs(old @whale, old @is_choosing) { @needs[i] == (old @needs)[i] }
   }
 
 pub Year is Json
 
-pub fn Year.new(number: YearNumber) -> Year {
-  claim result.number == number and result.whale == :beluga and result.log.is_empty()
+// How many whales have a need that can't be changed.
+fn fixed_needs(whale: Whale, is_choosing: Bool) -> Int {
+  claim result == Whale.all.count(it => Int(it) < Int(whale) or (it == whale and not is_choosing))
 
-  Deal { queue, needs } = Deal(number)
-  Year { number, needs, queue, whale: :beluga, cuts: Cuts.evenly(1), log: [] }
+  if is_choosing { Int(whale) } else { Int(whale) + 1 }
 }
 
+pub proof fn each_need_is_met_once(year: Year) {
+  claim every later in 0..year.log.size {
+    every earlier in 0..later {
+      year.log[earlier].stranding.need != year.log[later].stranding.need
+    }
+  }
+
+  claim if year.is_over() {
+    every need: Need {
+      any entry in year.log { entry.stranding.need == need }
+    }
+  }
+}
+
+pub fn Year.new(number: YearNumber) -> Year {
+  claim result.number == number and result.whale == :beluga and result.log.is_empty()
+  claim result.is_choosing and result.needs == Deal(number).needs
+
+  Deal { queue, needs } = Deal(number)
+  Year { number, needs, queue, whale: :beluga, cuts: Cuts.evenly(1), log: [], is_choosing: true }
+}
+
+// While the choice is open, this has the need that's suggested, which is the first that's left.
 pub fn Year.stranding(self) -> Stranding {
   claim result.whale == @whale and every turn, neighbor in result.queue { neighbor == @queue[turn] }
   claim result.need == @needs[Int(@whale)]
@@ -120,31 +165,70 @@ pub fn Year.total(self) -> Int { @log.sum(entry => entry.score()) }
 pub fn Year.possible(self) -> Int { @log.sum(entry => Int(entry.best)) }
 pub fn Year.stars(self) -> Int { @log.sum(entry => entry.stars()) }
 
-// Does nothing once the whale is divided, or if these cuts are for a different number of people.
+// The needs that no whale has been given yet, in the order that the year deals them.
+pub fn Year.needs_left(self) -> List<Need> {
+  claim every need: Need {
+    result.has(need)
+      == ((every entry in @log { entry.stranding.need != need })
+        and (@is_choosing or need != @stranding().need))
+  }
+
+  claim every later in 0..result.size {
+    every earlier in 0..later { Deal(@number).has_before(result[earlier], result[later]) }
+  }
+
+  @needs[fixed_needs(@whale, @is_choosing)..]
+}
+
+// Fixes the need of the whale on the beach. Does nothing if it has one, or this one has been met.
+pub fn Year.choose(edit self, need: Need) {
+  spec is_met = any entry in old @log { entry.stranding.need == need }
+  claim if old @is_choosing and not is_met {
+    not @is_choosing and @stranding().need == need
+  } else {
+    identical(self, old self)
+  }
+
+  claim @whale == old @whale and @queue == old @queue and @cuts == old @cuts and @log == old @log
+
+  at = @needs.find(need) else panic("a year has every need")
+  if not @is_choosing or at < Int(@whale) { return }
+  @needs.insert(Int(@whale), @needs.remove(at))
+  @is_choosing = false
+}
+
+// Does nothing before the need is chosen, once the whale is divided, or if these cuts are for a
+// different number of people.
 pub fn Year.set_cuts(edit self, cuts: Cuts) {
   // Cutting changes nobody's tastes, nor their place in the queue, nor any earlier score.
   claim @stranding() == old @stranding() and @log == old @log
-  claim @whale == old @whale and @queue == old @queue
+  claim @whale == old @whale and @queue == old @queue and @is_choosing == old @is_choosing
   claim @cuts
-    == if old @is_divided() or cuts.lines.size != @whale.neighbors { old @cuts } else { cuts }
+    == if @is_choosing or old @is_divided() or cuts.lines.size != @whale.neighbors {
+      old @cuts
+    } else {
+      cuts
+    }
 
-  if not @is_divided() and cuts.lines.size == @whale.neighbors { @cuts = cuts }
+  if not @is_choosing and not @is_divided() and cuts.lines.size == @whale.neighbors { @cuts = cuts }
 }
 
-// Lets the neighbors take their portions. A whale can only be divided once.
+// Lets the neighbors take their portions. A whale can only be divided once, and not before its need
+// is chosen.
 pub fn Year.divide(edit self, best: u16) {
   require @is_divided() or best >= @stranding().score(@division())
 
   // They pick by the same tastes that the cutter saw, from the same cuts.
-  claim @stranding() == old @stranding() and @cuts == old @cuts and @is_divided()
-  claim @whale == old @whale and @queue == old @queue
-  claim if old @is_divided() {
+  claim @stranding() == old @stranding() and @cuts == old @cuts
+  claim @whale == old @whale and @queue == old @queue and @is_choosing == old @is_choosing
+  claim @is_divided() == not @is_choosing
+  claim if @is_choosing or old @is_divided() {
     @log == old @log
   } else {
     @log == old @log + [Entry { stranding: @stranding(), cuts: @cuts, best }]
   }
 
-  if not @is_divided() {
+  if not @is_choosing and not @is_divided() {
     @log.push(Entry { stranding: @stranding(), cuts: @cuts, best })
   }
 }
@@ -178,6 +262,7 @@ pub fn Year.advance(edit self) {
       and @whale.neighbors >= old @whale.neighbors
       and @cuts == Cuts.evenly(@whale.neighbors)
       and not @is_divided()
+      and @is_choosing == (@whale != :blue)
   } else {
     identical(self, old self)
   }
@@ -194,7 +279,13 @@ pub fn Year.advance(edit self) {
 
   // The record's last entry is this stranding, so it leaves the same queue.
   proof next_queue_is_on_record(self)
-  self = Year { ..self, whale, queue: @next_queue(), cuts: Cuts.evenly(whale.neighbors) }
+  self = Year {
+    ..self,
+    whale,
+    queue: @next_queue(),
+    cuts: Cuts.evenly(whale.neighbors),
+    is_choosing: whale != :blue,
+  }
 }
 
 proof fn next_queue_is_on_record(year: Year) {

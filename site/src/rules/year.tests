@@ -2,17 +2,12 @@ import crc
 import ./cuts { Cut }
 import ./deal { first_year }
 import ./portions { Column }
-import ./samples { cuts_at }
+import ./samples { accept_need, cuts_at, played }
 
 // A best possible score that spares these tests the search.
 const out_of_reach: u16 = 999
 
-fn at_the_narwhal() -> Year {
-  var year = Year(first_year)
-  year.divide(out_of_reach)
-  year.advance()
-  year
-}
+fn at_the_narwhal() -> Year { played(first_year, whales: 1) }
 
 test "the first year starts with Gunnhild and a beluga" {
   expect Year(first_year).stranding()
@@ -62,16 +57,46 @@ test "a whale can't be skipped, divided twice or cut once it's divided" {
   var year = Year(first_year)
   year.advance()
   expect year == Year(first_year)
+  accept_need(edit year)
+  year.advance()
+  expect year.whale == :beluga
   year.divide(out_of_reach)
   year.set_cuts(cuts_at([(11, 11)]))
   year.divide(out_of_reach)
   expect year.cuts == Cuts.evenly(1) and year.log.size == 1 and year.total() == 46
 }
 
+test "nothing is cut until the need is chosen, and it's only chosen once" {
+  var year = Year(first_year)
+  year.set_cuts(cuts_at([(11, 11)]))
+  year.divide(out_of_reach)
+  expect year == Year(first_year)
+  year.choose(:roof)
+  year.choose(:feast)
+  expect year.stranding().need == :roof
+  expect year.needs_left() == [:lamps, :larder, :feast, :boat, :sledge, :debt]
+}
+
+test "a need that's been met can't be chosen, and the blue whale gets the one that's left" {
+  var year = Year(1066), met = List<Need>()
+  for need in [Need.debt, :boat, :sledge, :lamps, :larder, :roof] {
+    for earlier in met { year.choose(earlier) }
+    expect year.is_choosing and year.needs_left().size == 7 - met.size
+    year.choose(need)
+    year.divide(out_of_reach)
+    year.advance()
+    met.push(need)
+  }
+
+  expect year.log.map(entry => entry.stranding.need) == met
+  expect not year.is_choosing and year.stranding().need == :feast and year.needs_left().is_empty()
+}
+
 test "every year ends after seven whales, and reads back as it was saved" (number: YearNumber) {
   var year = Year(number)
   for whale in Whale.all {
     expect year.whale == whale and not year.is_over()
+    accept_need(edit year)
     year.divide(out_of_reach)
     year.advance()
   }
@@ -101,7 +126,7 @@ test "a saved year is refused unless its record fits its deal and its cuts" {
     // A best below the score, by a long way and by one.
     (`"best":86`, `"best":0`),
     (`"best":121`, `"best":120`),
-    // A need that wasn't dealt for that whale, needs that this year doesn't deal, and another year.
+    // A need that wasn't fixed for that whale, a need that's met twice, and another year.
     (`"need":"roof"`, `"need":"debt"`),
     (`"roof"`, `"debt"`),
     ("1066", "1067"),
@@ -110,6 +135,40 @@ test "a saved year is refused unless its record fits its deal and its cuts" {
   )
   expect saved_year.contains(good)
   expect json.try_decode<Year>(saved_year.replace(good, bad)) is none
+}
+
+// The page's check of saved types couldn't prove this, so it's vouched for in saved/.
+test "any year from before there was choosing is read, with its need fixed at the whale on the beach" {
+  set_time_limit(120s)
+  whales = each(0..=7)
+  for number in 930..=1262 {
+    year = played(number, whales: whales)
+    text = json.encode(year).replace(`,"is_choosing":false`, "")
+    expect year.needs == Deal(number).needs and not text.contains("choosing")
+    expect json.try_decode<Year>(text) == year
+  }
+}
+
+test "a saved year is refused if it meets a need twice, or reopens a choice" {
+  var year = Year(first_year)
+  for need in [Need.roof, :boat] {
+    year.advance()
+    year.choose(need)
+    year.divide(out_of_reach)
+  }
+
+  (good, bad) = each(
+    // The roof twice: in the needs and the record, in the record alone, and among those left.
+    (`"boat"`, `"roof"`),
+    (`"need":"boat"`, `"need":"roof"`),
+    (`"debt"`, `"roof"`),
+    // Those that are left in another order than was dealt, and a choice at a whale that's cut.
+    (`"lamps","larder"`, `"larder","lamps"`),
+    (`"is_choosing":false`, `"is_choosing":true`),
+  )
+  text = json.encode(year)
+  expect text.contains(good) and json.try_decode<Year>(text) == year
+  expect json.try_decode<Year>(text.replace(good, bad)) is none
 }
 
 test "a saved year with any digit damaged is refused, or can still be scored" {
@@ -121,7 +180,12 @@ test "a saved year with any digit damaged is refused, or can still be scored" {
   }
 }
 
-type Move = slide(index: Int, top: Column, bottom: Column) | divide | advance | finish_whale
+type Move =
+  | choose(Need)
+  | slide(index: Int, top: Column, bottom: Column)
+  | divide
+  | advance
+  | finish_whale
 
 test "whatever is played can be read back after every move" (
   number: YearNumber,
@@ -129,6 +193,8 @@ test "whatever is played can be read back after every move" (
 ) {
   var year = Year(number)
   for move in moves {
+    if move is :choose(need) { year.choose(need) }
+    if move is :finish_whale { accept_need(edit year) }
     if move is :slide(index, top, bottom) {
       year.set_cuts(year.cuts.moved(index.floor_mod(year.cuts.lines.size), Cut { top, bottom }))
     }
