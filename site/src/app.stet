@@ -1,6 +1,7 @@
 import widgets/dialog
 import widgets/toasts
 import widgets/tooltips
+import ./ahead { Ahead }
 import ./beach { Beach }
 import ./controls { Controls }
 import ./game
@@ -29,6 +30,7 @@ view Page() {
         <Controls/>
       </section>
       if game.phase == :choosing { <Queue/> } else { <Reckoning/> }
+      <Ahead/>
     </main>
     if saga.is_open { <Saga/> }
     if help.is_open { <Help/> }

@@ -9,7 +9,7 @@ test "the busiest screens fit a small phone" {
   tab = open_at(:sperm)
   tab.resize(360, 700)
   expect not tab.overflows_horizontally(css("html"))
-    and not tab.overflows_horizontally(css(".ledger"))
+    and not tab.overflows_horizontally(css(".ledger, .coming, .needs-left li"))
   cut(tab, [])
   expect not tab.overflows_horizontally(css("html"))
   tab.click(css("nav button:first-child"))
@@ -19,7 +19,7 @@ test "the busiest screens fit a small phone" {
 test "so does the choice of seven needs, with room for each one's tastes" {
   tab = open_year(Year(1000))
   tab.resize(each(320, 360, 390, 700, 1000), 560)
-  expect not tab.overflows_horizontally(css("html, .offers, .offer"))
+  expect not tab.overflows_horizontally(css("html, .offers, .offer, .coming"))
 }
 
 test "the whale and its button fit a laptop without scrolling" {

@@ -9,6 +9,7 @@ import ./rules/cuts { Cuts }
 import ./rules/deal { YearNumber, first_year }
 import ./rules/marks { Marks }
 import ./rules/offer { Offer, offers_at }
+import ./rules/outlook { whales_ahead }
 import ./rules/people { Need }
 import ./rules/year { Year }
 
@@ -74,6 +75,13 @@ pub live best = if @accepted is some(offer) and offer.stranding == @stranding {
 pub live best_division = @stranding.divide(@best)
 pub live marks = Marks(@stranding, @stranding.score(@best_division))
 pub live shows_hint = @wants_hint and @phase == :cutting
+
+// A drag counts here. The best cuts don't, since a whale that's divided takes no others.
+pub live ahead = {
+  var as_laid = copy @year
+  as_laid.set_cuts(@cuts)
+  whales_ahead(as_laid)
+}
 
 pub live can_undo = @history.can_undo()
 pub live can_redo = @history.can_redo()

@@ -8,7 +8,7 @@ test "the ledger has everyone's tastes, each portion's goods, and what they're w
   tab = open_to_cut()
   lay(tab, [(11, 11)])
   expect tab.texts(css(".who b")) == ["Gunnhild", "You"]
-  expect tab.texts(css(".tastes span")) == ["6", "2", "1", "2", "5", "2"]
+  expect tab.texts(css(".ledger .tastes span")) == ["6", "2", "1", "2", "5", "2"]
   expect tab.texts(css(".contents span")) == ["4", "20", "7", "19", "3", "3"]
   expect tab.texts(css(".worth")) == ["71", "123", "122", "59"]
   expect tab.texts(css(".fair")) == ["97", "91"]

@@ -1,7 +1,7 @@
 // The seven whales of a year, in the order in which they come ashore.
 import json { Json }
 import ./cuts { CutCount }
-import ./goods { Good, Tastes }
+import ./goods { Good, Goods, Tastes }
 import ./portions { Unit, most_units }
 
 // A bigger whale draws more neighbors, and there's a cut for each of them.
@@ -20,6 +20,14 @@ pub Whale is Json
 pub fn Whale.next(self) -> Whale? { Whale.all.get(Int(self) + 1) }
 
 pub fn Whale.units(self) -> [Unit] { units_by_whale[Int(self)] }
+
+pub fn Whale.goods(self) -> Goods {
+  Goods {
+    meat: @units().count(unit => unit.good == :meat),
+    blubber: @units().count(unit => unit.good == :blubber),
+    bone: @units().count(unit => unit.good == :bone),
+  }
+}
 
 // What the whole whale is worth to someone.
 pub spec fn Whale.worth_to(self, tastes: Tastes) -> Int {

@@ -1,0 +1,23 @@
+.ahead { padding: .4rem .75rem .6rem; border: 1px solid var(--rule); border-radius: 12px; background: var(--paper); }
+h3 { margin: .2rem 0; font: 700 1.05rem var(--font-heading); }
+b { font: 700 1rem/1.2 var(--font-heading); }
+
+.coming { width: 100%; margin: 0; padding: 0; border: 0; border-radius: 0; background: none; }
+.coming :global(table) { width: 100%; min-width: 0; table-layout: fixed; background: none; }
+.coming :global(tr) { --row-background: transparent; }
+.coming :global(:is(th, td)) { height: auto; padding: .25rem 0; border-color: var(--rule); background: none; font-size: .85rem; line-height: 1.25; white-space: normal; }
+.coming :global(th) { font-size: .75rem; color: var(--faint-ink); }
+.coming :global(th:first-child) { width: 8rem; }
+.amounts { display: flex; gap: .3rem; font-variant-numeric: tabular-nums; }
+.amounts span { display: inline-flex; align-items: center; gap: 1px; }
+.next { font-weight: 700; }
+.newcomer { display: flex; flex-wrap: wrap; align-items: center; gap: 0 .4rem; }
+
+.coming + h3 { margin-top: .6rem; }
+.needs-left { display: grid; grid-template-columns: repeat(auto-fill, minmax(6.5rem, 1fr)); gap: .35rem; margin: 0; padding: 0; list-style: none; }
+.needs-left li { margin: 0; line-height: 1.2; }
+
+@media (max-width: 600px) {
+  .ahead { padding-inline: .5rem; }
+  .needs-left { grid-template-columns: repeat(auto-fill, minmax(5.6rem, 1fr)); }
+}
