@@ -57,7 +57,16 @@ fn copy_saga() {
   }
 }
 
-pub data Line { index: Int, whale: Text, kept: Int, best: Int, stars: Int, slighted: Text }
+pub data Line {
+  index: Int,
+  whale: Text,
+  need: Text,
+  kept: Int,
+  best: Int,
+  stars: Int,
+  slighted: Text,
+}
+
 pub Line is fields.Fields
 
 fn line_for(index: Int, entry: Entry) -> Line {
@@ -65,6 +74,7 @@ fn line_for(index: Int, entry: Entry) -> Line {
   Line {
     index,
     whale: entry.stranding.whale.title,
+    need: entry.stranding.need.title,
     kept: entry.score(),
     best: entry.best,
     stars: entry.stars(),
@@ -76,6 +86,7 @@ view Whales() {
   live log = game.year.log
   live columns = [
     data_table.column("whale", "Whale", sortable: false),
+    data_table.column("need", "Need", sortable: false),
     data_table.column("kept", "Kept", sortable: false),
     data_table.column("best", "Best", sortable: false),
     data_table.column("stars", "Stars", sortable: false),

@@ -1,6 +1,6 @@
 import json
-import test_tabs { BrowserTab, css }
-import ./playing { cut, go_on, open_to_cut, pegs, year_at }
+import test_tabs { BrowserTab, css, open_tab }
+import ./playing { choose, cut, go_on, open_to_cut, pegs, year_at }
 
 with test_tabs
 
@@ -17,8 +17,8 @@ test "the saga has a line for each whale that's been cut, and adds them up" {
   cut(tab, [(3, 3), (7, 7)])
   tab.click("Year 1000 · 149 kept")
   expect column(tab, 1) == ["Beluga", "Narwhal"]
-  expect column(tab, 2) == ["143", "6"] and column(tab, 3) == ["143", "80"]
-  expect column(tab, 5) == ["Nobody", "Ketil"]
+  expect column(tab, 3) == ["143", "6"] and column(tab, 4) == ["143", "80"]
+  expect column(tab, 6) == ["Nobody", "Ketil"]
   expect tab.count(css(".whales .lit")) == 3
     and tab.count(css(".progress li:first-child .lit")) == 3
   expect tab.is_visible("You kept 149 of a possible 223, and won 3 of 6 stars.")
@@ -26,6 +26,20 @@ test "the saga has a line for each whale that's been cut, and adds them up" {
   tab.click("Copy for a friend")
   expect tab.copied()
     == "The Cutter Chooses Last, year 1000\n★★★ Beluga 143\n☆☆☆ Narwhal 6\nKept 149 of a possible 223"
+}
+
+test "the saga names the needs that were chosen, and the copy for a friend names none" {
+  tab = open_tab("/")
+  choose(tab, :roof)
+  cut(tab, [])
+  tab.click("Next whale")
+  choose(tab, :lamps)
+  cut(tab, [])
+  tab.click("Year 1000 · 71 kept")
+  expect column(tab, 2) == ["Roof", "Lamps"] and column(tab, 4) == ["95", "85"]
+  tab.click("Copy for a friend")
+  expect tab.copied()
+    == "The Cutter Chooses Last, year 1000\n☆☆☆ Beluga 49\n☆☆☆ Narwhal 22\nKept 71 of a possible 180"
 }
 
 test "a whole year ends in a byname, and another can be begun" {
@@ -52,7 +66,7 @@ test "a year that's half played isn't given up without asking" {
   tab.type("Year", "1066")
   tab.click("Begin that year")
   tab.click("Cancel")
-  expect column(tab, 2) == ["122"]
+  expect column(tab, 3) == ["122"]
   expect tab.is_visible("You kept 122 of a possible 143, and won 2 of 3 stars.")
   tab.click("Begin that year")
   tab.click("Give it up")
