@@ -8,6 +8,7 @@ import ./art/carcass { Carcass }
 import ./controls
 import ./game
 import ./gauge { Stars }
+import ./hindsight { BestPlan }
 import ./layout
 import ./past
 import ./rules/annals { Outcome }
@@ -21,6 +22,7 @@ pub fn open() { @is_open = true }
 
 pub view Saga() {
   live year = game.year
+  var wants_plan = false
 
   <dialog.Dialog class="saga" aria-label="The saga of the year" on.close={@is_open = false}>
     <header>
@@ -41,8 +43,12 @@ pub view Saga() {
         <button on.click={await copy_saga()}>
           <Icon name={icons.clipboard}/>"Copy for a friend"
         </button>
+        if @year.is_over() and not @wants_plan {
+          <button on.click={@wants_plan = true}><Icon name={icons.route}/>"See the best plan"</button>
+        }
       </div>
     }
+    if @year.is_over() and @wants_plan { <BestPlan/> }
     <AnotherYear/>
     // This comes last, so that however long it grows, it pushes nothing out of reach.
     if past.annals.outcomes.size > 0 { <PastYears/> }

@@ -1,0 +1,13 @@
+.plan { margin: 0; padding: .6rem .75rem; border: 0; border-radius: 10px; background: var(--parchment); outline: none; }
+p { margin: 0; font: 700 1.05rem/1.3 var(--font-heading); }
+progress { display: block; width: 100%; margin-top: .4rem; }
+
+.plans { width: 100%; margin: .3rem 0 0; padding: 0; border: 0; background: none; }
+.plans :global(table) { width: 100%; min-width: 0; table-layout: fixed; background: none; }
+.plans :global(tr) { --row-background: transparent; }
+.plans :global(:is(th, td)) { height: auto; min-width: 0; padding: .25rem .2rem; border-color: var(--rule); background: none; white-space: normal; }
+
+@media (max-width: 600px) {
+  .plan { padding-inline: .4rem; }
+  .plans :global(:is(th, td)) { font-size: .8rem; }
+}

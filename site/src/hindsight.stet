@@ -1,0 +1,101 @@
+// The best plan for a finished year, beside the player's. It's only worked out while it's shown.
+import fields
+import worker
+import extra/data_table
+import ./game
+import ./rules/offer { Offer, offers_at }
+import ./rules/people { Need }
+import ./rules/plan { Plans, plans_for, total }
+import ./rules/stranding { Stranding }
+import ./rules/whales { Whale }
+
+pub view BestPlan() {
+  var whales_done = 0
+  var plans: Plans? = none
+
+  task work_out {
+    run while game.year.is_over()
+    restart on game.year
+
+    (@whales_done, @plans) = (0, none)
+    year = copy game.year
+    var offers = List<List<Offer>>()
+    for entry in year.log {
+      offers.push(await every_offer_at(entry.stranding))
+      @whales_done += 1
+    }
+
+    @plans = plans_for(year, offers)
+  }
+
+  <section class="plan" aria-label="The best plan" tabindex="-1" autofocus>
+    <p role="status">
+      match @plans {
+        none => "Trying every need at every whale: {@whales_done} of {Whale.all.size} done."
+        some(found)
+          if total(found.best) > total(
+            found.mine
+          ) => "The best plan totals {total(found.best)}, and yours {total(found.mine)}."
+        some(_) => "No plan was better than yours."
+      }
+    </p>
+    match @plans {
+      none => <progress
+        aria-label="Whales tried"
+        max={Whale.all.size}
+        value={@whales_done}
+      ></progress>
+      some(found) => if total(found.best) > total(found.mine) { <SideBySide plans={found}/> }
+    }
+  </section>
+}
+
+// A worker leaves the page free. If none can be had, the page is held for one search at a time.
+fn every_offer_at(stranding: Stranding) -> List<Offer> {
+  if await worker.run(() => offers_at(stranding, Need.all)) is some(offers) { return offers }
+
+  var offers = List<Offer>()
+  for need in Need.all {
+    await sleep(50ms)
+    offers.extend(offers_at(stranding, [need]))
+  }
+
+  offers
+}
+
+pub data Comparison { whale: Text, mine: Text, best: Text, differs: Bool }
+pub Comparison is fields.Fields
+
+view SideBySide(plans: Plans) {
+  live rows = Whale.all.map(whale => {
+    (mine, best) = (plans.mine[Int(whale)], plans.best[Int(whale)])
+    Comparison {
+      whale: whale.title,
+      mine: "{mine.need.title} {mine.best}",
+      best: "{best.need.title} {best.best}",
+      differs: mine.need != best.need,
+    }
+  })
+
+  live columns = [
+    data_table.column("whale", "Whale", sortable: false),
+    data_table.column("mine", "Your plan", sortable: false),
+    data_table.column("best", "Best plan", sortable: false),
+  ]
+  live table = data_table.table(@rows, row => row.whale, @columns)
+
+  <data_table.Table
+    table={@table}
+    label="Each whale's need and its best possible"
+    cards={false}
+    class="plans"
+  >
+    view cell(row, field) {
+      if field == "best" and row.differs {
+        <strong>{row.best}</strong>
+      } else {
+        "{@table.cell_text(row, field)}"
+      }
+    }
+  </data_table.Table>
+}
