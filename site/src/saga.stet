@@ -44,7 +44,9 @@ pub view Saga() {
           <Icon name={icons.clipboard}/>"Copy for a friend"
         </button>
         if @year.is_over() and not @wants_plan {
-          <button on.click={@wants_plan = true}><Icon name={icons.route}/>"See the best plan"</button>
+          <button on.click={@wants_plan = true}>
+            <Icon name={icons.route}/>"See the best plan"
+          </button>
         }
       </div>
     }

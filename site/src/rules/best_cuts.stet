@@ -292,7 +292,7 @@ fn Attempt.share_out(
 
     if not has(group, turn) { continue }
     others = without(group, turn)
-    starts = if others == 0 { [head_end] } else { frontiers[others].cuts_before(end) }
+    starts = @starts_for(turn, end, others == 0, frontiers[others])
     for at, start in starts {
       invariant identical(shares, given)
       invariant every plan: List<Share> {
@@ -303,7 +303,6 @@ fn Attempt.share_out(
 
       share = Share { turn, span: Span { from: start, to: end } }
       prove share.span.is_portion()
-      if not @is_content(share) { continue }
       if not shares.all(further => @would_be_picked(share, further)) { continue }
 
       proof one_more_share(self, given, group, share)
@@ -314,6 +313,34 @@ fn Attempt.share_out(
   }
 
   false
+}
+
+// Where a portion that stops at `end` could start, if it's to content this person. That's at the
+// head if they're the last to be served, and otherwise within the frontier of the others.
+fn Attempt.starts_for(self, turn: Turn, end: Cut, is_last: Bool, others: Frontier) -> List<Cut> {
+  proved require end == tail_end or end.is_inside()
+  claim every from: Cut {
+    share = Share { turn, span: Span { from, to: end } }
+    result.has(from)
+      == (share.span.is_portion()
+        and @contents(share)
+        and if is_last { from == head_end } else { from != head_end and others.holds(from) })
+  }
+
+  var starts = List<Cut>()
+  if is_last {
+    if @is_content(Share { turn, span: Span { from: head_end, to: end } }) { starts.push(head_end) }
+  } else if @pickers.get(turn) is some(tastes) {
+    starts = others.cuts_before(end, @survey, tastes, tastes.worth(@leftover))
+  } else {
+    // The leftover has few places, so it's quicker to look those up than to try every cut.
+    for span in @places {
+      if span.to != end or span.from == head_end or not others.has(span.from) { continue }
+      if @is_content(Share { turn, span }) { starts.push(span.from) }
+    }
+  }
+
+  starts
 }
 
 // Whether the one who picks first, of these two, would take their own share and not the other's.

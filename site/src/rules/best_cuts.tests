@@ -85,6 +85,14 @@ test "with four neighbors, the search finds the scores that trying everything di
   expect best_score(stranding) == best
 }
 
+// This is the slowest stranding that any year can reach. The search found these cuts before it
+// learned to skip starts, too.
+test "skipping the starts that content nobody changes no answer" {
+  set_time_limit(120s)
+  stranding = Stranding { whale: :sperm, need: :boat, queue: [:hrafn, :gunnhild, :asa, :ulf] }
+  expect best_cuts(stranding) == cuts_at([(1, 9), (2, 16), (3, 21), (6, 23)])
+}
+
 test "with four neighbors, no move of one cut improves on the search" {
   set_time_limit(120s)
   stranding = drawn_stranding(each(Whale.sperm, Whale.blue), each(0..3))

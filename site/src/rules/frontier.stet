@@ -40,16 +40,33 @@ pub fn Frontier.has(self, cut: Cut) -> Bool {
   cut.bottom >= @first_bottoms[cut.top]
 }
 
-// The cuts in the set that are on the beach, and nearer the head than `end`.
-pub fn Frontier.cuts_before(self, end: Cut) -> List<Cut> {
+// The cuts in the set that are on the beach, and far enough before `end` for the span between to be
+// worth at least `least`.
+pub fn Frontier.cuts_before(
+  self,
+  end: Cut,
+  survey: Survey,
+  tastes: Tastes,
+  least: Int,
+) -> List<Cut> {
   proved require end.is_on_beach()
   claim every cut: Cut {
-    result.has(cut) == (@holds(cut) and cut.is_inside() and cut.is_before(end))
+    result.has(cut)
+      == (@holds(cut)
+        and cut.is_inside()
+        and cut.is_before(end)
+        and survey.worth(Span { from: cut, to: end }, tastes) >= least)
   }
 
   var cuts = List<Cut>()
   for top in 1..end.top {
-    for bottom in max(@first_bottoms[top], 1)..end.bottom { cuts.push(Cut { top, bottom }) }
+    for bottom in max(@first_bottoms[top], 1)..end.bottom {
+      from = Cut { top, bottom }
+
+      // The rest of this row would leave a narrower span still.
+      if survey.worth_of(Span { from, to: end }, tastes) < least { break }
+      cuts.push(from)
+    }
   }
 
   cuts
