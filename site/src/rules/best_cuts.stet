@@ -334,7 +334,16 @@ fn Attempt.starts_for(self, turn: Turn, end: Cut, is_last: Bool, others: Frontie
     starts = others.cuts_before(end, @survey, tastes, tastes.worth(@leftover))
   } else {
     // The leftover has few places, so it's quicker to look those up than to try every cut.
-    for span in @places {
+    for at, span in @places {
+      invariant every from: Cut {
+        share = Share { turn, span: Span { from, to: end } }
+        starts.has(from)
+          == (@places[..at].has(share.span)
+            and @contents(share)
+            and from != head_end
+            and others.holds(from))
+      }
+
       if span.to != end or span.from == head_end or not others.has(span.from) { continue }
       if @is_content(Share { turn, span }) { starts.push(span.from) }
     }

@@ -51,25 +51,55 @@ pub fn Frontier.cuts_before(
 ) -> List<Cut> {
   proved require end.is_on_beach()
   claim every cut: Cut {
-    result.has(cut)
-      == (@holds(cut)
-        and cut.is_inside()
-        and cut.is_before(end)
-        and survey.worth(Span { from: cut, to: end }, tastes) >= least)
+    result.has(cut) == @starts_enough(cut, end, survey, tastes, least)
   }
 
   var cuts = List<Cut>()
   for top in 1..end.top {
-    for bottom in max(@first_bottoms[top], 1)..end.bottom {
-      from = Cut { top, bottom }
+    invariant every cut: Cut {
+      cuts.has(cut) == (cut.top < top and @starts_enough(cut, end, survey, tastes, least))
+    }
 
-      // The rest of this row would leave a narrower span still.
-      if survey.worth_of(Span { from, to: end }, tastes) < least { break }
-      cuts.push(from)
+    for bottom in max(@first_bottoms[top], 1)..end.bottom {
+      invariant every cut: Cut {
+        cuts.has(cut)
+          == ((cut.top < top or (cut.top == top and cut.bottom < bottom))
+            and @starts_enough(cut, end, survey, tastes, least))
+      }
+
+      span = Span { from: Cut { top, bottom }, to: end }
+      if survey.worth_of(span, tastes) < least {
+        // The rest of this row would leave a narrower span still.
+        prove every from: Cut {
+          if span.from.is_at_or_before(from) {
+            survey.worth(Span { from, to: end }, tastes) < least
+          }
+        } by {
+          wider_is_worth_more(survey, Span { from, to: end }, span, tastes)
+        }
+
+        break
+      }
+
+      cuts.push(span.from)
     }
   }
 
   cuts
+}
+
+pub spec fn Frontier.starts_enough(
+  self,
+  from: Cut,
+  end: Cut,
+  survey: Survey,
+  tastes: Tastes,
+  least: Int,
+) -> Bool {
+  @holds(from)
+    and from.is_inside()
+    and from.is_before(end)
+    and survey.worth(Span { from, to: end }, tastes) >= least
 }
 
 pub fn Frontier.add(edit self, cut: Cut) {

@@ -28,6 +28,10 @@ pub fn plans_for(year: Year, offers: [List<Offer>]) -> Plans {
     if is_plan_for(rival, year) { rival.sum(it => it.best) <= result.best.sum(it => it.best) }
   }
 
+  prove every rival: List<Match> {
+    if is_plan_for(rival, year) { is_drawn_from(rival, offers, Need.all) }
+  }
+
   mine = List.filled_by(offers.size, i => match_in(offers[i], year.log[i].stranding.need))
   Plans { mine, best: best_matches(offers, Need.all) }
 }
@@ -65,7 +69,7 @@ fn best_matches(offers: [List<Offer>], needs: [Need]) -> List<Match> {
 
   claim is_drawn_from(result, offers, needs)
   claim every rival: List<Match> {
-    if is_drawn_from(rival, offers, needs) { total(rival) <= total(result) }
+    if is_drawn_from(rival, offers, needs) { rival.sum(it => it.best) <= result.sum(it => it.best) }
   }
 
   decreases needs.size
@@ -74,13 +78,23 @@ fn best_matches(offers: [List<Offer>], needs: [Need]) -> List<Match> {
   for at, need in needs {
     invariant at == 0 or is_drawn_from(best, offers, needs)
     invariant every rival: List<Match> {
-      if is_drawn_from(rival, offers, needs) and needs[..at].has(rival[0].need) {
-        total(rival) <= total(best)
+      if at > 0 and is_drawn_from(rival, offers, needs) and needs[..at].has(rival[0].need) {
+        rival.sum(it => it.best) <= best.sum(it => it.best)
       }
     }
 
     others = needs[..at] + needs[at + 1..]
     plan = [match_in(offers[0], need)] + best_matches(offers[1..], others)
+    prove is_drawn_from(plan, offers, needs)
+    prove every rival: List<Match> {
+      if is_drawn_from(rival, offers, needs) and rival[0].need == need {
+        rival.sum(it => it.best) <= plan.sum(it => it.best)
+      }
+    } by {
+      prove is_drawn_from(rival[1..], offers[1..], others)
+      prove rival == [rival[0]] + rival[1..]
+    }
+
     if at == 0 or total(plan) > total(best) { best = plan }
   }
 
