@@ -1,4 +1,4 @@
-.plan { margin: 0; padding: .6rem .75rem; border: 0; border-radius: 10px; background: var(--parchment); outline: none; }
+.plan { margin: 0 0 .8rem; padding: .6rem .75rem; border: 0; border-radius: 10px; background: var(--parchment); outline: none; }
 p { margin: 0; font: 700 1.05rem/1.3 var(--font-heading); }
 progress { display: block; width: 100%; margin-top: .4rem; }
 

@@ -26,9 +26,10 @@ pub view BestPlan() {
     }
 
     @plans = plans_for(year, offers)
+    Window.scroll_into_view("best-plan")
   }
 
-  <section class="plan" aria-label="The best plan" tabindex="-1" autofocus>
+  <section id="best-plan" class="plan" aria-label="The best plan" tabindex="-1" autofocus>
     <p role="status">
       match @plans {
         none => "Trying every need at every whale: {@whales_done} of {Whale.all.size} done."

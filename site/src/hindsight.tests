@@ -108,10 +108,12 @@ test "it follows the year that another tab saves meanwhile" {
   expect tab.count(css(".plan")) == 0 and not tab.is_visible("See the best plan")
 }
 
-test "it fits a small phone" {
+test "it fits a small phone, and comes into sight" {
   set_time_limit(120s)
   tab = open_year(played(1000))
-  tab.resize(360, 700)
+  tab.resize(each(320, 360, 390), 700)
   see_the_best_plan(tab)
   expect not tab.overflows_horizontally(css("dialog, .whales, .plans"))
+  table = tab.bounding_box(css(".plans"))
+  expect 0.0 <= table.y and table.y + table.height <= 700.0
 }

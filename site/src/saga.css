@@ -29,3 +29,9 @@ h3 { margin: 0; font: 700 1.15rem var(--font-heading); }
   .whale { font-size: .9rem; }
   .saga { padding-inline: .75rem; }
 }
+
+@media (max-width: 380px) {
+  .saga { padding-inline: .5rem; }
+  .whales :global(:is(th, td)) { padding-inline: .12rem; font-size: .75rem; }
+  .whale { font-size: .8rem; }
+}
