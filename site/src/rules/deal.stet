@@ -33,5 +33,9 @@ pub fn Deal.new(number: YearNumber) -> Deal {
 
 // Whether the first of these needs is dealt before the second.
 pub fn Deal.has_before(self, first: Need, second: Need) -> Bool {
+  claim result == any at, need in @needs {
+    need == first and not @needs[..at + 1].has(second) and @needs.has(second)
+  }
+
   @needs.find(first) is some(earlier) and @needs.find(second) is some(later) and earlier < later
 }

@@ -56,10 +56,6 @@ pub fn Frontier.cuts_before(
 
   var cuts = List<Cut>()
   for top in 1..end.top {
-    invariant every cut: Cut {
-      cuts.has(cut) == (cut.top < top and @starts_enough(cut, end, survey, tastes, least))
-    }
-
     for bottom in max(@first_bottoms[top], 1)..end.bottom {
       invariant every cut: Cut {
         cuts.has(cut)

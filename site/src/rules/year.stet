@@ -140,6 +140,7 @@ pub fn Year.new(number: YearNumber) -> Year {
   claim result.is_choosing and result.needs == Deal(number).needs
 
   Deal { queue, needs } = Deal(number)
+  proof permutation_distinct(needs, Need.all, need => need)
   Year { number, needs, queue, whale: :beluga, cuts: Cuts.evenly(1), log: [], is_choosing: true }
 }
 
