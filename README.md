@@ -44,7 +44,8 @@ The brief left these open. The owner has since settled some, and the page settle
 ### Limits
 
 - **A best or a past year that's been edited by hand is believed,** so long as a whale's best isn't below its score. That cheats only the one who edits it.
-- **The search holds the page** when a whale comes ashore, and again at a reload. With four neighbors that's about a third of a second, and about two seconds at the slowest stranding that any year can reach.
+- **The search holds the page** when a whale comes ashore, and again at a reload. It covers every need that's offered, and isn't run again at "Begin cutting". With four neighbors that's about a third of a second, and about a second at the slowest stranding that any year can reach.
+- **The best plan takes a few seconds,** in a worker, so it doesn't hold the page. If the worker's script can't be loaded, the page does the 49 searches itself, and is held for one at a time.
 
 ### What's proved
 
@@ -52,41 +53,50 @@ These hold for all cuts and queues, whenever the code returns an answer.
 
 - **The portions add up.** For each good, they hold exactly as many whole units as the whale does. Each unit counts in the one portion whose cuts its center lies between. No cut runs through a unit's center, and cuts never cross.
 - **Each neighbor takes the remaining portion that's worth most to them,** and on a tie the one nearest the head. No portion is taken twice, and nobody would rather have yours or a later picker's. Every tie is found, and nothing else is called one.
-- **Exactly one portion is left, and your score is its worth to you,** by the need that was dealt for that whale.
-- **Nothing can beat the "best possible".** For every whale, need and queue, the search ends with real cuts, and no other cuts leave you more.
+- **Exactly one portion is left, and your score is its worth to you,** by the need that was fixed for that whale.
+- **Nothing can beat the "best possible".** For every whale, need and queue, the search ends with real cuts, and no other cuts leave you more. That goes for each need that's offered too.
+- **No need is met twice in a year, and a finished year has met all seven.** The needs that are left are exactly those that no whale has been given, in the dealt order. While the choice is open, any of them can be chosen, and no cut can be moved or made. It opens at every whale but the blue.
+- **Once cutting has begun at a whale, no move changes its need** or reopens its choice.
+- **No order of the needs beats the best plan,** for the queues that the year had. It gives each whale a different need, with the true best possible for that need and queue. The plan that's called yours has the needs that you met.
+- **The whales that are shown ahead are the rest of the year's, with the goods that they hold.** Once the need is chosen, the next one's order is the one that it gets if the cuts are made as they lie.
 - **The stars are for a fair share, for the best, and for halfway between.** A fair share is an even part of the whole whale, rounded up, or the best if that's less.
 - **A neighbor is slighted exactly when they get less than an even share, and then picks strictly earlier** at the next whale. The first to pick is never slighted. The slighted keep their order, and so do the rest. Nobody drops out of the queue, and those who haven't come yet stay at the back.
 - **The turn that's promised for next time is the one that they get,** if the cuts are made as they lie.
 - **A moved end of a cut goes to the peg that's wanted,** or stops with one peg left for each cut beyond it. It pushes the others no further than it has to. Holding one end moves no cut's other end, and holding the middle keeps the slant.
-- **No move changes the year's number, its needs or an earlier score.** Moving the cuts or dividing the whale doesn't change the queue either. A whale is divided once, by the cuts as they lay, and those can't be moved afterward.
-- **A year's record fits its whales.** It has each in its turn, with the need that the year's number deals and the queue that the whale before it left, and no score is above its best. A year has four different neighbors, and each need once. Play is proved to keep all this, and a saved year is checked against it as it's read.
+- **No move changes the year's number or an earlier score.** Moving the cuts or dividing the whale doesn't change the queue either. A whale is divided once, by the cuts as they lay, and those can't be moved afterward.
+- **A year's record fits its whales.** It has each in its turn, with the need that was fixed for it and the queue that the whale before it left, and no score is above its best. A year has four different neighbors, and each need once. Play is proved to keep all this, and a saved year is checked against it as it's read.
 - **Recording a year never loses a past year's line or lowers its total.** Only a year with all seven whales cut gets a line, which has the sums of their scores, their bests and their stars. It replaces that year's line exactly when more was kept, or as much with more stars, and changes no other. The years are listed once each, in order.
 
-The proofs are of the functions in rules/ and of sliding a cut. They take the whales' maps, the tables of tastes and the shuffle as they find them, and they stop where the page calls those functions. The compiler also checks that just four functions write to storage: one for the year, one for the past years and two for the notice. That the first drops a move which was meant for another year is only tested.
+The proofs are of the functions in rules/ and of sliding a cut. They take the whales' maps, the tables of tastes and the shuffle as they find them, and they stop where the page calls those functions. The compiler also checks that just four functions write to storage: one for the year, one for the past years and two for the notice. That the first drops a move or a choice which was meant for another year is only tested.
 
 ### What's checked as it runs
 
 - **The best that's recorded for a whale is at least the score.** The search isn't run again for a saved year, which would hold up the page.
+- **The best plan is worked out from the finished year's own whales and queues,** each with all seven needs.
 
 ### What's only tested
 
 - **That each year deals what it always has.** Six deals are written out, and a checksum pins all 333.
 - **Reading the whales' maps.** What each whale holds is compared with a count of its map.
-- **That the page gives the rules the right things,** such as the cuts on the screen, and the search's score as the best to record.
-- **All that the page draws and says,** including the ledger, the stars, the totals, the bynames, the rings, and the wording of ties, slights and verdicts. Page tests read them back against answers worked out by hand.
+- **That the page gives the rules the right things,** such as the need that's selected, the cuts on the screen, and the search's score as the best to record.
+- **Who is shown as coming to the whales after the next,** and who is called new.
+- **That the saga shows the best plan just when it beats yours,** stops when it's closed, and saves nothing.
+- **All that the page draws and says,** including the offers, the ledger, the stars, the totals, the bynames, the rings, and the wording of ties, slights and verdicts. Page tests read them back against answers worked out by hand.
 - **That each finished year is recorded, in the newest list that's saved,** even by a tab that missed the news.
-- **The notice, the focus, and that skipping changes nothing but the wait.**
-- **Dragging, touch, the keys, undo, saving and two tabs at once,** and that a year which the first release saved is still read.
+- **The notice, the focus, double clicks, a held Enter, and that skipping changes nothing but the wait.**
+- **Dragging, touch, the keys, undo, saving and two tabs at once,** and that a year which was saved before needs could be chosen is still read.
+
+The pauses, and the best plan without a worker, were only tried by hand.
 
 ## The code
 
 | In site/src | What it has |
 |-|-|
-| rules/ | The rules and their claims, with no vars or views. Start at year.stet, division.stet and portions.stet. best_cuts.stet is the search, and proofs/best_cuts.stet says why it can't be beaten |
+| rules/ | The rules and their claims, with no vars or views. Start at year.stet, division.stet and portions.stet. best_cuts.stet is the search, and proofs/best_cuts.stet says why it can't be beaten. offer.stet, outlook.stet and plan.stet are for choosing, looking ahead and the best plan |
 | game.stet | The page's state, and the moves that change it |
 | past.stet, notice.stet | The saved past years, and the notice of a save that couldn't be read |
 | layout.stet, grip.stet, words.stet | Plain functions for where things are drawn, what a press takes hold of, and what's said |
 | art/ | The whales, the people, the goods and the shore, in SVG |
 | the rest | The views, each with its own styles |
 
-The page uses Stet's look, icons, dialogs, toasts, tooltips and shortcuts, with extra/data_table for all three tables and extra/undo. The ropes are written by hand, since widgets/range_slider is one level track with two thumbs, and these are slanting lines that push each other along. The notice is the look's alert and not a toast, since it follows what's saved, and has to go when another tab dismisses it.
+The page uses Stet's look, icons, dialogs, toasts, tooltips and shortcuts, with extra/data_table for all five tables and extra/undo. The ropes are written by hand, since widgets/range_slider is one level track with two thumbs, and these are slanting lines that push each other along. The needs are the browser's radio buttons, drawn as cards. The notice is the look's alert and not a toast, since it follows what's saved, and has to go when another tab dismisses it.
