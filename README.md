@@ -13,7 +13,7 @@ When a whale comes ashore, first choose which of your needs it will meet. Each s
 
 Drag a rope to slide it, or drag one of its ends to slant it. With the keyboard, Tab to a rope and use the arrow keys. Everyone walks to the portion that they'd take, and the ledger shows why. The units that are left for you are ringed. When you like them, make the cut. That can't be undone. Then watch the neighbors pick, or skip to the verdict.
 
-A game is a year of seven whales, which draw from one neighbor up to four. Each whale has three stars: for a fair share, for the best that any cuts could leave you, and for halfway between. There's a hint, and afterward you can see the best cuts. A finished year's saga can show the best plan for your needs. Each year from 930 to 1262 deals the same neighbors and needs to whoever plays it. The game is saved in your browser, and the saga lists the years that you've finished.
+A game is a year of seven whales, which draw from one neighbor up to four. Each whale has three stars: for a fair share, for the best that any cuts could leave you, and for halfway between. There's a hint, and afterward you can see the best cuts. A finished year's saga can show the best plan for your needs, and if that beats yours, you can try it. Each year from 930 to 1262 deals the same neighbors and needs to whoever plays it. The game is saved in your browser, and the saga lists the years that you've finished.
 
 ## The rules
 
@@ -24,21 +24,24 @@ The brief left these open. The owner has since settled some, and the page settle
 - "Treated too poorly" means getting less than an even share of the whole whale, by one's own tastes. The slighted move to the front of the queue, in the order that they had. A newcomer joins at the back.
 - A neighbor's tastes never change. Yours are those of the need that you choose for the whale, before you can move a rope, use the hint or cut.
 - No need is met twice in a year, and a finished year has met all seven. Cutting a whale meets its need, however little you keep. The blue whale gets the one that's left, with no choosing.
-- The needs that are left are offered in the order that the year deals them, with the first selected. The selection belongs to the tab, and isn't saved. "Begin cutting" fixes it, and from then on that whale's need never changes.
+- The needs that are left are offered in the order that the year deals them, with the planned one selected, or else the first. The selection belongs to the tab, and isn't saved. "Begin cutting" fixes it, and from then on that whale's need never changes.
 - While you choose and while you cut, the page shows the needs that are left, and each whale to come with its goods and its neighbors, but never its best possible. A newcomer's tastes are at the first whale that they come to.
 - Only the next whale's neighbors are shown in their order. While you choose, that's the queue as it stands. While you cut, it's what the ropes would give as they lie, and afterward it's what your cuts gave. Later whales list theirs in the order in which they first came.
-- The best plan is the order of the seven needs whose best possibles add up to the most, for the queues that the year really had. No order beats it. If yours is as good, the saga just says so. Closing the saga stops the work and forgets the plan, and nothing of it is saved.
+- The best plan is the order of the seven needs whose best possibles add up to the most, for the queues that the year really had. No order beats it. If yours is as good, the saga just says so. Closing the saga stops the work and forgets the plan, unless you try it.
+- "Try this plan" is offered only under a best plan that beats yours. It begins the same year afresh with exactly the plan that's shown, and closes the saga. The plan is saved with the year, and is never changed or worked out again. "Begin that year" begins a year with no plan.
+- A plan only suggests. Each whale comes ashore with its planned need selected and marked, and "Still to come" names the later ones. The same needs and cuts give the same scores, bests and stars, with a plan or without.
+- **The ticket left this open:** if you give a whale a need that was planned for a later one, that need still can't be met twice. "Still to come" then says that it's already used. The later whale comes ashore with nothing marked and the first need selected, as it would with no plan, and the blue whale gets the one that's left.
 - The saga names each whale's need, and "Copy for a friend" names none.
 - The verdict for no star names the slighted. Only if there are none do the neighbors think you a fine cutter.
 - The units that are ringed are exactly those in the portion that's left for you. While you look at the best cuts, that's the portion that those would have left.
 - Skipping the picks changes nothing but the wait. A double click on "Skip", or a held Enter, stops at the verdict. "Next whale" then has the focus, so another press of Enter goes on.
-- After "Next whale", and after beginning a year, the first need has the focus. After "Begin cutting", and at the blue whale, the first rope's top stake has it. A double click or a held Enter on either button takes just that one step.
+- After "Next whale", and after beginning a year, the selected need has the focus. After "Begin cutting", and at the blue whale, the first rope's top stake has it. A double click or a held Enter on either button, or on "Try this plan", takes just that one step.
 - A finished year is kept. It gets a line among the saga's past years when its seventh whale is cut, or when the page finds it saved without one. A year that's given up gets none.
 - A year has one line, which says what its saga said. Finishing it again replaces the line only if more was kept, or as much with more stars. Playing never loses a line or lowers its total, even in a tab that missed another's news.
-- A year that was saved before needs could be chosen is still read. Its cut whales and the one on the beach keep their needs, and choosing starts at the next.
+- A year that was saved before needs could be chosen is still read. Its cut whales and the one on the beach keep their needs, and choosing starts at the next. One that was saved before plans could be tried is read with no plan.
 - A saved year is read only if it fits these rules and its own deal. Otherwise it's set aside, and the page begins the year 1000 with a notice. The past years are saved apart from it, so either survives the loss of the other, and the notice says which couldn't be read.
 - The notice stays, through moves and reloads, until it's dismissed. It only comes back for another loss. A tab that had already read a save before it was damaged has lost nothing, so it plays on without one.
-- If another tab has played on unnoticed, a move here is dropped, and this tab catches up. That includes choosing a need, beginning a year, and agreeing to a question that was asked before the other tab played.
+- If another tab has played on unnoticed, a move here is dropped, and this tab catches up. That includes choosing a need, beginning a year, trying a plan, and agreeing to a question that was asked before the other tab played.
 - Pressing the Cut button in the middle of a drag lays the rope where it is.
 
 ### Limits
