@@ -1,15 +1,18 @@
 // Helpers that the tests share.
 import ./cuts { Cut, Cuts }
 import ./deal { YearNumber }
-import ./year { Year }
+import ./year { Plan, Year }
 
 // Each pair is a cut's top peg and its bottom peg.
 pub fn cuts_at(pegs: [(Int, Int)]) -> Cuts {
   Cuts.of(pegs.map(((top, bottom)) => Cut { top, bottom })) else panic("the cuts must be in order")
 }
 
+// The best plan for the year 1000.
+pub const plan_for_1000: Plan = [:lamps, :boat, :roof, :feast, :debt, :larder, :sledge]
+
 // Takes the need that's suggested, if the choice is open.
-pub fn accept_need(edit year: Year) { year.choose(year.stranding().need) }
+pub fn accept_need(edit year: Year) { year.choose(year.suggested_need()) }
 
 // A year whose first whales have been cut as they lie, with the needs that were suggested, and
 // whose next is ready to cut. Making up the best spares a test the search.

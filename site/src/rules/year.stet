@@ -49,10 +49,13 @@ fn Entry.queue_after(self, deal: Deal) -> List<Neighbor> {
   @stranding.next_queue(@division()) + deal.queue[@stranding.queue.size..]
 }
 
+// A need for each whale, in their order. Seven that include every need have each just once.
+pub type Plan = List<Need> where it.size == Whale.all.size and Need.all.all(need => it.has(need))
+
 // `queue` has all of the year's neighbors. Those at the back only come for the bigger whales.
 // `needs` starts with those that are fixed, one for each whale, and goes on with those that are
 // left. A year that was saved before there was any choosing has a fixed need at the whale on the
-// beach.
+// beach. `plan` has the need that's suggested for each whale, if the year was begun to try one.
 pub type Year {
   pub readonly number: YearNumber,
   pub readonly needs: List<Need>,
@@ -61,6 +64,7 @@ pub type Year {
   pub readonly cuts: Cuts,
   pub readonly log: List<Entry>,
   pub readonly is_choosing: Bool = false,
+  pub readonly plan: Plan? = none,
 }
   claim @needs.size == Whale.all.size and @queue.size == most_cuts
   // allow(slow-guard): the queue has four people in it.
@@ -104,8 +108,10 @@ pub type Year {
   claim every entry in @log { entry.score() <= entry.best }
   // A divided whale is shown with the cuts that were scored.
   claim if @log.get(Int(@whale)) is some(entry) { entry.cuts == @cuts }
-  // No move changes the year's number, or rewrites a whale that has been divided.
-  claim every method { @number == old @number and @log.starts_with(old @log) }
+  // No move changes the year's number or its plan, or rewrites a whale that has been divided.
+  claim every method {
+    @number == old @number and @plan == old @plan and @log.starts_with(old @log)
+  }
   // Once cutting has begun at a whale, its choice is never reopened and its need never changes.
   claim every method {
     fixed_needs(@whale, @is_choosing) >= fixed_needs(old @whale, old @is_choosing)
@@ -135,16 +141,25 @@ pub proof fn each_need_is_met_once(year: Year) {
   }
 }
 
-pub fn Year.new(number: YearNumber) -> Year {
+pub fn Year.new(number: YearNumber, plan: Plan? = none) -> Year {
   claim result.number == number and result.whale == :beluga and result.log.is_empty()
-  claim result.is_choosing and result.needs == Deal(number).needs
+  claim result.is_choosing and result.needs == Deal(number).needs and result.plan == plan
 
   Deal { queue, needs } = Deal(number)
   proof permutation_distinct(needs, Need.all, need => need)
-  Year { number, needs, queue, whale: :beluga, cuts: Cuts.evenly(1), log: [], is_choosing: true }
+  Year {
+    number,
+    needs,
+    queue,
+    whale: :beluga,
+    cuts: Cuts.evenly(1),
+    log: [],
+    is_choosing: true,
+    plan,
+  }
 }
 
-// While the choice is open, this has the need that's suggested, which is the first that's left.
+// While the choice is open, this has the first need that's left.
 pub fn Year.stranding(self) -> Stranding {
   claim result.whale == @whale and every turn, neighbor in result.queue { neighbor == @queue[turn] }
   claim result.need == @needs[Int(@whale)]
@@ -179,6 +194,38 @@ pub fn Year.needs_left(self) -> List<Need> {
   }
 
   @needs[fixed_needs(@whale, @is_choosing)..]
+}
+
+// The plan stays as it was, so an earlier whale may have been given this need since.
+pub fn Year.planned_need(self, whale: Whale) -> Need? {
+  claim (result is none) == (@plan is none)
+  claim if @plan is some(plan) { result == plan[Int(whale)] }
+
+  @plan.map(plan => plan[Int(whale)])
+}
+
+// The need that's selected as a whale comes ashore.
+pub fn Year.suggested_need(self) -> Need {
+  claim if @is_choosing {
+    if @plan is some(plan) and @needs_left().has(plan[Int(@whale)]) {
+      result == plan[Int(@whale)]
+    } else {
+      result == @needs_left()[0]
+    }
+  } else {
+    result == @stranding().need
+  }
+
+  // No plan leads the player to a need that can't be chosen.
+  claim if @is_choosing {
+    every entry in @log { entry.stranding.need != result }
+  }
+
+  if @is_choosing and @planned_need(@whale) is some(need) and @needs_left().has(need) {
+    return need
+  }
+
+  @stranding().need
 }
 
 // Fixes the need of the whale on the beach. Does nothing if it has one, or this one has been met.

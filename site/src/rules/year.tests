@@ -2,7 +2,7 @@ import crc
 import ./cuts { Cut }
 import ./deal { first_year }
 import ./portions { Column }
-import ./samples { accept_need, cuts_at, played }
+import ./samples { accept_need, cuts_at, plan_for_1000, played }
 
 // A best possible score that spares these tests the search.
 const out_of_reach: u16 = 999
@@ -90,6 +90,35 @@ test "a need that's been met can't be chosen, and the blue whale gets the one th
 
   expect year.log.map(entry => entry.stranding.need) == met
   expect not year.is_choosing and year.stranding().need == :feast and year.needs_left().is_empty()
+}
+
+// The needs that a year with a plan meets, if the narwhal gets this one and the rest are accepted.
+fn met_with_a_plan(at_the_narwhal: Need) -> Text {
+  var year = Year(first_year, plan: plan_for_1000)
+  for whale in Whale.all {
+    year.choose(if whale == :narwhal { at_the_narwhal } else { year.suggested_need() })
+    year.divide(out_of_reach)
+    year.advance()
+  }
+
+  expect year.plan == plan_for_1000
+  year.log.map(entry => "{entry.stranding.need.name}").join(" ")
+}
+
+// A whale whose planned need has been used gets the first that's left.
+test met_with_a_plan {
+  :boat   => "lamps boat roof feast debt larder sledge"
+  :roof   => "lamps roof larder feast debt boat sledge"
+  :larder => "lamps larder roof feast debt boat sledge"
+  :sledge => "lamps sledge roof feast debt larder boat"
+}
+
+test "a saved year is refused unless its plan has each need once" {
+  year = Year(first_year, plan: plan_for_1000)
+  (text, good) = (json.encode(year), `"larder","sledge"]`)
+  bad = each(`"larder"]`, `"larder","lamps"]`, `"larder","sledge","boat"]`, `"larder","ale"]`)
+  expect text.contains(good) and json.try_decode<Year>(text) == year
+  expect json.try_decode<Year>(text.replace(good, bad)) is none
 }
 
 test "every year ends after seven whales, and reads back as it was saved" (number: YearNumber) {
@@ -189,9 +218,10 @@ type Move =
 
 test "whatever is played can be read back after every move" (
   number: YearNumber,
+  has_plan: Bool,
   moves: List<Move>,
 ) {
-  var year = Year(number)
+  var year = if has_plan { Year(number, plan: plan_for_1000) } else { Year(number) }
   for move in moves {
     if move is :choose(need) { year.choose(need) }
     if move is :finish_whale { accept_need(edit year) }
