@@ -10,6 +10,7 @@ b { font: 700 1rem/1.2 var(--font-heading); }
 .coming :global(th:first-child) { width: 8rem; }
 .amounts { display: flex; gap: .3rem; font-variant-numeric: tabular-nums; }
 .amounts span { display: inline-flex; align-items: center; gap: 1px; }
+.intended { color: var(--fjord); }
 .next { font-weight: 700; }
 .newcomer { display: flex; flex-wrap: wrap; align-items: center; gap: 0 .4rem; }
 

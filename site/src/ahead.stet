@@ -59,6 +59,15 @@ view Contents(forecast: Forecast) {
       <span>"{forecast.goods.amount(good)}"<GoodIcon good={good}/></span>
     }
   </div>
+  if game.year.planned_need(forecast.whale) is some(need) {
+    <div class="intended">
+      if game.year.needs_left().has(need) {
+        "Planned: " <strong>{need.title}</strong>
+      } else {
+        "Planned: " <s>{need.title}</s> ", already used"
+      }
+    </div>
+  }
 }
 
 view Comers(forecast: Forecast, is_next: Bool) {

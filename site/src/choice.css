@@ -9,6 +9,9 @@ button { align-self: center; min-height: 2.5rem; margin: 0; }
 .best { font-size: .8rem; font-weight: 400; color: var(--faint-ink); }
 .best strong { font-size: 1rem; color: var(--ink); }
 
+/* The mark sits on the card's edge, so that a year with a plan takes no more room. */
+.planned { position: absolute; top: -.5rem; padding: 0 .4rem; border-radius: .5rem; background: var(--fjord); color: var(--paper); font-size: .7rem; font-weight: 700; line-height: .9rem; }
+
 /* The radio button is drawn as the whole card. */
 input { position: absolute; inset: 0; z-index: -1; width: 100%; height: 100%; margin: 0; appearance: none; border: 1px solid var(--rule); border-radius: 8px; background: var(--parchment); }
 .offer:hover input { border-color: var(--ink); }

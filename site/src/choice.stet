@@ -8,20 +8,23 @@ pub fn focus_selected() { Window.focus("need-{game.selected.name}") }
 pub view Choice(on.begin) {
   <form class="choice" on.submit={on.begin()}>
     <fieldset class="offers" aria-label="The need that this whale will meet">
-      for i, offer in game.offers key offer.stranding.need {
+      for offer in game.offers key offer.stranding.need {
         need = offer.stranding.need
         <label class="offer">
           <input
             type="radio"
             id="need-{need.name}"
             name="need"
-            autofocus={i == 0}
+            autofocus={need == game.year.suggested_need()}
             checked={need == game.selected}
             on.change={game.select(need)}
           />
           <b>{need.title}</b>
           <Likings tastes={need.tastes}/>
           <span class="best">"best " <strong>"{offer.best}"</strong></span>
+          if need == game.year.planned_need(game.year.whale) {
+            <span class="planned">"planned"</span>
+          }
         </label>
       }
     </fieldset>

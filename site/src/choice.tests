@@ -1,18 +1,11 @@
 import test_tabs { BrowserTab, css, open_blank_tab, open_tab, wait }
-import ./playing { choose, cut, go_on, lay, open_to_cut, open_year, pegs, year_after }
+import ./playing {
+  choose, cut, go_on, lay, marked, offered, open_to_cut, open_year, pegs, planned_ahead, year_after,
+}
+import ./rules/samples { plan_for_1000 }
+import ./rules/year { Year }
 
 with test_tabs
-
-// Each need that's offered, with its best possible and a star if it's selected.
-fn offered(tab: BrowserTab) -> Text {
-  (names, bests) = (tab.texts(css(".offer b")), tab.texts(css(".offer strong")))
-  List
-    .filled_by(names.size, i => {
-      is_selected = tab.is_checked(css(".offer:nth-child({i + 1}) input"))
-      "{names[i].lower_ascii()} {bests[i]}{if is_selected { "*" } else { "" }}"
-    })
-    .join(", ")
-}
 
 fn wish(tab: BrowserTab) -> Text { tab.texts(css(".story strong"))[0] }
 
@@ -168,4 +161,60 @@ test "a save that meets a need twice is set aside, with the notice" {
   tab.visit("/")
   expect tab.has_text(css(".notice"), "Your saved year couldn't be read")
   expect offered(tab) == beluga_offers
+}
+
+// The page saved this before a plan could be tried.
+const saved_at_the_narwhal: Str = embed "rules/year_1000_at_the_narwhal.json"
+
+test "an earlier save is read with no plan" {
+  tab = open_blank_tab()
+  tab.store(:local, "year", saved_at_the_narwhal)
+  tab.visit("/")
+  expect tab.count(css(".notice")) == 0 and tab.is_visible("Year 1000 · 49 kept")
+  expect offered(tab) == "lamps 85*, larder 80, feast 86, boat 84, sledge 73, debt 69"
+  expect marked(tab).is_empty() and planned_ahead(tab).is_empty()
+}
+
+// Opens a year with a plan, and plays until the narwhal's choice is open.
+fn follow_plan_to_narwhal() -> BrowserTab {
+  tab = open_year(Year(1000, plan: plan_for_1000))
+  tab.click("Begin cutting")
+  cut(tab, [(16, 9)])
+  tab.click("Next whale")
+  tab
+}
+
+fn expect_boat_in_hand(tab: BrowserTab) {
+  expect offered(tab) == "larder 80, roof 72, feast 86, boat 84*, sledge 73, debt 69"
+  expect tab.is_focused(css("#need-boat")) and marked(tab) == ["Boat"]
+  expect tab.texts(css(".planned")) == ["planned"]
+}
+
+test "the planned need is selected, focused and marked, after a reload and in another tab too" {
+  tab = follow_plan_to_narwhal()
+  expect_boat_in_hand(tab)
+  tab.click(css("#need-feast"))
+  expect tab.is_checked(css("#need-feast")) and marked(tab) == ["Boat"]
+  tab.reload()
+  expect_boat_in_hand(tab)
+  expect_boat_in_hand(open_tab("/"))
+}
+
+test "a planned need that an earlier whale has used isn't offered again" {
+  tab = follow_plan_to_narwhal()
+  tab.click(css("#need-roof"))
+  expect planned_ahead(tab) == ["Roof", "Feast", "Debt", "Larder", "Sledge"]
+  tab.click("Begin cutting")
+  expect wish(tab) == roof_wish
+  expect planned_ahead(tab) == ["Roof, already used", "Feast", "Debt", "Larder", "Sledge"]
+  cut(tab, [])
+  tab.click("Next whale")
+  expect offered(tab) == "larder 96*, feast 90, boat 88, sledge 87, debt 84"
+  expect tab.is_focused(css("#need-larder")) and marked(tab).is_empty()
+
+  // The rest of the plan still stands.
+  choose(tab, :boat)
+  cut(tab, [])
+  tab.click("Next whale")
+  expect tab.is_checked(css("#need-feast")) and marked(tab) == ["Feast"]
 }

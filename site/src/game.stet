@@ -63,7 +63,7 @@ pub live offers: List<Offer> = if @year.is_choosing {
   []
 }
 
-pub live selected = @selection else @stranding.need
+pub live selected = @selection else @year.suggested_need()
 
 // The search only runs again when there's a new stranding, and not if it was just run for an offer.
 pub live best = if @accepted is some(offer) and offer.stranding == @stranding {

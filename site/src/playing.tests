@@ -32,6 +32,25 @@ pub fn choose(tab: BrowserTab, need: Need) {
   tab.click("Begin cutting")
 }
 
+// Each need that's offered, with its best possible and a star if it's selected.
+pub fn offered(tab: BrowserTab) -> Text {
+  (names, bests) = (tab.texts(css(".offer b")), tab.texts(css(".offer strong")))
+  List
+    .filled_by(names.size, i => {
+      is_selected = tab.is_checked(css(".offer:nth-child({i + 1}) input"))
+      "{names[i].lower_ascii()} {bests[i]}{if is_selected { "*" } else { "" }}"
+    })
+    .join(", ")
+}
+
+// The needs whose cards are marked as planned.
+pub fn marked(tab: BrowserTab) -> List<Text> { tab.texts(css(".offer:has(.planned) b")) }
+
+// What "Still to come" says is planned for each whale.
+pub fn planned_ahead(tab: BrowserTab) -> List<Text> {
+  tab.texts(css(".intended")).map(text => text.replace("Planned: ", ""))
+}
+
 // Opens the first year at this whale, ready to cut. The cutter has kept an empty strip of sand at
 // each one so far, which slights nobody, and so the queue is as it began.
 pub fn open_at(whale: Whale) -> BrowserTab { open_year(year_at(whale)) }
