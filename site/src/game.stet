@@ -6,7 +6,7 @@ import ./notice
 import ./past
 import ./rules/best_cuts { best_cuts }
 import ./rules/cuts { Cuts }
-import ./rules/deal { YearNumber, first_year }
+import ./rules/deal { first_year }
 import ./rules/marks { Marks }
 import ./rules/offer { Offer, offers_at }
 import ./rules/outlook { whales_ahead }
@@ -221,10 +221,10 @@ pub fn next_whale() {
 }
 
 // Returns false if another tab has played on unheard, in which case its year is kept.
-pub fn begin_year(number: YearNumber) -> Bool {
+pub fn begin_year(fresh: Year) -> Bool {
   drop_everything()
   ended = copy @year
-  is_begun = play(it => it = Year(number))
+  is_begun = play(it => it = copy fresh)
 
   // If storage was too full for the last year's line, there's room now that the year has gone.
   past.keep(ended)

@@ -1,6 +1,7 @@
 .plan { margin: 0 0 .8rem; padding: .6rem .75rem; border: 0; border-radius: 10px; background: var(--parchment); outline: none; }
 p { margin: 0; font: 700 1.05rem/1.3 var(--font-heading); }
 progress { display: block; width: 100%; margin-top: .4rem; }
+button { margin-top: .5rem; }
 
 .plans { width: 100%; margin: .3rem 0 0; padding: 0; border: 0; background: none; }
 .plans :global(table) { width: 100%; min-width: 0; table-layout: fixed; background: none; }
@@ -9,5 +10,6 @@ progress { display: block; width: 100%; margin-top: .4rem; }
 
 @media (max-width: 600px) {
   .plan { padding-inline: .4rem; }
+  button { width: 100%; }
   .plans :global(:is(th, td)) { font-size: .8rem; }
 }

@@ -1,15 +1,16 @@
 // The best plan for a finished year, beside the player's. It's only worked out while it's shown.
 import fields
+import icons { Icon }
 import worker
 import extra/data_table
 import ./game
 import ./rules/offer { Offer, offers_at }
 import ./rules/people { Need }
-import ./rules/plan { Plans, plans_for, total }
+import ./rules/plan { Match, Plans, plans_for, total }
 import ./rules/stranding { Stranding }
 import ./rules/whales { Whale }
 
-pub view BestPlan() {
+pub view BestPlan(on.try_plan: List<Match>) {
   var whales_done = 0
   var plans: Plans? = none
 
@@ -46,7 +47,12 @@ pub view BestPlan() {
         max={Whale.all.size}
         value={@whales_done}
       ></progress>
-      some(found) => if total(found.best) > total(found.mine) { <SideBySide plans={found}/> }
+      some(found) => if total(found.best) > total(found.mine) {
+        <SideBySide plans={found}/>
+        <button class="primary" on.click={on.try_plan(found.best)}>
+          <Icon name={icons.rotate_ccw}/>"Try this plan"
+        </button>
+      }
     }
   </section>
 }

@@ -1,7 +1,11 @@
 import json
 import test_tabs { BrowserTab, becomes_true, css, open_tab, wait }
-import ./playing { begin, choose, cut, open_year, past_years, play_through }
-import ./rules/samples { played }
+import ./playing {
+  accept_suggestion, begin, choose, cut, marked, offered, open_year, past_years, planned_ahead,
+  play_through,
+}
+import ./rules/samples { cuts_at, played }
+import ./rules/year { Year }
 
 with test_tabs
 
@@ -23,6 +27,30 @@ fn play_with(tab: BrowserTab, needs: [Need], cuts: [List<(Int, Int)>] = []) {
 }
 
 const better_order: List<Need> = [:lamps, :boat, :roof, :feast, :larder, :debt]
+
+// These are the best cuts for that order.
+const cuts_for_650: List<List<(Int, Int)>> = [
+  [(16, 9)],
+  [(6, 13), (15, 14)],
+  [(17, 3), (22, 6)],
+  [(3, 7), (6, 12), (15, 13)],
+  [(5, 6), (14, 7), (20, 9)],
+  [(4, 3), (6, 7), (13, 8), (17, 13)],
+  [(1, 10), (2, 15), (3, 21), (9, 22)],
+]
+
+// The year that those needs and cuts leave saved, which spares a test the playing of it.
+fn year_of_650() -> Year {
+  var year = Year(1000)
+  for i, cuts in cuts_for_650 {
+    if better_order.get(i) is some(need) { year.choose(need) }
+    year.set_cuts(cuts_at(cuts))
+    year.divide(u16(year.stranding().score(year.division())))
+    year.advance()
+  }
+
+  year
+}
 
 test "the suggestions play the year as it was dealt, and a better plan doesn't lower its line" {
   set_time_limit(240s)
@@ -51,20 +79,13 @@ test "the suggestions play the year as it was dealt, and a better plan doesn't l
 test "the best plan goes by the queues that the year really had" {
   set_time_limit(240s)
   tab = open_tab("/")
-  play_with(tab, better_order, [
-    [(16, 9)],
-    [(6, 13), (15, 14)],
-    [(17, 3), (22, 6)],
-    [(3, 7), (6, 12), (15, 13)],
-    [(5, 6), (14, 7), (20, 9)],
-    [(4, 3), (6, 7), (13, 8), (17, 13)],
-    [(1, 10), (2, 15), (3, 21), (9, 22)],
-  ])
+  play_with(tab, better_order, cuts_for_650)
   see_the_best_plan(tab)
   expect tab.is_visible("You kept 650 of a possible 650, and won 21 of 21 stars.")
   expect status(tab) == "The best plan totals 653, and yours 650."
   expect tab.texts(css(".plans tr:has(strong) td:first-child")) == ["Humpback", "Sperm whale"]
   expect tab.texts(css(".plans strong")) == ["Debt 75", "Larder 85"]
+  expect tab.stored(:local, "year") == json.encode(year_of_650())
 }
 
 test "only a finished year offers it" {
@@ -86,6 +107,7 @@ test "it shows its progress, is given up when the saga closes, and saves nothing
   tab.click("See the best plan")
   expect tab.is_focused(css(".plan"))
   expect becomes_true(1s, () => status(tab) == "Trying every need at every whale: 2 of 7 done.")
+  expect not tab.is_visible("Try this plan")
   tab.press("escape")
   wait(10s)
   tab.click("Hear your saga")
@@ -114,6 +136,148 @@ test "it fits a small phone, and comes into sight" {
   tab.resize(each(320, 360, 390), 700)
   see_the_best_plan(tab)
   expect not tab.overflows_horizontally(css("dialog, .whales, .plans"))
-  table = tab.bounding_box(css(".plans"))
-  expect 0.0 <= table.y and table.y + table.height <= 700.0
+  (table, button) = (tab.bounding_box(css(".plans")), tab.bounding_box("Try this plan"))
+  expect 0.0 <= table.y and table.y + table.height <= button.y and button.y + button.height <= 700.0
+}
+
+const line_of_650 = "1000 650 650 21 Loki's Own Knife"
+
+fn try_the_best_plan() -> BrowserTab {
+  tab = open_year(year_of_650())
+  see_the_best_plan(tab)
+  tab.click("Try this plan")
+  tab
+}
+
+fn expect_plan_begun(tab: BrowserTab) {
+  expect not tab.is_visible(css("dialog")) and tab.is_visible("Year 1000 · 0 kept")
+  expect offered(tab) == "lamps 143*, larder 95, roof 95, feast 127, boat 127, sledge 81, debt 111"
+  expect tab.is_focused(css("#need-lamps")) and marked(tab) == ["Lamps"]
+  expect planned_ahead(tab) == ["Boat", "Roof", "Feast", "Debt", "Larder", "Sledge"]
+}
+
+test "a double click or a held Enter begins the year with the plan, and does no more" {
+  set_time_limit(120s)
+  tab = open_year(year_of_650())
+  tab.resize(each(1366, 360), 700)
+  see_the_best_plan(tab)
+  if each(false, true) {
+    tab.focus("Try this plan")
+    tab.key_down("enter")
+    for _ in 0..3 { tab.key_repeat("enter") }
+    tab.key_up("enter")
+  } else {
+    tab.double_click("Try this plan")
+  }
+
+  wait(1s)
+  expect_plan_begun(tab)
+  expect past_years(tab) == [line_of_650]
+}
+
+test "the plan that's tried is the one that's shown, in any year" {
+  set_time_limit(120s)
+  number = each(930, 1066)
+  tab = open_year(played(number))
+  see_the_best_plan(tab)
+  shown = tab.texts(css(".plans td:nth-child(3)")).map(text => "{text.cut(' ').0}")
+  tab.click("Try this plan")
+  expect tab.is_visible("Year {number} · 0 kept") and marked(tab) + planned_ahead(tab) == shown
+  expect tab.is_focused(css(".offer:has(.planned) input:checked"))
+}
+
+test "the plan, cut at its best, replaces the year's line and leaves no better one to try" {
+  set_time_limit(240s)
+  tab = try_the_best_plan()
+  var cuts = copy cuts_for_650
+  cuts[4] = [(1, 11), (2, 16), (8, 20)]
+  cuts[5] = [(4, 3), (5, 8), (8, 12), (14, 13)]
+  accept_suggestion(tab)
+  play_through(tab, cuts)
+  see_the_best_plan(tab)
+  expect tab.is_visible("You kept 653 of a possible 653, and won 21 of 21 stars.")
+  expect tab.texts(css(".past tbody tr")) == ["1000 653 653 21 Loki's Own Knife"]
+  expect status(tab) == "No plan was better than yours." and not tab.is_visible("Try this plan")
+  tab.click("Copy for a friend")
+  expect tab.copied() == """
+    The Cutter Chooses Last, year 1000
+    ★★★ Beluga 143
+    ★★★ Narwhal 84
+    ★★★ Orca 89
+    ★★★ Right whale 107
+    ★★★ Humpback 75
+    ★★★ Sperm whale 85
+    ★★★ Blue whale 70
+    Kept 653 of a possible 653
+    """
+}
+
+test "the plan stays as it was when the queues turn out differently" {
+  set_time_limit(240s)
+  tab = try_the_best_plan()
+  for whale in Whale.all {
+    if whale != :beluga { tab.click("Next whale") }
+    if whale == :humpback { expect offered(tab) == "larder 88, sledge 76, debt 75*" }
+    accept_suggestion(tab)
+    cut(tab, [])
+  }
+
+  tab.click("Hear your saga")
+  expect tab.texts(css(".whales td:nth-child(2)"))
+    == ["Lamps", "Boat", "Roof", "Feast", "Debt", "Larder", "Sledge"]
+  expect tab.has_text(css(".sum"), "You kept 196 of a possible 653,")
+  expect tab.texts(css(".past tbody tr")) == [line_of_650]
+}
+
+test "beginning the same year by its number leaves the plan behind" {
+  set_time_limit(120s)
+  tab = try_the_best_plan()
+  tab.click("Year 1000 · 0 kept")
+  tab.type("Year", "1000")
+  tab.click("Begin that year")
+  expect marked(tab).is_empty() and planned_ahead(tab).is_empty()
+  choose(tab, :lamps)
+  cut(tab, [(16, 9)])
+  tab.click("Next whale")
+  expect offered(tab).starts_with("larder 80*") and marked(tab).is_empty()
+}
+
+test "another tab that shows the plan has it too, once it's tried" {
+  set_time_limit(120s)
+  (first, second) = (open_year(year_of_650()), open_tab("/"))
+  for tab in [first, second] { see_the_best_plan(tab) }
+  first.click("Try this plan")
+  expect not second.is_visible("Try this plan")
+  second.click("Close")
+  expect marked(second) == ["Lamps"] and planned_ahead(second) == planned_ahead(first)
+  expect_plan_begun(first)
+}
+
+test "trying the plan in a tab that missed the news is dropped" {
+  set_time_limit(120s)
+  (first, second) = (open_year(year_of_650()), open_year(year_of_650(), browser: "deaf"))
+  for tab in [first, second] { see_the_best_plan(tab) }
+  first.click("Begin that year")
+  news = first.stored(:local, "year")
+  second.store(:local, "year", news, is_heard: false)
+  second.click("Try this plan")
+  expect second.stored(:local, "year") == news and second.is_visible("The saga of the year 1001")
+  second.click("Close")
+  for tab in [first, second] {
+    expect tab.is_visible("Year 1001 · 0 kept") and tab.texts(css("h2")) == ["Beluga"]
+    expect offered(tab).starts_with("boat")
+      and marked(tab).is_empty()
+      and planned_ahead(tab).is_empty()
+  }
+}
+
+test "nor does a double click there try it on another year that has been finished since" {
+  set_time_limit(120s)
+  tab = open_year(year_of_650())
+  see_the_best_plan(tab)
+  news = json.encode(played(1066))
+  tab.store(:local, "year", news, is_heard: false)
+  tab.double_click("Try this plan")
+  wait(10s)
+  expect tab.stored(:local, "year") == news
 }

@@ -13,7 +13,8 @@ import ./layout
 import ./past
 import ./rules/annals { Outcome }
 import ./rules/deal { YearNumber, first_year }
-import ./rules/year { Entry }
+import ./rules/plan { year_to_try }
+import ./rules/year { Entry, Year }
 import ./words
 
 pub var is_open = false
@@ -50,11 +51,18 @@ pub view Saga() {
         }
       </div>
     }
-    if @year.is_over() and @wants_plan { <BestPlan/> }
+    if @year.is_over() and @wants_plan { <BestPlan on.try_plan={begin_year(year_to_try(@year, value))}/> }
     <AnotherYear/>
     // This comes last, so that however long it grows, it pushes nothing out of reach.
     if past.annals.outcomes.size > 0 { <PastYears/> }
   </dialog.Dialog>
+}
+
+// The saga stays open if the move is dropped, and tells of the other tab's year.
+fn begin_year(fresh: Year) {
+  if not game.begin_year(fresh) { return }
+  @is_open = false
+  controls.focus_next_step()
 }
 
 fn copy_saga() {
@@ -151,9 +159,7 @@ view AnotherYear() {
       if not is_sure or game.year != asked_about { return }
     }
 
-    if not game.begin_year(chosen) { return }
-    @is_open = false
-    controls.focus_next_step()
+    begin_year(Year(chosen))
   }
 
   <form on.submit={await begin()}>

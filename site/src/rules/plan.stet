@@ -1,6 +1,7 @@
 // With hindsight, the order of the needs that would have offered a finished year the most.
 import ./offer { Offer }
 import ./people { Need }
+import ./whales { Whale }
 import ./year { Year }
 
 // A need for one whale, and the best possible that it would give there.
@@ -34,6 +35,14 @@ pub fn plans_for(year: Year, offers: [List<Offer>]) -> Plans {
 
   mine = List.filled_by(offers.size, i => match_in(offers[i], year.log[i].stranding.need))
   Plans { mine, best: best_matches(offers, Need.all) }
+}
+
+// The same year afresh, with this plan to try.
+pub fn year_to_try(year: Year, plan: [Match]) -> Year {
+  claim result.number == year.number and result.is_choosing and result.log.is_empty()
+  claim every whale: Whale { result.planned_need(whale) == plan[Int(whale)].need }
+
+  Year(year.number, plan: plan.map(it => it.need))
 }
 
 // Whether this gives each whale a different need, with the best for the queue that it really had.
