@@ -1,5 +1,6 @@
 import test_tabs { BrowserTab, css }
 import ./playing { cut, open_at, open_year, pegs, year_after, year_at }
+import ./rules/samples { plan_for_1000 }
 import ./rules/whales { Whale }
 import ./rules/year { Year }
 
@@ -17,13 +18,31 @@ test "the busiest screens fit a small phone" {
 }
 
 test "so does the choice of seven needs, with room for each one's tastes" {
-  tab = open_year(Year(1000))
+  tab = open_year(each(Year(1000), Year(1000, plan: plan_for_1000)))
   tab.resize(each(320, 360, 390, 700, 1000), 560)
   expect not tab.overflows_horizontally(css("html, .offers, .offer, .coming"))
 }
 
+test "a clear gap parts the three pairs on a need's card" {
+  tab = open_year(Year(1000))
+  tab.resize(each(320, 360, 390, 700, 1000, 1366), 680)
+  pairs =
+    [1, 2, 3].map(n => tab.bounding_box(css(".offer:first-child .tastes span:nth-child({n})")))
+  for i in 1..3 {
+    expect pairs[i].x - (pairs[i - 1].x + pairs[i - 1].width) >= 7.5
+  }
+}
+
 test "the whale and its button fit a laptop without scrolling" {
-  tab = open_year(each(Year(1000), year_at(:beluga), year_at(:sperm), year_at(:blue)))
+  tab = open_year(
+    each(
+      Year(1000),
+      Year(1000, plan: plan_for_1000),
+      year_at(:beluga),
+      year_at(:sperm),
+      year_at(:blue),
+    )
+  )
   tab.resize(1366, 680)
   board = tab.bounding_box(css(".board"))
   expect board.y + board.height <= 680.0

@@ -5,7 +5,11 @@ button { align-self: center; min-height: 2.5rem; margin: 0; }
 .offers { display: grid; flex: 1 0 100%; grid-template-columns: repeat(auto-fit, minmax(4.5rem, 1fr)); gap: .25rem; min-width: 0; margin: 0; padding: 0; border: 0; }
 .offer { position: relative; isolation: isolate; container-type: inline-size; display: grid; grid-template-columns: auto; justify-items: center; gap: .1rem; margin: 0; padding: .35rem 0; line-height: 1.2; cursor: pointer; }
 .offer b { font: 700 1rem/1.2 var(--font-heading); }
-.offers .offer :global(.tastes) { gap: min(.3rem, 2cqi); font-size: min(.85rem, 14cqi); }
+
+/* Seven cards are too narrow for three pairs in a line, so each number goes under its own good. */
+.offers .offer :global(.tastes) { gap: min(.8rem, 11cqi); font-size: min(.85rem, 16cqi); line-height: 1; }
+.offers .offer :global(.tastes span) { flex-direction: column; }
+
 .best { font-size: .8rem; font-weight: 400; color: var(--faint-ink); }
 .best strong { font-size: 1rem; color: var(--ink); }
 
