@@ -1,5 +1,5 @@
 import json
-import test_tabs { BrowserTab, becomes_true, css, open_tab, wait }
+import test_tabs { BrowserTab, becomes_true, css, open_blank_tab, open_tab, wait }
 import ./playing {
   accept_suggestion, begin, choose, cut, marked, offered, open_year, past_years, planned_ahead,
   play_through,
@@ -149,11 +149,14 @@ fn try_the_best_plan() -> BrowserTab {
   tab
 }
 
-fn expect_plan_begun(tab: BrowserTab) {
+fn expect_plan_begun(tab: BrowserTab, is_touch: Bool = false) {
   expect not tab.is_visible(css("dialog")) and tab.is_visible("Year 1000 · 0 kept")
   expect offered(tab) == "lamps 143*, larder 95, roof 95, feast 127, boat 127, sledge 81, debt 111"
-  expect tab.is_focused(css("#need-lamps")) and marked(tab) == ["Lamps"]
+  expect marked(tab) == ["Lamps"]
   expect planned_ahead(tab) == ["Boat", "Roof", "Feast", "Debt", "Larder", "Sledge"]
+
+  // The browser counts a second tap as a first click, so it moves the focus as any tap does.
+  expect is_touch or tab.is_focused(css("#need-lamps"))
 }
 
 test "a double click or a held Enter begins the year with the plan, and does no more" {
@@ -161,6 +164,7 @@ test "a double click or a held Enter begins the year with the plan, and does no 
   tab = open_year(year_of_650())
   tab.resize(each(1366, 360), 700)
   see_the_best_plan(tab)
+  wait(1s)
   if each(false, true) {
     tab.focus("Try this plan")
     tab.key_down("enter")
@@ -173,6 +177,40 @@ test "a double click or a held Enter begins the year with the plan, and does no 
   wait(1s)
   expect_plan_begun(tab)
   expect past_years(tab) == [line_of_650]
+}
+
+test "the rest of a double click or tap doesn't select the need that it lands on" {
+  set_time_limit(120s)
+  (width, height, is_touch) = each((1366, 540, false), (360, 600, false), (360, 600, true))
+  tab = open_blank_tab()
+  if is_touch { tab.add_touch_screen() }
+  tab.store(:local, "year", json.encode(year_of_650()))
+  tab.visit("/")
+  tab.resize(width, height)
+  tab.click(css("nav button:first-child"))
+  tab.click("See the best plan")
+  expect becomes_true(10s, () => tab.is_visible("Try this plan"))
+  wait(1s)  // Any sooner, and the press would count as the rest of the last one.
+  button = tab.bounding_box("Try this plan")
+  (x, y) = (button.x + 90.0, button.y + 15.0)
+  if is_touch {
+    tab.finger_down("Try this plan", 90.0, 15.0)
+    tab.finger_up()
+    page = tab.bounding_box(css("html"))
+    tab.finger_down(css("html"), x - page.x, y - page.y)
+    tab.finger_up()
+  } else {
+    tab.point_at("Try this plan", 90.0, 15.0)
+    tab.double_click("Try this plan")
+  }
+
+  wait(1s)
+  expect Need.all[1..].any(need => {
+    card = tab.bounding_box(css("#need-{need.name}"))
+    card.x < x < card.x + card.width and card.y < y < card.y + card.height
+  })
+
+  expect_plan_begun(tab, is_touch: is_touch)
 }
 
 test "the plan that's tried is the one that's shown, in any year" {
