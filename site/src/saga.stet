@@ -51,7 +51,9 @@ pub view Saga() {
         }
       </div>
     }
-    if @year.is_over() and @wants_plan { <BestPlan on.try_plan={begin_year(year_to_try(@year, value))}/> }
+    if @year.is_over() and @wants_plan {
+      <BestPlan on.try_plan={begin_year(year_to_try(@year, value))}/>
+    }
     <AnotherYear/>
     // This comes last, so that however long it grows, it pushes nothing out of reach.
     if past.annals.outcomes.size > 0 { <PastYears/> }

@@ -9,6 +9,8 @@ import ./portions { split }
 import ./stranding { Stranding }
 import ./whales { Whale }
 
+part proofs/year
+
 // A whale that has been divided. `best` is the most that any cuts would have left the cutter.
 pub data Entry is Json { stranding: Stranding, cuts: Cuts, best: u16 }
   where cuts.lines.size == stranding.queue.size
@@ -216,11 +218,18 @@ pub fn Year.suggested_need(self) -> Need {
     result == @stranding().need
   }
 
+  // A player who has kept to the plan is led on by it, and the blue whale gets its last need.
+  claim if @plan is some(plan) and (@is_choosing or @whale == :blue) {
+    (any i in 0..Int(@whale) { @log[i].stranding.need != plan[i] }) or result == plan[Int(@whale)]
+  }
+
   // No plan leads the player to a need that can't be chosen.
   claim if @is_choosing {
     every entry in @log { entry.stranding.need != result }
   }
 
+  // A plan has no need twice.
+  proof if @plan is some(plan) { pigeonhole(Need.all, need => need, plan) }
   if @is_choosing and @planned_need(@whale) is some(need) and @needs_left().has(need) {
     return need
   }
