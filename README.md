@@ -61,6 +61,9 @@ These hold for all cuts and queues, whenever the code returns an answer.
 - **No need is met twice in a year, and a finished year has met all seven.** The needs that are left are exactly those that no whale has been given, in the dealt order. While the choice is open, any of them can be chosen, and no cut can be moved or made. It opens at every whale but the blue.
 - **Once cutting has begun at a whale, no move changes its need** or reopens its choice.
 - **No order of the needs beats the best plan,** for the queues that the year had. It gives each whale a different need, with the true best possible for that need and queue. The plan that's called yours has the needs that you met.
+- **Trying a plan begins the same year afresh, with that plan's need for each whale, and no move changes the plan.** That the button hands over the plan on the screen is only tested.
+- **The need that's suggested is the planned one, unless that's been used,** and otherwise it's the first that's left. It's never one that's been met. If you keep to the plan, every whale's planned need is suggested, and the blue whale gets the last.
+- **A plan changes no score.** The same moves leave the same whale, queue and needs to choose from, and the same record of needs, cuts and bests, with any plan or none. Scores and stars come from that record alone. That the page finds the same best to record either way is only tested.
 - **The whales that are shown ahead are the rest of the year's, with the goods that they hold.** Once the need is chosen, the next one's order is the one that it gets if the cuts are made as they lie.
 - **The stars are for a fair share, for the best, and for halfway between.** A fair share is an even part of the whole whale, rounded up, or the best if that's less.
 - **A neighbor is slighted exactly when they get less than an even share, and then picks strictly earlier** at the next whale. The first to pick is never slighted. The slighted keep their order, and so do the rest. Nobody drops out of the queue, and those who haven't come yet stay at the back.
@@ -76,6 +79,7 @@ The proofs are of the functions in rules/ and of sliding a cut. They take the wh
 
 - **The best that's recorded for a whale is at least the score.** The search isn't run again for a saved year, which would hold up the page.
 - **The best plan is worked out from the finished year's own whales and queues,** each with all seven needs.
+- **A plan has each of the seven needs,** when it's tried and when it's read from a save.
 
 ### What's only tested
 
@@ -83,11 +87,12 @@ The proofs are of the functions in rules/ and of sliding a cut. They take the wh
 - **Reading the whales' maps.** What each whale holds is compared with a count of its map.
 - **That the page gives the rules the right things,** such as the need that's selected, the cuts on the screen, and the search's score as the best to record.
 - **Who is shown as coming to the whales after the next,** and who is called new.
-- **That the saga shows the best plan just when it beats yours,** stops when it's closed, and saves nothing.
-- **All that the page draws and says,** including the offers, the ledger, the stars, the totals, the bynames, the rings, and the wording of ties, slights and verdicts. Page tests read them back against answers worked out by hand.
+- **That the saga shows the best plan just when it beats yours,** stops when it's closed, and saves nothing unless you try it.
+- **That "Try this plan" is offered just then, and begins the plan that's shown,** that the suggested need is the one selected, and that "Begin that year" leaves the plan behind.
+- **All that the page draws and says,** including the offers, what's called planned, the ledger, the stars, the totals, the bynames, the rings, and the wording of ties, slights and verdicts. Page tests read them back against answers worked out by hand.
 - **That each finished year is recorded, in the newest list that's saved,** even by a tab that missed the news.
 - **The notice, the focus, double clicks, a held Enter, and that skipping changes nothing but the wait.**
-- **Dragging, touch, the keys, undo, saving and two tabs at once,** and that a year which was saved before needs could be chosen is still read.
+- **Dragging, touch, the keys, undo, saving and two tabs at once,** and that a year which was saved before needs could be chosen, or a plan tried, is still read.
 
 The pauses, and the best plan without a worker, were only tried by hand.
 
@@ -95,11 +100,11 @@ The pauses, and the best plan without a worker, were only tried by hand.
 
 | In site/src | What it has |
 |-|-|
-| rules/ | The rules and their claims, with no vars or views. Start at year.stet, division.stet and portions.stet. best_cuts.stet is the search, and proofs/best_cuts.stet says why it can't be beaten. offer.stet, outlook.stet and plan.stet are for choosing, looking ahead and the best plan |
+| rules/ | The rules and their claims, with no vars or views. Start at year.stet, division.stet and portions.stet. best_cuts.stet is the search, and proofs/best_cuts.stet says why it can't be beaten. proofs/year.stet says why a plan changes no score. offer.stet, outlook.stet and plan.stet are for choosing, looking ahead and the best plan |
 | game.stet | The page's state, and the moves that change it |
 | past.stet, notice.stet | The saved past years, and the notice of a save that couldn't be read |
 | layout.stet, grip.stet, words.stet | Plain functions for where things are drawn, what a press takes hold of, and what's said |
 | art/ | The whales, the people, the goods and the shore, in SVG |
 | the rest | The views, each with its own styles |
 
-The page uses Stet's look, icons, dialogs, toasts, tooltips and shortcuts, with extra/data_table for all five tables and extra/undo. The ropes are written by hand, since widgets/range_slider is one level track with two thumbs, and these are slanting lines that push each other along. The needs are the browser's radio buttons, drawn as cards. The notice is the look's alert and not a toast, since it follows what's saved, and has to go when another tab dismisses it.
+The page uses Stet's look, icons, dialogs, toasts, tooltips and shortcuts, with extra/data_table for all five tables and extra/undo. The ropes are written by hand, since widgets/range_slider is one level track with two thumbs, and these are slanting lines that push each other along. The needs are the browser's radio buttons, drawn as cards, with each number under its good. The notice is the look's alert and not a toast, since it follows what's saved, and has to go when another tab dismisses it.
