@@ -52,7 +52,9 @@ The brief left these open. The owner has since settled some, and the page settle
 
 ### What's proved
 
-These hold for all cuts and queues, whenever the code returns an answer.
+These hold for all cuts and queues, whenever the code returns an answer. The proofs cover the rules, and take the whales' maps, the tastes and the shuffle as given. That the page hands the rules the right things, and shows and saves their answers, is only tested.
+
+A *move* here is choosing a need, laying the cuts, making them, or going on to the next whale. Beginning a year or trying a plan isn't one, since it replaces the year.
 
 - **The portions add up.** For each good, they hold exactly as many whole units as the whale does. Each unit counts in the one portion whose cuts its center lies between. No cut runs through a unit's center, and cuts never cross.
 - **Each neighbor takes the remaining portion that's worth most to them,** and on a tie the one nearest the head. No portion is taken twice, and nobody would rather have yours or a later picker's. Every tie is found, and nothing else is called one.
@@ -60,24 +62,25 @@ These hold for all cuts and queues, whenever the code returns an answer.
 - **Nothing can beat the "best possible".** For every whale, need and queue, the search ends with real cuts, and no other cuts leave you more. That goes for each need that's offered too.
 - **No need is met twice in a year, and a finished year has met all seven.** The needs that are left are exactly those that no whale has been given, in the dealt order. While the choice is open, any of them can be chosen, and no cut can be moved or made. It opens at every whale but the blue.
 - **Once cutting has begun at a whale, no move changes its need** or reopens its choice.
-- **No order of the needs beats the best plan,** for the queues that the year had. It gives each whale a different need, with the true best possible for that need and queue. The plan that's called yours has the needs that you met.
-- **Trying a plan begins the same year afresh, with that plan's need for each whale, and no move changes the plan.** That the button hands over the plan on the screen is only tested.
+- **No order of the needs beats the best plan,** for the queues that the year had. It gives each whale a different need, with the true best possible for that need and queue. The plan that's called yours has the needs that you met. Other cuts can leave other queues, so trying the best plan may not reach its total.
+- **Trying a plan begins the same year afresh, with that plan's need for each whale, and no move changes the plan.**
 - **The need that's suggested is the planned one, unless that's been used,** and otherwise it's the first that's left. It's never one that's been met. If you keep to the plan, every whale's planned need is suggested, and the blue whale gets the last.
-- **A plan changes no score.** The same moves leave the same whale, queue and needs to choose from, and the same record of needs, cuts and bests, with any plan or none. Scores and stars come from that record alone. That the page finds the same best to record either way is only tested.
+- **A plan changes no score.** With any plan or none, the same moves lead to the same queues, needs and scores. The stars are the same too, so long as the page records the same bests, which is only tested.
 - **The whales that are shown ahead are the rest of the year's, with the goods that they hold.** Once the need is chosen, the next one's order is the one that it gets if the cuts are made as they lie.
 - **The stars are for a fair share, for the best, and for halfway between.** A fair share is an even part of the whole whale, rounded up, or the best if that's less.
 - **A neighbor is slighted exactly when they get less than an even share, and then picks strictly earlier** at the next whale. The first to pick is never slighted. The slighted keep their order, and so do the rest. Nobody drops out of the queue, and those who haven't come yet stay at the back.
 - **The turn that's promised for next time is the one that they get,** if the cuts are made as they lie.
-- **A moved end of a cut goes to the peg that's wanted,** or stops with one peg left for each cut beyond it. It pushes the others no further than it has to. Holding one end moves no cut's other end, and holding the middle keeps the slant.
+- **A cut's end goes to the peg that you move it to,** or stops just short enough to leave a peg for each cut beyond it. It pushes the others no further than it has to. Holding one end moves no cut's other end, and holding the middle keeps the slant.
 - **No move changes the year's number or an earlier score.** Moving the cuts or dividing the whale doesn't change the queue either. A whale is divided once, by the cuts as they lay, and those can't be moved afterward.
-- **A year's record fits its whales.** It has each in its turn, with the need that was fixed for it and the queue that the whale before it left, and no score is above its best. A year has four different neighbors, and each need once. Play is proved to keep all this, and a saved year is checked against it as it's read.
-- **Recording a year never loses a past year's line or lowers its total.** Only a year with all seven whales cut gets a line, which has the sums of their scores, their bests and their stars. It replaces that year's line exactly when more was kept, or as much with more stars, and changes no other. The years are listed once each, in order.
+- **A year's record fits its whales.** It has each in its turn, with the need that was fixed for it and the queue that the whale before it left. A year has four different neighbors, and each need once.
+- **Recording a year never loses a past year's line or lowers its total.** Only a year with all seven whales cut gets a line, which has the sums of their scores, their bests and their stars. It replaces that year's line exactly when more was kept, or as much with more stars, and changes no other. The years are listed once each, in order. This doesn't protect a saved list that can't be read, which is lost whole.
 
-The proofs are of the functions in rules/ and of sliding a cut. They take the whales' maps, the tables of tastes and the shuffle as they find them, and they stop where the page calls those functions. The compiler also checks that just four functions write to storage: one for the year, one for the past years and two for the notice. That the first drops a move or a choice which was meant for another year is only tested.
+The compiler also checks that only four functions save anything. What each one saves is only tested, and so is dropping a move in a tab that missed another's news.
 
 ### What's checked as it runs
 
-- **The best that's recorded for a whale is at least the score.** The search isn't run again for a saved year, which would hold up the page.
+- **A saved year's record fits its whales and its deal,** each time that it's read.
+- **The best that's recorded for a whale is at least the score,** at every cut and when a save is read. The search isn't run again for a saved year, which would hold up the page.
 - **The best plan is worked out from the finished year's own whales and queues,** each with all seven needs.
 - **A plan has each of the seven needs,** when it's tried and when it's read from a save.
 
