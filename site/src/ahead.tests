@@ -1,5 +1,5 @@
 import test_tabs { BrowserTab, css, open_tab }
-import ./playing { choose, cut, lay, open_at }
+import ./playing { choose, cut, lay, open_at, step }
 import ./rules/whales { Whale }
 
 with test_tabs
@@ -31,7 +31,7 @@ test "the next whale's order follows the ropes, and the needs that are left foll
   choose(tab, :roof)
   expect tab.texts(css(".needs-left b")) == ["Lamps", "Larder", "Feast", "Boat", "Sledge", "Debt"]
   cut(tab, [])
-  tab.click("Next whale")
+  step(tab, "Next whale")
   expect comers(tab)[0] == "Gunnhild, then Ketil"
 
   // The ropes slight Ketil as they lie.

@@ -1,6 +1,7 @@
 import test_tabs { BrowserTab, css, open_blank_tab, open_tab, wait }
 import ./playing {
-  choose, cut, go_on, lay, marked, offered, open_to_cut, open_year, pegs, planned_ahead, year_after,
+  choose, cut, go_on, lay, marked, offered, open_to_cut, open_year, pegs, planned_ahead, step,
+  year_after,
 }
 import ./rules/samples { plan_for_1000 }
 import ./rules/year { Year }
@@ -30,7 +31,7 @@ test "no rope, hint or cut can be had until cutting begins" {
   tab.pointer_up()
   expect tab.count(css(".hint, .rope, .ring, .gauge")) == 0
   expect not tab.is_visible("Hint") and not tab.is_visible("Cut, and let them choose")
-  tab.click("Begin cutting")
+  step(tab, "Begin cutting")
   expect pegs(tab) == [(12, 12)] and tab.count(css(".hint")) == 0 and tab.is_disabled("Undo")
 }
 
@@ -58,11 +59,11 @@ test "the chosen need is scored, can't be reopened, and isn't offered again" {
   cut(tab, [])
   tab.click("See the best cuts")
   expect tab.texts(css(".verdict")) == ["These cuts would have left you 95. You kept 49."]
-  tab.click("Next whale")
+  step(tab, "Next whale")
   expect offered(tab) == "lamps 85*, larder 80, feast 86, boat 84, sledge 73, debt 69"
 
   // These cuts slight Ketil.
-  tab.click("Begin cutting")
+  step(tab, "Begin cutting")
   expect tab.texts(css("output")) == ["22"]
   cut(tab, [])
   tab.double_click("Next whale")
@@ -83,7 +84,7 @@ test "the hint goes by the chosen need, before a reload and after it" {
 
 test "the blue whale gets the need that's left, with no choosing" {
   tab = open_year(year_after(:sperm))
-  tab.click("Next whale")
+  step(tab, "Next whale")
   expect offered(tab) == "" and wish(tab) == "You have a fine to pay, and any goods will do."
 }
 
@@ -116,7 +117,7 @@ test "a choice in one tab closes it in the other" {
   choose(first, :roof)
   expect wish(second) == roof_wish and offered(second) == ""
   cut(first, [])
-  first.click("Next whale")
+  step(first, "Next whale")
   expect offered(second).starts_with("lamps 85*")
 }
 
@@ -135,7 +136,7 @@ test "nor is it made at a later whale that the tab never showed" {
   first = open_to_cut()
   second = open_tab("/", browser: "deaf")
   cut(first, [])
-  first.click("Next whale")
+  step(first, "Next whale")
   second.store(:local, "year", first.stored(:local, "year"), is_heard: false)
   choose(second, :feast)
   expect offered(second).starts_with("larder 80*") and second.is_focused(css("#need-larder"))
@@ -151,7 +152,7 @@ test "an earlier save keeps the need on the beach, and choosing starts at the ne
   expect tab.count(css(".notice")) == 0 and tab.is_visible("Year 1000 · 89 kept")
   expect wish(tab) == roof_wish and offered(tab) == ""
   cut(tab, [])
-  tab.click("Next whale")
+  step(tab, "Next whale")
   expect offered(tab) == "feast 107*, boat 89, sledge 91, debt 87"
 }
 
@@ -178,9 +179,9 @@ test "an earlier save is read with no plan" {
 // Opens a year with a plan, and plays until the narwhal's choice is open.
 fn follow_plan_to_narwhal() -> BrowserTab {
   tab = open_year(Year(1000, plan: plan_for_1000))
-  tab.click("Begin cutting")
+  step(tab, "Begin cutting")
   cut(tab, [(16, 9)])
-  tab.click("Next whale")
+  step(tab, "Next whale")
   tab
 }
 
@@ -204,17 +205,17 @@ test "a planned need that an earlier whale has used isn't offered again" {
   tab = follow_plan_to_narwhal()
   tab.click(css("#need-roof"))
   expect planned_ahead(tab) == ["Roof", "Feast", "Debt", "Larder", "Sledge"]
-  tab.click("Begin cutting")
+  step(tab, "Begin cutting")
   expect wish(tab) == roof_wish
   expect planned_ahead(tab) == ["Roof, already used", "Feast", "Debt", "Larder", "Sledge"]
   cut(tab, [])
-  tab.click("Next whale")
+  step(tab, "Next whale")
   expect offered(tab) == "larder 96*, feast 90, boat 88, sledge 87, debt 84"
   expect tab.is_focused(css("#need-larder")) and marked(tab).is_empty()
 
   // The rest of the plan still stands.
   choose(tab, :boat)
   cut(tab, [])
-  tab.click("Next whale")
+  step(tab, "Next whale")
   expect tab.is_checked(css("#need-feast")) and marked(tab) == ["Feast"]
 }

@@ -2,7 +2,8 @@ import json
 import random
 import test_tabs { BrowserTab, css, role, wait }
 import ./playing {
-  cut, go_on, lay, open_at, open_to_cut, open_year, pegs, scatter, tokens_in, year_after, year_at,
+  cut, everything, go_on, lay, open_at, open_to_cut, open_year, pegs, scatter, step, tokens_in,
+  year_after, year_at,
 }
 import ./rules/people { Neighbor }
 import ./rules/samples { played }
@@ -250,12 +251,6 @@ test "no button of the verdict's comes where Skip was, for a late click to land 
   expect not tab.bounding_boxes(css(".controls button")).any(button => button.overlaps(skip))
 }
 
-// All that shows and all that's saved.
-fn everything(tab: BrowserTab) -> List<Text> {
-  [tab.screen(), "{tab.count(css(".taken"))} taken"]
-    + tab.stored_keys(:local).map(key => "{key}: {tab.stored(:local, key) else ""}")
-}
-
 test "skipping at any pick changes nothing but the wait" {
   set_time_limit(120s)
   whale = each(Whale.beluga, Whale.right, Whale.blue)
@@ -270,6 +265,7 @@ test "skipping at any pick changes nothing but the wait" {
   expect skips.is_focused(css(".controls .primary")) and waits.is_focused(css(".controls .primary"))
 
   // No pick is left to come back and interrupt.
+  wait(500ms)
   for tab in [waits, skips] { tab.click("See the best cuts") }
   wait(8s)
   expect everything(skips) == everything(waits)
@@ -278,7 +274,7 @@ test "skipping at any pick changes nothing but the wait" {
 test "the picks at the next whale still play after a skip" {
   tab = open_to_cut()
   start_the_picks(tab)
-  tab.click("Skip")
+  step(tab, "Skip")
   go_on(tab)
   start_the_picks(tab)
   expect tab.texts(css(".speech b")) == ["Gunnhild takes B."] and tab.is_focused("Skip")

@@ -1,6 +1,6 @@
 import json
 import test_tabs { css, open_blank_tab, wait }
-import ./playing { cut, go_on, lay, open_at, open_to_cut, pegs, year_at }
+import ./playing { cut, go_on, lay, open_at, open_to_cut, pegs, step, year_at }
 
 with test_tabs
 
@@ -114,7 +114,7 @@ test "no answer changes what another tab has played since the question was asked
     (["Cut, and let them choose"].list(), "Cut anyway"),
     (["Year 1000 · 0 kept", "Begin that year"].list(), "Give it up"),
   )
-  for target in clicks { tab.click(target) }
+  for target in clicks { step(tab, target) }
   news = json.encode(each(year_at(:orca), Year(1066)))
   tab.store(:local, "year", news, is_heard: each(true, false))
   tab.click(answer)
@@ -131,7 +131,7 @@ test "a saved game that breaks the rules is set aside" {
   expect text.contains(good)
   tab.store(:local, "year", text.replace(good, bad))
   tab.reload()
-  tab.click("Begin cutting")
+  step(tab, "Begin cutting")
   expect tab.texts(css("h2")) == ["Beluga"] and pegs(tab) == [(12, 12)]
 }
 

@@ -2,7 +2,7 @@ import json
 import test_tabs { BrowserTab, becomes_true, css, open_blank_tab, open_tab, wait }
 import ./playing {
   accept_suggestion, begin, choose, cut, marked, offered, open_year, past_years, planned_ahead,
-  play_through,
+  play_through, step,
 }
 import ./rules/samples { cuts_at, played }
 import ./rules/year { Year }
@@ -20,7 +20,7 @@ fn see_the_best_plan(tab: BrowserTab) {
 // Plays a whole year with these needs for the first six whales.
 fn play_with(tab: BrowserTab, needs: [Need], cuts: [List<(Int, Int)>] = []) {
   for whale in 0..7 {
-    if whale > 0 { tab.click("Next whale") }
+    if whale > 0 { step(tab, "Next whale") }
     if needs.get(whale) is some(need) { choose(tab, need) }
     cut(tab, cuts.get(whale) else [])
   }
@@ -55,7 +55,7 @@ fn year_of_650() -> Year {
 test "the suggestions play the year as it was dealt, and a better plan doesn't lower its line" {
   set_time_limit(240s)
   tab = open_tab("/")
-  tab.click("Begin cutting")
+  step(tab, "Begin cutting")
   play_through(tab)
   see_the_best_plan(tab)
   expect tab.is_visible("You kept 207 of a possible 637, and won 0 of 21 stars.")
@@ -68,7 +68,7 @@ test "the suggestions play the year as it was dealt, and a better plan doesn't l
   })
 
   tab.type("Year", "1000")
-  tab.click("Begin that year")
+  step(tab, "Begin that year")
   play_with(tab, better_order)
   see_the_best_plan(tab)
   expect tab.has_text(css(".sum"), "You kept 182 of a possible 653,")
@@ -145,7 +145,7 @@ const line_of_650 = "1000 650 650 21 Loki's Own Knife"
 fn try_the_best_plan() -> BrowserTab {
   tab = open_year(year_of_650())
   see_the_best_plan(tab)
-  tab.click("Try this plan")
+  step(tab, "Try this plan")
   tab
 }
 
@@ -219,7 +219,7 @@ test "the plan that's tried is the one that's shown, in any year" {
   tab = open_year(played(number))
   see_the_best_plan(tab)
   shown = tab.texts(css(".plans td:nth-child(3)")).map(text => "{text.cut(' ').0}")
-  tab.click("Try this plan")
+  step(tab, "Try this plan")
   expect tab.is_visible("Year {number} · 0 kept") and marked(tab) + planned_ahead(tab) == shown
   expect tab.is_focused(css(".offer:has(.planned) input:checked"))
 }
@@ -254,7 +254,7 @@ test "the plan stays as it was when the queues turn out differently" {
   set_time_limit(240s)
   tab = try_the_best_plan()
   for whale in Whale.all {
-    if whale != :beluga { tab.click("Next whale") }
+    if whale != :beluga { step(tab, "Next whale") }
     if whale == :humpback { expect offered(tab) == "larder 88, sledge 76, debt 75*" }
     accept_suggestion(tab)
     cut(tab, [])
@@ -272,11 +272,11 @@ test "beginning the same year by its number leaves the plan behind" {
   tab = try_the_best_plan()
   tab.click("Year 1000 · 0 kept")
   tab.type("Year", "1000")
-  tab.click("Begin that year")
+  step(tab, "Begin that year")
   expect marked(tab).is_empty() and planned_ahead(tab).is_empty()
   choose(tab, :lamps)
   cut(tab, [(16, 9)])
-  tab.click("Next whale")
+  step(tab, "Next whale")
   expect offered(tab).starts_with("larder 80*") and marked(tab).is_empty()
 }
 
@@ -284,7 +284,7 @@ test "another tab that shows the plan has it too, once it's tried" {
   set_time_limit(120s)
   (first, second) = (open_year(year_of_650()), open_tab("/"))
   for tab in [first, second] { see_the_best_plan(tab) }
-  first.click("Try this plan")
+  step(first, "Try this plan")
   expect not second.is_visible("Try this plan")
   second.click("Close")
   expect marked(second) == ["Lamps"] and planned_ahead(second) == planned_ahead(first)
@@ -295,10 +295,10 @@ test "trying the plan in a tab that missed the news is dropped" {
   set_time_limit(120s)
   (first, second) = (open_year(year_of_650()), open_year(year_of_650(), browser: "deaf"))
   for tab in [first, second] { see_the_best_plan(tab) }
-  first.click("Begin that year")
+  step(first, "Begin that year")
   news = first.stored(:local, "year")
   second.store(:local, "year", news, is_heard: false)
-  second.click("Try this plan")
+  step(second, "Try this plan")
   expect second.stored(:local, "year") == news and second.is_visible("The saga of the year 1001")
   second.click("Close")
   for tab in [first, second] {

@@ -1,6 +1,6 @@
 import test_tabs { BrowserTab, css, open_blank_tab, open_tab, role }
 import ./playing {
-  begin, cut, lay, open_at, open_to_cut, open_year, past_years, pegs, play_through,
+  begin, cut, lay, open_at, open_to_cut, open_year, past_years, pegs, play_through, step,
 }
 import ./rules/samples { played }
 
@@ -42,7 +42,7 @@ test "the notice stays through moves and reloads until it's dismissed" {
   tab = open_at(:orca)
   damage(tab, "year", each("\{broken", "", "null", "\{}"))
   if each(false, true) {
-    tab.click("Begin cutting")
+    step(tab, "Begin cutting")
     cut(tab, [(11, 11)])
   }
 
@@ -59,7 +59,7 @@ test "another loss brings the notice back" {
   damage(tab, "year")
   tab.click("Dismiss")
   if each(true, false) {
-    tab.click("Begin cutting")
+    step(tab, "Begin cutting")
     lay(tab, [(11, 11)])
     damage(tab, "year")
   } else {
@@ -114,7 +114,7 @@ test "it shows, and can be dismissed, when nothing can be saved" {
   tab.reload()
   expect notices(tab) == [year_lost]
   tab.click("Dismiss")
-  tab.click("Begin cutting")
+  step(tab, "Begin cutting")
   lay(tab, [(11, 11)])
   expect notices(tab).is_empty()
 }

@@ -1,6 +1,8 @@
 import json
 import test_tabs { css, open_blank_tab, open_tab }
-import ./playing { begin, cut, open_at, open_to_cut, open_year, past_years, play_through, year_at }
+import ./playing {
+  begin, cut, open_at, open_to_cut, open_year, past_years, play_through, step, year_at,
+}
 import ./rules/samples { played }
 
 with test_tabs
@@ -58,7 +60,7 @@ test "a finished year that the first release saved gets the line that its saga t
   expect tab.is_visible("You kept 475 of a possible 668, and won 12 of 21 stars.")
   expect tab.texts(css(".byname b")) == ["the Shrewd"]
   expect tab.texts(css(".past tbody tr")) == ["1066 475 668 12 the Shrewd"]
-  tab.click("Begin that year")
+  step(tab, "Begin that year")
   tab.reload()
   expect past_years(tab) == ["1066 475 668 12 the Shrewd"]
 }

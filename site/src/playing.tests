@@ -9,6 +9,12 @@ import ./rules/samples { accept_need, cuts_at }
 import ./rules/whales { Whale }
 import ./rules/year { Year }
 
+// Clicks a button that takes a step, and looks at what it brings before clicking anything else.
+pub fn step(tab: BrowserTab, button: Str) {
+  tab.click(button)
+  wait(500ms)
+}
+
 // Opens the page, ready to move the ropes.
 pub fn open_to_cut() -> BrowserTab {
   tab = open_tab("/")
@@ -18,18 +24,18 @@ pub fn open_to_cut() -> BrowserTab {
 
 // Goes on from a verdict until the next whale's ropes can be moved.
 pub fn go_on(tab: BrowserTab) {
-  tab.click("Next whale")
+  step(tab, "Next whale")
   accept_suggestion(tab)
 }
 
 // Begins cutting with the need that's selected, if the choice is open.
 pub fn accept_suggestion(tab: BrowserTab) {
-  if tab.is_visible("Begin cutting") { tab.click("Begin cutting") }
+  if tab.is_visible("Begin cutting") { step(tab, "Begin cutting") }
 }
 
 pub fn choose(tab: BrowserTab, need: Need) {
   tab.click(css("#need-{need.name}"))
-  tab.click("Begin cutting")
+  step(tab, "Begin cutting")
 }
 
 // Each need that's offered, with its best possible and a star if it's selected.
@@ -135,6 +141,12 @@ pub fn tokens_in(tab: BrowserTab, letter: Str) -> List<Int> {
   ["meat", "blubber", "bone"].map(good => tab.count(css("[data-portion={letter}] .{good}")))
 }
 
+// All that shows and all that's saved.
+pub fn everything(tab: BrowserTab) -> List<Text> {
+  [tab.screen(), "{tab.count(css(".taken"))} taken"]
+    + tab.stored_keys(:local).map(key => "{key}: {tab.stored(:local, key) else ""}")
+}
+
 // The saga's lines for past years. It opens the saga to read them, and closes it again.
 pub fn past_years(tab: BrowserTab) -> List<Text> {
   tab.click(css("nav button:first-child"))
@@ -147,8 +159,8 @@ pub fn past_years(tab: BrowserTab) -> List<Text> {
 pub fn begin(tab: BrowserTab, number: Int) {
   tab.click(css("nav button:first-child"))
   tab.type("Year", "{number}")
-  tab.click("Begin that year")
-  if tab.is_visible("Give it up") { tab.click("Give it up") }
+  step(tab, "Begin that year")
+  if tab.is_visible("Give it up") { step(tab, "Give it up") }
   accept_suggestion(tab)
 }
 

@@ -1,6 +1,6 @@
 import json
 import test_tabs { BrowserTab, css, open_tab }
-import ./playing { choose, cut, go_on, open_to_cut, pegs, year_at }
+import ./playing { choose, cut, go_on, open_to_cut, pegs, step, year_at }
 
 with test_tabs
 
@@ -32,7 +32,7 @@ test "the saga names the needs that were chosen, and the copy for a friend names
   tab = open_tab("/")
   choose(tab, :roof)
   cut(tab, [])
-  tab.click("Next whale")
+  step(tab, "Next whale")
   choose(tab, :lamps)
   cut(tab, [])
   tab.click("Year 1000 · 71 kept")
@@ -54,8 +54,8 @@ test "a whole year ends in a byname, and another can be begun" {
   expect not tab.is_visible("Next whale")
   tab.click("Hear your saga")
   expect column(tab, 1).size == 7 and tab.texts(css(".byname b")) == ["the Open-Handed"]
-  tab.click("Begin that year")
-  tab.click("Begin cutting")
+  step(tab, "Begin that year")
+  step(tab, "Begin cutting")
   expect tab.is_visible("Year 1001 · 0 kept") and pegs(tab) == [(12, 12)]
 }
 
@@ -64,12 +64,12 @@ test "a year that's half played isn't given up without asking" {
   cut(tab, [(11, 11)])
   tab.click("Year 1000 · 122 kept")
   tab.type("Year", "1066")
-  tab.click("Begin that year")
+  step(tab, "Begin that year")
   tab.click("Cancel")
   expect column(tab, 3) == ["122"]
   expect tab.is_visible("You kept 122 of a possible 143, and won 2 of 3 stars.")
-  tab.click("Begin that year")
-  tab.click("Give it up")
+  step(tab, "Begin that year")
+  step(tab, "Give it up")
   expect tab.is_visible("Year 1066 · 0 kept") and not tab.is_visible(css("dialog"))
 }
 
@@ -78,10 +78,10 @@ test "nor is one that another tab has played unheard" {
   tab.click("Year 1000 · 0 kept")
   played = json.encode(year_at(:orca))
   tab.store(:local, "year", played, is_heard: false)
-  tab.click("Begin that year")
+  step(tab, "Begin that year")
   expect tab.stored(:local, "year") == played and column(tab, 1) == ["Beluga", "Narwhal"]
-  tab.click("Begin that year")
-  tab.click("Give it up")
+  step(tab, "Begin that year")
+  step(tab, "Give it up")
   expect tab.is_visible("Year 1001 · 0 kept")
 }
 
@@ -89,15 +89,15 @@ test "agreeing to give up one year doesn't give up the one that another tab has 
   (first, second) = (open_to_cut(), open_to_cut())
   cut(first, [(11, 11)])
   first.click("Year 1000 · 122 kept")
-  first.click("Begin that year")
+  step(first, "Begin that year")
   second.click("Year 1000 · 122 kept")
   second.type("Year", "1066")
-  second.click("Begin that year")
-  second.click("Give it up")
-  second.click("Begin cutting")
+  step(second, "Begin that year")
+  step(second, "Give it up")
+  step(second, "Begin cutting")
   cut(second, [(17, 1)])
   expect first.is_visible("Give up the year 1000?")
-  first.click("Give it up")
+  step(first, "Give it up")
   expect second.texts(css(".tally")) == ["Year 1066 · 121 kept"]
   expect first.is_visible("The saga of the year 1066")
 }
@@ -106,8 +106,8 @@ test "a year that's begun deals its own neighbors and needs, and keeps them over
   tab = open_to_cut()
   tab.click("Year 1000 · 0 kept")
   tab.type("Year", "1066")
-  tab.click("Begin that year")
-  tab.click("Begin cutting")
+  step(tab, "Begin that year")
+  step(tab, "Begin cutting")
   expect tab.texts(css(".who b")) == ["Ketil", "You"] and tab.has_text(css(".story"), "a sledge")
   cut(tab, [])
   tab.reload()
