@@ -52,6 +52,12 @@ class Tab {
   async open(url) {
     await this.send("Page.navigate", { url })
     await this.until("Begin cutting")
+
+    // A pick lasts until it's skipped, so that no check is in a race with it.
+    await this.call(() => {
+      const start = setTimeout
+      window.setTimeout = (then, ms, ...rest) => start(then, ms > 1500 ? 1e6 : ms, ...rest)
+    })
   }
 
   // Calls a function in the page.
@@ -75,6 +81,13 @@ class Tab {
     return this.call(async () => {
       for (const _ of [1, 2]) await new Promise(requestAnimationFrame)
     })
+  }
+
+  // Gives the time of day at which the page next adds or removes an element.
+  nextChange() {
+    return this.call(() => new Promise(resolve => {
+      new MutationObserver(() => resolve(Date.now())).observe(document, { childList: true, subtree: true })
+    }))
   }
 
   async until(button) {
@@ -124,8 +137,8 @@ class Tab {
 
   // Makes each click or tap `after` so many milliseconds, whether or not the page is free to hear it.
   // It's stamped with that time, however late this script is.
-  async point(presses) {
-    const start = Date.now(), sent = []
+  async point(presses, start = Date.now()) {
+    const sent = []
     for (const { x, y, after = 0, isTouch = false, count = 1 } of presses) {
       await sleep(start + after - Date.now())
       const timestamp = (start + after) / 1000

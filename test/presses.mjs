@@ -31,6 +31,18 @@ const doubleTap = rate => async tab => {
   await tab.until("Cut, and let them choose")
 }
 
+// The second halves of a double tap, of two quick clicks, and of a double click so slow that
+// nothing but the browser's count tells it from a click of its own.
+const secondHalves = [{ after: 200, isTouch: true }, { after: 150 }, { after: 900, count: 2 }]
+
+// Each step of a year, with the heading and the focus that it brings.
+const steps = [
+  ["Beluga", "lamps"], ["Narwhal", "larder"], ["Orca", "roof"], ["Right whale", "feast"],
+  ["Humpback", "boat"], ["Sperm whale", "sledge"],
+].flatMap(([whale, need]) => [
+  ["Next whale", whale, `need-${need}`], ["Begin cutting", whale, "cut-0-top"], ["Skip", whale, "go-on"],
+]).slice(1).concat([["Next whale", "Blue whale", "cut-0-top"]])
+
 await run({
   "a double tap on Next whale leaves the choice open": doubleTap(1),
   "so it does at a quarter of the speed": doubleTap(4),
@@ -50,5 +62,25 @@ await run({
     await sleep(500)
     assert.deepEqual(await tab.texts("h2, .advice ~ button"), ["Beluga", "Cut, and let them choose"])
     assert.equal(await tab.focused(), "cut-0-top")
+  },
+
+  async "the search's time doesn't count toward the 0.4 seconds"(tab) {
+    await tab.resize(1366, 768)
+    await tab.playAsItLies(5)
+    await tab.slowDown(4)
+    const saga = await tab.find("Year 1000 · 149 kept"), change = tab.nextChange()
+    await tab.enter("Next whale")
+    await tab.point([{ ...saga, after: 390 }], await change)
+    assert.deepEqual(await tab.texts("h2"), ["Sperm whale"])
+  },
+
+  async "on a slow device, every kind of double press takes one step at every kind of button"(tab) {
+    await tab.resize(390, 750, { isTouch: true })
+    await tab.slowDown(3)
+    for (const [i, [button, whale, focused]] of steps.entries()) {
+      if (button === "Skip") await tab.cutAsItLies()
+      await pressTwice(tab, button, secondHalves[(i + Math.floor(i / 3)) % 3])
+      assert.deepEqual([i, await tab.texts("h2"), await tab.focused()], [i, [whale], focused])
+    }
   },
 })
