@@ -36,6 +36,7 @@ The brief left these open. The owner has since settled some, and the page settle
 - The units that are ringed are exactly those in the portion that's left for you. While you look at the best cuts, that's the portion that those would have left.
 - Skipping the picks changes nothing but the wait. A double click on "Skip", or a held Enter, stops at the verdict. "Next whale" then has the focus, so another press of Enter goes on.
 - After "Next whale", and after beginning a year, the selected need has the focus. After "Begin cutting", and at the blue whale, the first rope's top stake has it. A double click or a held Enter on either button, or on "Try this plan", takes just that one step.
+- After "Next whale", "Begin cutting", "Skip", "Try this plan" or "Begin that year", a click or tap does nothing until the new step has been on the screen for 0.4 seconds. That includes one that's made while the search holds the page, or that begins in that time and ends later. It isn't acted on afterward, and it leaves the focus alone. Keys, scrolling and dragging a rope work at once, and a slower double click still takes one step. If "Begin that year" asks a question, the question is a step, and so is the year that "Give it up" begins.
 - A finished year is kept. It gets a line among the saga's past years when its seventh whale is cut, or when the page finds it saved without one. A year that's given up gets none.
 - A year has one line, which says what its saga said. Finishing it again replaces the line only if more was kept, or as much with more stars. Playing never loses a line or lowers its total, even in a tab that missed another's news.
 - A year that was saved before needs could be chosen is still read. Its cut whales and the one on the beach keep their needs, and choosing starts at the next. One that was saved before plans could be tried is read with no plan.
@@ -47,6 +48,7 @@ The brief left these open. The owner has since settled some, and the page settle
 ### Limits
 
 - **A best or a past year that's been edited by hand is believed,** so long as a whale's best isn't below its score. That cheats only the one who edits it.
+- **A new step takes no click or tap for its first 0.4 seconds,** counted from when it's on the screen, however slow the device.
 - **The search holds the page** when a whale comes ashore, and again at a reload. It covers every need that's offered, and isn't run again at "Begin cutting". With four neighbors that's about a third of a second, and about a second at the slowest stranding that any year can reach.
 - **The best plan takes a few seconds,** in a worker, so it doesn't hold the page. If the worker's script can't be loaded, the page does the 49 searches itself, and is held for one at a time.
 
@@ -94,6 +96,7 @@ The compiler also checks that only four functions save anything. What each one s
 - **That "Try this plan" is offered just then, and begins the plan that's shown,** that the suggested need is the one selected, and that "Begin that year" leaves the plan behind.
 - **All that the page draws and says,** including the offers, what's called planned, the ledger, the stars, the totals, the bynames, the rings, and the wording of ties, slights and verdicts. Page tests read them back against answers worked out by hand.
 - **That each finished year is recorded, in the newest list that's saved,** even by a tab that missed the news.
+- **That an early click or tap does nothing.** Page tests try each button that takes a step, and test/presses.mjs doubles a year's presses in real time, with the processor slowed.
 - **The notice, the focus, double clicks, a held Enter, and that skipping changes nothing but the wait.**
 - **Dragging, touch, the keys, undo, saving and two tabs at once,** and that a year which was saved before needs could be chosen, or a plan tried, is still read.
 
@@ -106,8 +109,11 @@ The pauses, and the best plan without a worker, were only tried by hand.
 | rules/ | The rules and their claims, with no vars or views. Start at year.stet, division.stet and portions.stet. best_cuts.stet is the search, and proofs/best_cuts.stet says why it can't be beaten. proofs/year.stet says why a plan changes no score. offer.stet, outlook.stet and plan.stet are for choosing, looking ahead and the best plan |
 | game.stet | The page's state, and the moves that change it |
 | past.stet, notice.stet | The saved past years, and the notice of a save that couldn't be read |
+| presses.stet | Which clicks and taps came too early to count |
 | layout.stet, grip.stet, words.stet | Plain functions for where things are drawn, what a press takes hold of, and what's said |
 | art/ | The whales, the people, the goods and the shore, in SVG |
 | the rest | The views, each with its own styles |
+
+The scripts in test/ drive the built page in Chromium, for what a page test can't have. `stet test --scripts` runs them.
 
 The page uses Stet's look, icons, dialogs, toasts, tooltips and shortcuts, with extra/data_table for all five tables and extra/undo. The ropes are written by hand, since widgets/range_slider is one level track with two thumbs, and these are slanting lines that push each other along. The needs are the browser's radio buttons, drawn as cards, with each number under its good. The notice is the look's alert and not a toast, since it follows what's saved, and has to go when another tab dismisses it.

@@ -1,3 +1,4 @@
+import browser
 import widgets/dialog
 import widgets/toasts
 import widgets/tooltips
@@ -12,6 +13,7 @@ import ./masthead { Masthead }
 import ./notice { Notice }
 import ./panel { Queue, Reckoning, Story }
 import ./past
+import ./presses
 import ./saga { Saga }
 
 // Only `play` writes the saved year, so nothing gets round its check for another tab's play. The
@@ -19,7 +21,13 @@ import ./saga { Saga }
 claim never uses Storage.set except [game.play, past.keep, notice.report, notice.dismiss]
 
 view Page() {
-  <div class="page light" on.keydown={keys.press(event)} on.mousedown={controls.keep_focus(event)}>
+  <div
+    class="page light"
+    on.keydown={keys.press(event)}
+    on.pointerdown={presses.note_start(event)}
+    on.mousedown={presses.judge(event)}
+    on.mount={presses.drop_stray_clicks(element)}
+  >
     <Masthead/>
     <Notice/>
     <main class="stranding">

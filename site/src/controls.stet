@@ -6,6 +6,7 @@ import ./art/figure { Portrait }
 import ./choice { Choice }
 import ./crowd { mood_on }
 import ./game
+import ./presses
 import ./rope
 import ./saga
 import ./words
@@ -23,7 +24,7 @@ pub view Controls() {
 
 fn begin_cutting() {
   game.begin_cutting()
-  focus_next_step()
+  show_next_step()
 }
 
 view Tools() {
@@ -79,7 +80,7 @@ view Taking(turn: Int) {
   neighbor = game.stranding.queue.get(turn) else return
 
   // This is where the verdict's words will be, so that a late or second click hits no button.
-  <button id="go-on" class="skip" autofocus on.click={game.skip_picks()}>
+  <button id="go-on" class="skip" autofocus on.click={skip_picks()}>
     "Skip"<Icon name={icons.chevrons_right}/>
   </button>
   <p class="speech" role="status">
@@ -89,6 +90,11 @@ view Taking(turn: Int) {
       " “{words.remark(neighbor, game.division.is_slighted(turn))}”"
     </span>
   </p>
+}
+
+fn skip_picks() {
+  game.skip_picks()
+  show_next_step()
 }
 
 view Verdict() {
@@ -120,21 +126,18 @@ view Verdict() {
 
 fn go_to_next_whale() {
   game.next_whale()
-  focus_next_step()
+  show_next_step()
 }
 
-var has_just_moved_focus = false
-
-// The rest of a double click lands on whatever its first click brought, and would take the focus.
-pub fn keep_focus(press: PointerEvent) {
-  if press.click_count < 2 { @has_just_moved_focus = false }
-  if @has_just_moved_focus { press.prevent_default() }
+fn show_next_step() {
+  presses.pause()
+  focus_next_step()
 }
 
 // Gives the focus to the selected need, to the first stake or, once the whale is cut, to the button
 // that goes on.
 pub fn focus_next_step() {
-  @has_just_moved_focus = true
+  presses.drop_second_click()
   match game.phase {
     :choosing => choice.focus_selected()
     :cutting => rope.focus_first_stake()

@@ -149,14 +149,12 @@ fn try_the_best_plan() -> BrowserTab {
   tab
 }
 
-fn expect_plan_begun(tab: BrowserTab, is_touch: Bool = false) {
+fn expect_plan_begun(tab: BrowserTab) {
   expect not tab.is_visible(css("dialog")) and tab.is_visible("Year 1000 · 0 kept")
   expect offered(tab) == "lamps 143*, larder 95, roof 95, feast 127, boat 127, sledge 81, debt 111"
   expect marked(tab) == ["Lamps"]
   expect planned_ahead(tab) == ["Boat", "Roof", "Feast", "Debt", "Larder", "Sledge"]
-
-  // The browser counts a second tap as a first click, so it moves the focus as any tap does.
-  expect is_touch or tab.is_focused(css("#need-lamps"))
+  expect tab.is_focused(css("#need-lamps"))
 }
 
 test "a double click or a held Enter begins the year with the plan, and does no more" {
@@ -210,7 +208,7 @@ test "the rest of a double click or tap doesn't select the need that it lands on
     card.x < x < card.x + card.width and card.y < y < card.y + card.height
   })
 
-  expect_plan_begun(tab, is_touch: is_touch)
+  expect_plan_begun(tab)
 }
 
 test "the plan that's tried is the one that's shown, in any year" {

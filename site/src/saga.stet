@@ -11,6 +11,7 @@ import ./gauge { Stars }
 import ./hindsight { BestPlan }
 import ./layout
 import ./past
+import ./presses
 import ./rules/annals { Outcome }
 import ./rules/deal { YearNumber, first_year }
 import ./rules/plan { year_to_try }
@@ -62,6 +63,7 @@ pub view Saga() {
 
 // The saga stays open if the move is dropped, and tells of the other tab's year.
 fn begin_year(fresh: Year) {
+  presses.pause()
   if not game.begin_year(fresh) { return }
   @is_open = false
   controls.focus_next_step()
@@ -155,6 +157,7 @@ view AnotherYear() {
     if not game.year.log.is_empty() and not game.year.is_over() {
       asked_about = copy game.year
       question = "Give up the year {asked_about.number}?"
+      presses.pause()
       is_sure = await dialog.confirm(question, accept: "Give it up", is_destructive: true)
 
       // Another tab may have played on while the question was open.
