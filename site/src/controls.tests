@@ -281,3 +281,24 @@ test "the picks at the next whale still play after a skip" {
   wait(2s)
   expect tab.texts(css(".speech b")) == ["Ketil takes A."]
 }
+
+test "after a double click on Skip, Enter goes on at once" {
+  tab = open_to_cut()
+  start_the_picks(tab)
+  tab.double_click("Skip")
+  expect tab.is_focused("Next whale")
+  tab.press("enter")
+  expect tab.texts(css("h2")) == ["Narwhal"]
+}
+
+test "if the picks end behind How to play, it keeps the focus, and then Enter goes on" {
+  (whale, next) = each((Whale.beluga, "Narwhal"), (Whale.blue, "The saga of the year 1000"))
+  tab = open_at(whale)
+  start_the_picks(tab)
+  tab.press("?")
+  wait(3s * whale.neighbors)
+  expect tab.is_focused("Close")
+  tab.press("escape")
+  tab.press("enter")
+  expect tab.texts(css("h2")).last() == next
+}
