@@ -35,6 +35,7 @@ The brief left these open. The owner has since settled some, and the page settle
 - The verdict for no star names the slighted. Only if there are none do the neighbors think you a fine cutter.
 - The units that are ringed are exactly those in the portion that's left for you. While you look at the best cuts, that's the portion that those would have left.
 - Skipping the picks changes nothing but the wait. A double click on "Skip", or a held Enter, stops at the verdict. "Next whale" then has the focus, so another press of Enter goes on.
+- If the game moves on behind a dialog, as when the picks end behind "How to play", the new step has the focus once it's closed. A dialog that was opened by a button in the bar along the top gives the focus back to that button.
 - After "Next whale", and after beginning a year, the selected need has the focus. After "Begin cutting", and at the blue whale, the first rope's top stake has it. A double click or a held Enter on either button, or on "Try this plan", takes just that one step.
 - After "Next whale", "Begin cutting", "Skip", "Try this plan" or "Begin that year", a click or tap does nothing until the new step has been on the screen for 0.4 seconds. That includes one that's made while the search holds the page, or that begins in that time and ends later. It isn't acted on afterward, and it leaves the focus alone. Keys, scrolling and dragging a rope work at once, and a slower double click still takes one step. If "Begin that year" asks a question, the question is a step, and so is the year that "Give it up" begins.
 - A finished year is kept. It gets a line among the saga's past years when its seventh whale is cut, or when the page finds it saved without one. A year that's given up gets none.
@@ -109,7 +110,7 @@ The pauses, and the best plan without a worker, were only tried by hand.
 | rules/ | The rules and their claims, with no vars or views. Start at year.stet, division.stet and portions.stet. best_cuts.stet is the search, and proofs/best_cuts.stet says why it can't be beaten. proofs/year.stet says why a plan changes no score. offer.stet, outlook.stet and plan.stet are for choosing, looking ahead and the best plan |
 | game.stet | The page's state, and the moves that change it |
 | past.stet, notice.stet | The saved past years, and the notice of a save that couldn't be read |
-| presses.stet | Which clicks and taps came too early to count |
+| presses.stet, focus.stet | Which clicks and taps came too early to count, and where the focus goes at each step |
 | layout.stet, grip.stet, words.stet | Plain functions for where things are drawn, what a press takes hold of, and what's said |
 | art/ | The whales, the people, the goods and the shore, in SVG |
 | the rest | The views, each with its own styles |

@@ -5,9 +5,9 @@ import widgets/dialog
 import ./art/figure { Portrait }
 import ./choice { Choice }
 import ./crowd { mood_on }
+import ./focus
 import ./game
 import ./presses
-import ./rope
 import ./saga
 import ./words
 
@@ -62,12 +62,14 @@ fn ask_and_divide() {
 
   if game.score < game.marks.fair {
     asked_about = copy game.year
+    focus.before_dialog()
     is_sure = await dialog.confirm(
       "Keep only {game.score}?",
       detail: "A fair share would be worth {game.marks.fair} to you, and a whale can't be cut twice.",
       accept: "Cut anyway",
       decline: "Keep trying",
     )
+    focus.after_dialog()
 
     // Another tab may have played on while the question was open.
     if not is_sure or game.year != asked_about { return }
@@ -114,7 +116,7 @@ view Verdict() {
     </button>
   }
   if game.year.is_over() {
-    <button id="go-on" class="primary" autofocus on.click={saga.open()}>
+    <button id="go-on" class="primary" autofocus on.click={hear_saga()}>
       <Icon name={icons.scroll_text}/>"Hear your saga"
     </button>
   } else {
@@ -124,6 +126,11 @@ view Verdict() {
   }
 }
 
+fn hear_saga() {
+  focus.before_dialog()
+  saga.open()
+}
+
 fn go_to_next_whale() {
   game.next_whale()
   show_next_step()
@@ -131,16 +138,5 @@ fn go_to_next_whale() {
 
 fn show_next_step() {
   presses.pause()
-  focus_next_step()
-}
-
-// Gives the focus to the selected need, to the first stake or, once the whale is cut, to the button
-// that goes on.
-pub fn focus_next_step() {
-  presses.drop_second_click()
-  match game.phase {
-    :choosing => choice.focus_selected()
-    :cutting => rope.focus_first_stake()
-    else => Window.focus("go-on")
-  }
+  focus.next_step()
 }

@@ -2,17 +2,23 @@
 import icons { Icon }
 import widgets/dialog
 import widgets/shortcuts
+import ./focus
 import ./keys
 
 pub var is_open = false
 
 pub fn open() { @is_open = true }
 
+fn close() {
+  @is_open = false
+  focus.after_dialog()
+}
+
 pub view Help() {
-  <dialog.Dialog class="help" aria-label="How to play" on.close={@is_open = false}>
+  <dialog.Dialog class="help" aria-label="How to play" on.close={close()}>
     <header>
       <h2>"How to play"</h2>
-      <button class="ghost icon" aria-label="Close" on.click={@is_open = false}>
+      <button class="ghost icon" aria-label="Close" on.click={close()}>
         <Icon name={icons.x}/>
       </button>
     </header>

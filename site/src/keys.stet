@@ -1,5 +1,6 @@
 // The keys that work anywhere on the page.
 import widgets/shortcuts
+import ./focus
 import ./game
 import ./help
 
@@ -22,6 +23,9 @@ pub fn press(key: KeyEvent) {
     :redo => game.redo_cut()
     :let_go => game.cancel_drag()
     :hint => game.toggle_hint()
-    :help => help.open()
+    :help => {
+      focus.before_dialog()
+      help.open()
+    }
   }
 }

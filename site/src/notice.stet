@@ -2,7 +2,7 @@
 import icons { Icon }
 import json { Json }
 import storage
-import ./controls
+import ./focus
 import ./rules/deal { first_year }
 
 // Each is named as its key in storage is.
@@ -31,7 +31,7 @@ pub fn report(save: Save, is_lost: Bool) {
 
 fn dismiss() {
   @saved.change(it => it.shown.clear())
-  controls.focus_next_step()
+  focus.next_step()
 }
 
 fn apology(save: Save) -> Text {

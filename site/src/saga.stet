@@ -5,7 +5,7 @@ import extra/data_table
 import widgets/dialog
 import widgets/toasts
 import ./art/carcass { Carcass }
-import ./controls
+import ./focus
 import ./game
 import ./gauge { Stars }
 import ./hindsight { BestPlan }
@@ -22,14 +22,19 @@ pub var is_open = false
 
 pub fn open() { @is_open = true }
 
+fn close() {
+  @is_open = false
+  focus.after_dialog()
+}
+
 pub view Saga() {
   live year = game.year
   var wants_plan = false
 
-  <dialog.Dialog class="saga" aria-label="The saga of the year" on.close={@is_open = false}>
+  <dialog.Dialog class="saga" aria-label="The saga of the year" on.close={close()}>
     <header>
       <h2>"The saga of the year {@year.number}"</h2>
-      <button class="ghost icon" aria-label="Close" on.click={@is_open = false}>
+      <button class="ghost icon" aria-label="Close" on.click={close()}>
         <Icon name={icons.x}/>
       </button>
     </header>
@@ -66,7 +71,7 @@ fn begin_year(fresh: Year) {
   presses.pause()
   if not game.begin_year(fresh) { return }
   @is_open = false
-  controls.focus_next_step()
+  focus.next_step()
 }
 
 fn copy_saga() {
