@@ -106,6 +106,9 @@ class Tab {
     await this.send("Emulation.setTouchEmulationEnabled", { enabled: isTouch })
   }
 
+  // This is the browser's setting, which isn't the same as zooming.
+  setDefaultFont(px) { return this.send("Page.setFontSizes", { fontSizes: { standard: px } }) }
+
   slowDown(rate) { return this.send("Emulation.setCPUThrottlingRate", { rate }) }
 
   async press(key) {
