@@ -10,7 +10,7 @@ import { setTimeout as sleep } from "node:timers/promises"
 export { sleep }
 
 const types = { ".html": "text/html", ".js": "text/javascript", ".svg": "image/svg+xml" }
-const keyCodes = { Enter: 13, Escape: 27, "?": 191 }
+const keyCodes = { Enter: 13, Escape: 27, "?": 191, h: 72 }
 
 function serveFile(request, response) {
   const path = request.url === "/" ? "index.html" : request.url
@@ -113,7 +113,7 @@ class Tab {
 
   async press(key) {
     const event = { key, windowsVirtualKeyCode: keyCodes[key] }
-    const text = { Enter: "\r", "?": "?" }[key]
+    const text = key.length === 1 ? key : { Enter: "\r" }[key]
     await this.send("Input.dispatchKeyEvent", { type: "keyDown", text, ...event })
     await this.send("Input.dispatchKeyEvent", { type: "keyUp", ...event })
   }

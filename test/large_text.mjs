@@ -20,6 +20,16 @@ async function expectToFit(tab, windows) {
   assert(faults.length === 0, [screen.join(", "), ...faults].join("\n  "))
 }
 
+// The narrowest window, and both sides of the widths at which the layout changes. A touch screen has
+// larger buttons, and a mouse's scroll bar takes some of the width.
+const windows = [
+  ...[360, 440, 541, 601, 901, 981, 1152, 1400].map(width => ({ font: 24, width })),
+  ...[360, 601, 981].map(width => ({ font: 24, width, isTouch: true })),
+  ...[20, 17, 16].flatMap(font => [{ font, width: 360, isTouch: true }, { font, width: 981 }]),
+  { font: 18, width: 360 },
+  { font: 9, width: 601 },
+]
+
 await run({
   async "the beluga's marks, its Cut button and the stars can be read whole"(tab) {
     await tab.enter("Begin cutting")
@@ -31,5 +41,42 @@ await run({
       { font: 20, width: 360 },
       { font: 16, width: 360 },
     ])
+  },
+
+  async "so can every step of every whale, and the saga"(tab) {
+    for (let whale = 0; whale < 7; whale++) {
+      if (whale > 0) await tab.enter("Next whale")
+      await expectToFit(tab, windows)
+      if (whale < 6) await tab.enter("Begin cutting")
+      await expectToFit(tab, windows)
+      await tab.cutAsItLies()
+      await expectToFit(tab, windows)
+      await tab.enter("Skip")
+      await expectToFit(tab, windows)
+    }
+
+    await tab.enter("Hear your saga")
+    await tab.enter("See the best plan")
+    await tab.until("Try this plan")
+    await expectToFit(tab, windows)
+    await tab.enter("Try this plan")
+    await expectToFit(tab, windows)
+  },
+
+  async "and the help, the questions, the hint, the best cuts and the notice"(tab) {
+    await tab.call(() => {
+      localStorage.year = localStorage.past_years = "{"
+      location.reload()
+    })
+    await tab.until("Dismiss")
+    await expectToFit(tab, windows)
+    const screens = [
+      ["?"], ["Escape", "Begin cutting", "h"], ["Cut, and let them choose"],
+      ["Cut anyway", "See the best cuts"], ["Year 1000 · 46 kept", "Copy for a friend"], ["Begin that year"],
+    ]
+    for (const steps of screens) {
+      for (const step of steps) await (step.includes(" ") ? tab.enter(step) : tab.press(step))
+      await expectToFit(tab, windows)
+    }
   },
 })
