@@ -50,6 +50,7 @@ The brief left these open. The owner has since settled some, and the page settle
 
 - **A best or a past year that's been edited by hand is believed,** so long as a whale's best isn't below its score. That cheats only the one who edits it.
 - **A new step takes no click or tap for its first 0.4 seconds,** counted from when it's on the screen, however slow the device.
+- **The layout is for a default font of up to 24 px, in a window at least 360 px wide.** Within those, no number, label or button is cut off or overlapped, the page is no wider than the window, and the beach is at least 320 px wide. A table may scroll in its own box.
 - **The search holds the page** when a whale comes ashore, and again at a reload. It covers every need that's offered, and isn't run again at "Begin cutting". With four neighbors that's about a third of a second, and about a second at the slowest stranding that any year can reach.
 - **The best plan takes a few seconds,** in a worker, so it doesn't hold the page. If the worker's script can't be loaded, the page does the 49 searches itself, and is held for one at a time.
 
@@ -98,6 +99,7 @@ The compiler also checks that only four functions save anything. What each one s
 - **All that the page draws and says,** including the offers, what's called planned, the ledger, the stars, the totals, the bynames, the rings, and the wording of ties, slights and verdicts. Page tests read them back against answers worked out by hand.
 - **That each finished year is recorded, in the newest list that's saved,** even by a tab that missed the news.
 - **That an early click or tap does nothing.** Page tests try each button that takes a step, and test/presses.mjs doubles a year's presses in real time, with the processor slowed.
+- **That larger text fits.** test/large_text.mjs measures each screen of the year 1000, in 19 pairings of font size and window, with the typefaces of the machine that runs it.
 - **The notice, the focus, double clicks, a held Enter, and that skipping changes nothing but the wait.**
 - **Dragging, touch, the keys, undo, saving and two tabs at once,** and that a year which was saved before needs could be chosen, or a plan tried, is still read.
 

@@ -17,11 +17,17 @@
 }
 
 body { margin: 0; background: var(--parchment); color: var(--ink); }
+button { max-width: 100%; white-space: normal; }
 
 dialog { background: var(--paper); color: var(--ink); }
 dialog h2 { font: 700 1.5rem/1.15 var(--font-heading); }
 dialog > header { display: flex; align-items: center; justify-content: space-between; gap: 1rem; }
 dialog > header h2 { margin: 0; }
+
+@media (width < 20em) {
+  dialog { max-width: calc(100% - .5rem); padding-inline: 1rem; }
+  dialog > header { flex-wrap: nowrap; gap: .25rem; }
+}
 
 /* Each person keeps their colors on the beach and in the tables. */
 .who-you { --coat: var(--gold); --hair: #6b4423; }

@@ -7,8 +7,8 @@ export function findFaults(windowWidth) {
   const isShown = element => element.checkVisibility()
     && !element.closest(".beach, .sr-only") && getComputedStyle(element).clipPath === "none"
 
-  // Every word, icon, field and button is a piece.
-  const pieces = [...scope.querySelectorAll("button, input:not([type=radio]), kbd, svg")]
+  // Every word, icon, field, button and pick is a piece.
+  const pieces = [...scope.querySelectorAll("button, input:not([type=radio]), kbd, mark, svg")]
     .filter(isShown)
     .map(element => ({
       element,
@@ -35,7 +35,7 @@ export function findFaults(windowWidth) {
   for (const piece of pieces) {
     for (let around = piece.element; around !== document.body; around = around.parentElement) {
       const box = around.getBoundingClientRect(), { overflowX, overflowY } = getComputedStyle(around)
-      if (around.matches(".data-table")) { piece.table = around; break }
+      if (around.matches(".data-table, :popover-open")) { piece.frame = around; break }
       const holdsIt = overflowX !== "visible" || around.matches("button, th, td, .offer, section")
       const cutsIt = overflowY === "hidden"
         && (piece.box.top < box.top - slack || piece.box.bottom > box.bottom + slack)
@@ -44,8 +44,8 @@ export function findFaults(windowWidth) {
       }
     }
 
-    // A table may scroll in its own box.
-    const box = piece.table?.getBoundingClientRect() ?? piece.box
+    // A table may scroll in its own box, and a toast floats over the rest.
+    const box = piece.frame?.getBoundingClientRect() ?? piece.box
     if (!isWithin(box, { left: 0, right: root.clientWidth })) faults.push(`"${piece.name}" is off the side`)
   }
 
@@ -53,9 +53,9 @@ export function findFaults(windowWidth) {
   for (const [i, a] of pieces.entries()) {
     for (let j = i + 1; pieces[j]?.box.top < a.box.bottom - slack; j++) {
       const b = pieces[j]
-      const holds = (outer, inner) => outer.element.closest("button, kbd")?.contains(inner.element)
+      const holds = (outer, inner) => outer.element.closest("button, kbd, mark")?.contains(inner.element)
       const shared = Math.min(a.box.right, b.box.right) - Math.max(a.box.left, b.box.left)
-      if (shared > slack && a.table === b.table && !holds(a, b) && !holds(b, a)) {
+      if (shared > slack && a.frame === b.frame && !holds(a, b) && !holds(b, a)) {
         faults.push(`"${a.name}" overlaps "${b.name}"`)
       }
     }

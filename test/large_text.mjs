@@ -5,6 +5,9 @@ import { run } from "./chromium.mjs"
 import { findFaults } from "./faults.mjs"
 
 async function expectToFit(tab, windows) {
+  // A star swells as it's lit.
+  const features = [{ name: "prefers-reduced-motion", value: "reduce" }]
+  await tab.send("Emulation.setEmulatedMedia", { features })
   const faults = []
   for (const { font, width, height = 740, isTouch = false } of windows) {
     await tab.setDefaultFont(font)
@@ -23,7 +26,7 @@ async function expectToFit(tab, windows) {
 // The narrowest window, and both sides of the widths at which the layout changes. A touch screen has
 // larger buttons, and a mouse's scroll bar takes some of the width.
 const windows = [
-  ...[360, 440, 541, 601, 901, 981, 1152, 1400].map(width => ({ font: 24, width })),
+  ...[360, 440, 541, 601, 901, 981, 1010, 1441].map(width => ({ font: 24, width })),
   ...[360, 601, 981].map(width => ({ font: 24, width, isTouch: true })),
   ...[20, 17, 16].flatMap(font => [{ font, width: 360, isTouch: true }, { font, width: 981 }]),
   { font: 18, width: 360 },

@@ -1,4 +1,4 @@
-.ahead { padding: .4rem .75rem .6rem; border: 1px solid var(--rule); border-radius: 12px; background: var(--paper); }
+.ahead { container-type: inline-size; padding: .4rem .75rem .6rem; border: 1px solid var(--rule); border-radius: 12px; background: var(--paper); }
 h3 { margin: .2rem 0; font: 700 1.05rem var(--font-heading); }
 b { font: 700 1rem/1.2 var(--font-heading); }
 
@@ -18,7 +18,12 @@ b { font: 700 1rem/1.2 var(--font-heading); }
 .needs-left { display: grid; grid-template-columns: repeat(auto-fill, minmax(6.5rem, 1fr)); gap: .35rem; margin: 0; padding: 0; list-style: none; }
 .needs-left li { margin: 0; line-height: 1.2; }
 
-@media (max-width: 600px) {
+@media (max-width: 37.5em), (980px < width < 60em) {
   .ahead { padding-inline: .5rem; }
   .needs-left { grid-template-columns: repeat(auto-fill, minmax(5.6rem, 1fr)); }
+}
+
+@container (width < 17.8rem) {
+  .coming :global(th:first-child) { width: 45%; }
+  .amounts { flex-wrap: wrap; row-gap: 0; }
 }

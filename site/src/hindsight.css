@@ -8,8 +8,12 @@ button { margin-top: .5rem; }
 .plans :global(tr) { --row-background: transparent; }
 .plans :global(:is(th, td)) { height: auto; min-width: 0; padding: .25rem .2rem; border-color: var(--rule); background: none; white-space: normal; }
 
-@media (max-width: 600px) {
+@media (max-width: 37.5em) {
   .plan { padding-inline: .4rem; }
   button { width: 100%; }
   .plans :global(:is(th, td)) { font-size: .8rem; }
+}
+
+@media (width < 20em) {
+  .plans :global(table) { table-layout: auto; }
 }

@@ -21,11 +21,17 @@ mark.who-you { color: var(--ink); }
 .fair { font-size: .8rem; color: var(--faint-ink); }
 .missed { color: var(--danger-ink); font-weight: 700; }
 
-@media (max-width: 600px) {
+@media (max-width: 37.5em), (980px < width < 60em) {
   th:first-child { width: 6rem; }
   th:last-child { width: 2.2rem; }
   .ledger :global(:is(th, td)) { padding-inline: 0; }
   .ledger :global(.portrait) { display: none; }
-  .worth { min-width: 2rem; font-size: .87rem; }
+  .worth { width: 2rem; min-width: 0; max-width: 100%; font-size: .87rem; }
   .contents { font-size: .75rem; }
+}
+
+/* Large text needs more than an even part of the width, so the table scrolls if it has to. */
+@container (width < 17.8rem) {
+  .ledger :global(table) { table-layout: auto; }
+  .ledger :global(:is(th, td)) { min-width: 0; padding-inline: .1rem; }
 }

@@ -9,14 +9,21 @@ nav { display: flex; gap: .4rem; }
 button { border: 1px solid #ffffff45; background: none; color: inherit; box-shadow: none; }
 button:hover { background: #ffffff21; }
 
-@media (max-width: 1180px) {
+@media (max-width: 73.75em) {
   .progress { order: 1; width: 100%; justify-content: center; }
 }
 
-@media (max-width: 600px) {
+@media (max-width: 37.5em) {
   .masthead { padding: .45rem .5rem; column-gap: .5rem; }
   h1 { font-size: 1.25rem; }
   button { width: 2.25rem; padding: 0; gap: 0; }
   .progress li { padding: .25rem .2rem; }
   .tally, .progress li > span:first-child { position: absolute; clip-path: inset(50%); width: 1px; overflow: hidden; }
+}
+
+/* With large text on a small screen, the title wraps and the stars keep to one line. */
+@media (width < 20em), (360px <= width < 21em) {
+  h1 { flex: 1; white-space: normal; }
+  .progress { gap: 0; }
+  .progress li { padding-inline: 1vw; font-size: 3.6vw; }
 }

@@ -1,7 +1,7 @@
 .story h2 { margin: 0 0 .2rem; font: 700 1.7rem/1.1 var(--font-heading); }
 .story p { margin: 0; font: 1.02rem/1.35 var(--font-heading); }
 
-.reckoning { padding: .4rem .75rem .75rem; border: 1px solid var(--rule); border-radius: 12px; background: var(--paper); }
+.reckoning { container-type: inline-size; padding: .4rem .75rem .75rem; border: 1px solid var(--rule); border-radius: 12px; background: var(--paper); }
 .rule { margin: 0; padding-top: .55rem; font-size: .8rem; line-height: 1.35; color: var(--faint-ink); }
 
 h3 { margin: .2rem 0 .4rem; font: 700 1.05rem var(--font-heading); }
@@ -16,7 +16,7 @@ h3 { margin: .2rem 0 .4rem; font: 700 1.05rem var(--font-heading); }
 .tie { background: #e3edf0; color: var(--fjord); }
 .slight { background: #f9e2db; color: var(--danger-ink); }
 
-@media (max-width: 600px) {
+@media (max-width: 37.5em), (980px < width < 60em) {
   .story h2 { font-size: 1.35rem; }
   .story p { font-size: .95rem; }
   .reckoning { padding-inline: .5rem; }

@@ -22,16 +22,21 @@ h3 { margin: 0; font: 700 1.15rem var(--font-heading); }
 .years { max-height: 14rem; margin-bottom: 0; }
 .years :global(th) { background: var(--paper); }
 
-@media (max-width: 600px) {
+@media (max-width: 37.5em) {
   .keepsake { display: none; }
   .record :global(:is(th, td)) { min-width: 0; padding: .4rem .2rem; font-size: .8rem; white-space: normal; }
   .years :global(:is(th, td):last-child) { padding-inline-start: .8rem; }
   .whale { font-size: .9rem; }
-  .saga { padding-inline: .75rem; }
+  .saga { --side: .75rem; padding-inline: var(--side); }
 }
 
-@media (max-width: 380px) {
-  .saga { padding-inline: .5rem; }
+/* A finger's Close button is larger, and may hang out no further than the dialog's edge. */
+@media (max-width: 37.5em) and (pointer: coarse) {
+  header button { margin-inline-end: calc(-1 * var(--side)); }
+}
+
+@media (max-width: 23.75em) {
+  .saga { --side: .5rem; }
   .whales :global(:is(th, td)) { padding-inline: .12rem; font-size: .75rem; }
   .whale { font-size: .8rem; }
 }
