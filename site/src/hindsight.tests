@@ -11,6 +11,8 @@ with test_tabs
 
 fn status(tab: BrowserTab) -> Text { tab.texts(css(".plan p"))[0] }
 
+const caveat = "That's for the queues that this year had. Other cuts can leave other queues, so you may not reach it."
+
 fn see_the_best_plan(tab: BrowserTab) {
   tab.click("Hear your saga")
   tab.click("See the best plan")
@@ -59,7 +61,7 @@ test "the suggestions play the year as it was dealt, and a better plan doesn't l
   play_through(tab)
   see_the_best_plan(tab)
   expect tab.is_visible("You kept 207 of a possible 637, and won 0 of 21 stars.")
-  expect status(tab) == "The best plan totals 653, and yours 637."
+  expect tab.texts(css(".plan p")) == ["The best plan totals 653, and yours 637.", caveat]
   expect tab.texts(css(".plans td:nth-child(2)")).join(", ")
     == "Lamps 143, Larder 80, Roof 89, Feast 107, Boat 81, Sledge 77, Debt 60"
   expect ["Larder 88, Debt 72", "Debt 75, Larder 85"].any(middle => {
@@ -72,7 +74,8 @@ test "the suggestions play the year as it was dealt, and a better plan doesn't l
   play_with(tab, better_order)
   see_the_best_plan(tab)
   expect tab.has_text(css(".sum"), "You kept 182 of a possible 653,")
-  expect status(tab) == "No plan was better than yours." and tab.count(css(".plans")) == 0
+  expect tab.texts(css(".plan p")) == ["No plan was better than yours."]
+  expect tab.count(css(".plans")) == 0
   expect tab.texts(css(".past tbody tr")) == ["1000 207 637 0 the Open-Handed"]
 }
 
