@@ -16,7 +16,11 @@ const caveat = "That's for the queues that this year had. Other cuts can leave o
 fn see_the_best_plan(tab: BrowserTab) {
   tab.click("Hear your saga")
   tab.click("See the best plan")
+  expect not tab.is_visible(caveat)
   expect becomes_true(10s, () => tab.count(css("progress")) == 0)
+
+  // In any year, no better total is shown without it.
+  expect tab.has_text(css(".plan [role=status]"), caveat) == tab.is_visible(css(".plans"))
 }
 
 // Plays a whole year with these needs for the first six whales.
