@@ -27,7 +27,7 @@ The brief left these open. The owner has since settled some, and the page settle
 - The needs that are left are offered in the order that the year deals them, with the planned one selected, or else the first. The selection belongs to the tab, and isn't saved. "Begin cutting" fixes it, and from then on that whale's need never changes.
 - While you choose and while you cut, the page shows the needs that are left, and each whale to come with its goods and its neighbors, but never its best possible. A newcomer's tastes are at the first whale that they come to.
 - Only the next whale's neighbors are shown in their order. While you choose, that's the queue as it stands. While you cut, it's what the ropes would give as they lie, and afterward it's what your cuts gave. Later whales list theirs in the order in which they first came.
-- The best plan is the order of the seven needs whose best possibles add up to the most, for the queues that the year really had. No order beats it. If yours is as good, the saga just says so. Closing the saga stops the work and forgets the plan, unless you try it.
+- The best plan is the order of the seven needs whose best possibles add up to the most, for the queues that the year really had. No order beats it. If yours is as good, the saga just says so. Otherwise it adds that other cuts can leave other queues, so you may not reach that total. Closing the saga stops the work and forgets the plan, unless you try it.
 - "Try this plan" is offered only under a best plan that beats yours. It begins the same year afresh with exactly the plan that's shown, and closes the saga. The plan is saved with the year, and is never changed or worked out again. "Begin that year" begins a year with no plan.
 - A plan only suggests. Each whale comes ashore with its planned need selected and marked, and "Still to come" names the later ones. The same needs and cuts give the same scores, bests and stars, with a plan or without.
 - **The ticket left this open:** if you give a whale a need that was planned for a later one, that need still can't be met twice. "Still to come" then says that it's already used. The later whale comes ashore with nothing marked and the first need selected, as it would with no plan, and the blue whale gets the one that's left.
@@ -94,7 +94,7 @@ The compiler also checks that only four functions save anything. What each one s
 - **Reading the whales' maps.** What each whale holds is compared with a count of its map.
 - **That the page gives the rules the right things,** such as the need that's selected, the cuts on the screen, and the search's score as the best to record.
 - **Who is shown as coming to the whales after the next,** and who is called new.
-- **That the saga shows the best plan just when it beats yours,** stops when it's closed, and saves nothing unless you try it.
+- **That the saga shows the best plan just when it beats yours,** warns then that its total may be out of reach, stops when it's closed, and saves nothing unless you try it.
 - **That "Try this plan" is offered just then, and begins the plan that's shown,** that the suggested need is the one selected, and that "Begin that year" leaves the plan behind.
 - **All that the page draws and says,** including the offers, what's called planned, the ledger, the stars, the totals, the bynames, the rings, and the wording of ties, slights and verdicts. Page tests read them back against answers worked out by hand.
 - **That each finished year is recorded, in the newest list that's saved,** even by a tab that missed the news.

@@ -1,5 +1,6 @@
 .plan { margin: 0 0 .8rem; padding: .6rem .75rem; border: 0; border-radius: 10px; background: var(--parchment); outline: none; }
 p { margin: 0; font: 700 1.05rem/1.3 var(--font-heading); }
+.caveat { margin-top: .2rem; font: .87rem/1.25 var(--font-sans); color: var(--faint-ink); }
 progress { display: block; width: 100%; margin-top: .4rem; }
 button { margin-top: .5rem; }
 

@@ -31,16 +31,19 @@ pub view BestPlan(on.try_plan: List<Match>) {
   }
 
   <section id="best-plan" class="plan" aria-label="The best plan" tabindex="-1" autofocus>
-    <p role="status">
+    <div role="status">
       match @plans {
-        none => "Trying every need at every whale: {@whales_done} of {Whale.all.size} done."
-        some(found)
-          if total(found.best) > total(
-            found.mine
-          ) => "The best plan totals {total(found.best)}, and yours {total(found.mine)}."
-        some(_) => "No plan was better than yours."
+        none => <p>"Trying every need at every whale: {@whales_done} of {Whale.all.size} done."</p>
+        some(found) => if total(found.best) > total(found.mine) {
+          <p>"The best plan totals {total(found.best)}, and yours {total(found.mine)}."</p>
+          <p class="caveat">
+            "That's for the queues that this year had. Other cuts can leave other queues, so you may not reach it."
+          </p>
+        } else {
+          <p>"No plan was better than yours."</p>
+        }
       }
-    </p>
+    </div>
     match @plans {
       none => <progress
         aria-label="Whales tried"
