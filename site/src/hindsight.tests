@@ -324,3 +324,61 @@ test "nor does a double click there try it on another year that has been finishe
   wait(10s)
   expect tab.stored(:local, "year") == news
 }
+
+// Tries the best plan for 1000 as it lies, with these needs at the first whales, and stops at the
+// choice that follows them.
+fn stray_from_the_plan(needs: [Need]) -> BrowserTab {
+  tab = open_year(played(1000))
+  see_the_best_plan(tab)
+  step(tab, "Try this plan")
+  expect marked(tab) + planned_ahead(tab)
+    == ["Lamps", "Boat", "Roof", "Feast", "Larder", "Debt", "Sledge"]
+  for need in needs {
+    choose(tab, need)
+    cut(tab, [])
+    step(tab, "Next whale")
+  }
+
+  tab
+}
+
+// Plays the rest as it lies, and opens the saga. Gives each need that was selected, with a star if
+// it was marked as planned.
+fn accept_the_rest(tab: BrowserTab) -> List<Text> {
+  var selected = List<Text>()
+  while tab.is_visible("Begin cutting") {
+    need = tab.texts(css(".offer:has(:checked) b"))[0]
+    expect marked(tab).all(it => it == need)
+    selected.push(need + "*".repeat(marked(tab).size))
+    step(tab, "Begin cutting")
+    cut(tab, [])
+    step(tab, "Next whale")
+  }
+
+  cut(tab, [])
+  tab.click("Hear your saga")
+  selected
+}
+
+test "leaving the plan once costs no other whale its planned need" {
+  set_time_limit(240s)
+  tab = stray_from_the_plan([:lamps, :roof])
+  for _ in 0..2 {
+    expect offered(tab) == "larder 96, feast 90, boat 88*, sledge 87, debt 84"
+    expect tab.is_focused(css("#need-boat")) and marked(tab).is_empty()
+    tab.reload()
+  }
+
+  expect accept_the_rest(tab) == ["Boat", "Feast*", "Larder*", "Debt*"]
+  expect tab.texts(css(".whales td:nth-child(2)"))
+    == ["Lamps", "Roof", "Boat", "Feast", "Larder", "Debt", "Sledge"]
+  expect tab.has_text(css(".sum"), "You kept 188 of a possible 640,")
+}
+
+test "nor does leaving it twice" {
+  set_time_limit(240s)
+  tab = stray_from_the_plan([:roof, :feast])
+  expect accept_the_rest(tab) == ["Lamps", "Boat", "Larder*", "Debt*"]
+  expect tab.texts(css(".whales td:nth-child(2)"))[4..] == ["Larder", "Debt", "Sledge"]
+  expect tab.has_text(css(".sum"), "You kept 194 of a possible 583,")
+}
