@@ -228,6 +228,11 @@ pub fn Year.suggested_need(self) -> Need {
     every entry in @log { entry.stranding.need != result }
   }
 
+  // Nor does it lead them to take a later whale's need.
+  claim if @is_choosing and @plan is some(plan) {
+    every later in Int(@whale) + 1..plan.size { plan[later] != result }
+  }
+
   // A plan has no need twice.
   proof if @plan is some(plan) { pigeonhole(Need.all, need => need, plan) }
   if @is_choosing and @planned_need(@whale) is some(need) and @needs_left().has(need) {
