@@ -24,13 +24,13 @@ The brief left these open. The owner has since settled some, and the page settle
 - "Treated too poorly" means getting less than an even share of the whole whale, by one's own tastes. The slighted move to the front of the queue, in the order that they had. A newcomer joins at the back.
 - A neighbor's tastes never change. Yours are those of the need that you choose for the whale, before you can move a rope, use the hint or cut.
 - No need is met twice in a year, and a finished year has met all seven. Cutting a whale meets its need, however little you keep. The blue whale gets the one that's left, with no choosing.
-- The needs that are left are offered in the order that the year deals them, with the planned one selected, or else the first. The selection belongs to the tab, and isn't saved. "Begin cutting" fixes it, and from then on that whale's need never changes.
+- The needs that are left are offered in the order that the year deals them, with the suggested one selected. In a year with no plan, that's the first. The selection belongs to the tab, and isn't saved. "Begin cutting" fixes it, and from then on that whale's need never changes.
 - While you choose and while you cut, the page shows the needs that are left, and each whale to come with its goods and its neighbors, but never its best possible. A newcomer's tastes are at the first whale that they come to.
 - Only the next whale's neighbors are shown in their order. While you choose, that's the queue as it stands. While you cut, it's what the ropes would give as they lie, and afterward it's what your cuts gave. Later whales list theirs in the order in which they first came.
 - The best plan is the order of the seven needs whose best possibles add up to the most, for the queues that the year really had. No order beats it. If yours is as good, the saga just says so. Otherwise it adds that other cuts can leave other queues, so you may not reach that total. Closing the saga stops the work and forgets the plan, unless you try it.
 - "Try this plan" is offered only under a best plan that beats yours. It begins the same year afresh with exactly the plan that's shown, and closes the saga. The plan is saved with the year, and is never changed or worked out again. "Begin that year" begins a year with no plan.
 - A plan only suggests. Each whale comes ashore with its planned need selected and marked, and "Still to come" names the later ones. The same needs and cuts give the same scores, bests and stars, with a plan or without.
-- **The ticket left this open:** if you give a whale a need that was planned for a later one, that need still can't be met twice. "Still to come" then says that it's already used. The later whale comes ashore with nothing marked and the first need selected, as it would with no plan, and the blue whale gets the one that's left.
+- If you give a whale a need that was planned for a later one, that need still can't be met twice. "Still to come" then says that it's already used. The later whale comes ashore with nothing marked. It has the first need selected that's left, in the dealt order, and that no later whale has planned, though you may choose any that's left. The blue whale gets the one that remains.
 - The saga names each whale's need, and "Copy for a friend" names none.
 - The verdict for no star names the slighted. Only if there are none do the neighbors think you a fine cutter.
 - The units that are ringed are exactly those in the portion that's left for you. While you look at the best cuts, that's the portion that those would have left.
@@ -68,7 +68,7 @@ A *move* here is choosing a need, laying the cuts, making them, or going on to t
 - **Once cutting has begun at a whale, no move changes its need** or reopens its choice.
 - **No order of the needs beats the best plan,** for the queues that the year had. It gives each whale a different need, with the true best possible for that need and queue. The plan that's called yours has the needs that you met. Other cuts can leave other queues, so trying the best plan may not reach its total.
 - **Trying a plan begins the same year afresh, with that plan's need for each whale, and no move changes the plan.**
-- **The need that's suggested is the planned one, unless that's been used,** and otherwise it's the first that's left. It's never one that's been met. If you keep to the plan, every whale's planned need is suggested, and the blue whale gets the last.
+- **The need that's suggested is the planned one, unless that's been used,** and then it's the first that's left which no later whale has planned. There always is one. With no plan, it's the first that's left. It's never one that's been met, or that's planned for a later whale. If you keep to the plan, every whale's planned need is suggested, and the blue whale gets the last.
 - **A plan changes no score.** With any plan or none, the same moves lead to the same queues, needs and scores. The stars are the same too, so long as the page records the same bests, which is only tested.
 - **The whales that are shown ahead are the rest of the year's, with the goods that they hold.** Once the need is chosen, the next one's order is the one that it gets if the cuts are made as they lie.
 - **The stars are for a fair share, for the best, and for halfway between.** A fair share is an even part of the whole whale, rounded up, or the best if that's less.

@@ -210,8 +210,8 @@ test "a planned need that an earlier whale has used isn't offered again" {
   expect planned_ahead(tab) == ["Roof, already used", "Feast", "Debt", "Larder", "Sledge"]
   cut(tab, [])
   step(tab, "Next whale")
-  expect offered(tab) == "larder 96*, feast 90, boat 88, sledge 87, debt 84"
-  expect tab.is_focused(css("#need-larder")) and marked(tab).is_empty()
+  expect offered(tab) == "larder 96, feast 90, boat 88*, sledge 87, debt 84"
+  expect tab.is_focused(css("#need-boat")) and marked(tab).is_empty()
 
   // The rest of the plan still stands.
   choose(tab, :boat)

@@ -208,14 +208,20 @@ pub fn Year.planned_need(self, whale: Whale) -> Need? {
 
 // The need that's selected as a whale comes ashore.
 pub fn Year.suggested_need(self) -> Need {
-  claim if @is_choosing {
-    if @plan is some(plan) and @needs_left().has(plan[Int(@whale)]) {
+  claim never panics
+  claim if not @is_choosing { result == @stranding().need }
+  claim if @is_choosing and @plan is none { result == @needs_left()[0] }
+  claim if @is_choosing and @plan is some(plan) {
+    if @needs_left().has(plan[Int(@whale)]) {
       result == plan[Int(@whale)]
     } else {
-      result == @needs_left()[0]
+      // Every need that's left and is dealt before this one is planned for a later whale.
+      any at, need in @needs_left() {
+        need == result and every earlier in @needs_left()[..at] {
+          any later in Int(@whale) + 1..plan.size { plan[later] == earlier }
+        }
+      }
     }
-  } else {
-    result == @stranding().need
   }
 
   // A player who has kept to the plan is led on by it, and the blue whale gets its last need.
@@ -235,11 +241,18 @@ pub fn Year.suggested_need(self) -> Need {
 
   // A plan has no need twice.
   proof if @plan is some(plan) { pigeonhole(Need.all, need => need, plan) }
-  if @is_choosing and @planned_need(@whale) is some(need) and @needs_left().has(need) {
-    return need
+  plan = @plan else return @stranding().need
+  if not @is_choosing { return @stranding().need }
+
+  (left, planned, kept_for_later) = (@needs_left(), plan[Int(@whale)], plan[Int(@whale) + 1..])
+  if left.has(planned) { return planned }
+
+  proof if left.all(need => kept_for_later.has(need)) {
+    pigeonhole(left, need => need, kept_for_later)
   }
 
-  @stranding().need
+  left.first_where(need => not kept_for_later.has(need))
+    else panic("more needs are left than whales are to come")
 }
 
 // Fixes the need of the whale on the beach. Does nothing if it has one, or this one has been met.

@@ -105,10 +105,11 @@ fn met_with_a_plan(at_the_narwhal: Need) -> Text {
   year.log.map(entry => "{entry.stranding.need.name}").join(" ")
 }
 
-// A whale whose planned need has been used gets the first that's left.
+// A whale whose planned need has been used gets the first that's left and that no later one has
+// planned.
 test met_with_a_plan {
   :boat   => "lamps boat roof feast debt larder sledge"
-  :roof   => "lamps roof larder feast debt boat sledge"
+  :roof   => "lamps roof boat feast debt larder sledge"
   :larder => "lamps larder roof feast debt boat sledge"
   :sledge => "lamps sledge roof feast debt larder boat"
 }
