@@ -170,7 +170,7 @@ class Tab {
     for (let whale = 0; whale < whales; whale++) {
       if (whale > 0) await this.enter("Next whale")
       await this.cutAsItLies()
-      await this.press("Enter")
+      await this.enter("Skip")
     }
   }
 }

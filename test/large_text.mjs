@@ -67,15 +67,13 @@ await run({
   },
 
   async "and the help, the questions, the hint, the best cuts and the notice"(tab) {
-    await tab.call(() => {
-      localStorage.year = localStorage.past_years = "{"
-      location.reload()
-    })
+    await tab.call(() => { localStorage.year = localStorage.past_years = "{" })
+    await tab.open(await tab.call(() => location.href))
     await tab.until("Dismiss")
     await expectToFit(tab, windows)
     const screens = [
       ["?"], ["Escape", "Begin cutting", "h"], ["Cut, and let them choose"],
-      ["Cut anyway", "See the best cuts"], ["Year 1000 · 46 kept", "Copy for a friend"], ["Begin that year"],
+      ["Cut anyway", "Enter", "See the best cuts"], ["Year 1000 · 46 kept", "Copy for a friend"], ["Begin that year"],
     ]
     for (const steps of screens) {
       for (const step of steps) await (step.includes(" ") ? tab.enter(step) : tab.press(step))

@@ -74,13 +74,22 @@ await run({
     assert.deepEqual(await tab.texts("h2"), ["Sperm whale"])
   },
 
-  async "on a slow device, every kind of double press takes one step at every kind of button"(tab) {
+  async "on a slow device, every kind of double press takes one step, all through a year"(tab) {
     await tab.resize(390, 750, { isTouch: true })
     await tab.slowDown(3)
     for (const [i, [button, whale, focused]] of steps.entries()) {
       if (button === "Skip") await tab.cutAsItLies()
       await pressTwice(tab, button, secondHalves[(i + Math.floor(i / 3)) % 3])
       assert.deepEqual([i, await tab.texts("h2"), await tab.focused()], [i, [whale], focused])
+    }
+
+    await tab.slowDown(1)
+    await tab.playAsItLies(1)
+    for (const button of ["Hear your saga", "See the best plan"]) await tab.enter(button)
+    for (const [button, need] of [["Try this plan", "lamps"], ["Begin that year", "boat"]]) {
+      await pressTwice(tab, button, secondHalves[2])
+      assert.deepEqual([await tab.texts("h2"), await tab.focused()], [["Beluga"], `need-${need}`])
+      await tab.enter((await tab.texts(".tally"))[0])
     }
   },
 })
