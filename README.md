@@ -49,7 +49,7 @@ The brief left these open. The owner has since settled some, and the page settle
 ### Limits
 
 - **A best or a past year that's been edited by hand is believed,** so long as a whale's best isn't below its score. That cheats only the one who edits it.
-- **A new step takes no click or tap for its first 0.4 seconds,** counted from when it's on the screen, however slow the device.
+- **No click or tap counts for 0.4 seconds** after the five buttons that are named above, from when the new step is on the screen, however slow the device.
 - **The layout is for a default font of up to 24 px, in a window at least 360 px wide.** Within those, no number, label or button is cut off or overlapped, the page is no wider than the window, and the beach is at least 320 px wide. A table may scroll in its own box.
 - **The search holds the page** when a whale comes ashore, and again at a reload. It covers every need that's offered, and isn't run again at "Begin cutting". With four neighbors that's about a third of a second, and about a second at the slowest stranding that any year can reach.
 - **The best plan takes a few seconds,** in a worker, so it doesn't hold the page. If the worker's script can't be loaded, the page does the 49 searches itself, and is held for one at a time.
