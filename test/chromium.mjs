@@ -50,6 +50,9 @@ class Tab {
   constructor(send) { this.send = send }
 
   async open(url) {
+    // A star would swell as it's measured, and the surf would keep the processor busy.
+    const features = [{ name: "prefers-reduced-motion", value: "reduce" }]
+    await this.send("Emulation.setEmulatedMedia", { features })
     await this.send("Page.navigate", { url })
     await this.until("Begin cutting")
 

@@ -5,32 +5,32 @@ import { run } from "./chromium.mjs"
 import { findFaults } from "./faults.mjs"
 
 async function expectToFit(tab, windows) {
-  // A star swells as it's lit.
-  const features = [{ name: "prefers-reduced-motion", value: "reduce" }]
-  await tab.send("Emulation.setEmulatedMedia", { features })
   const faults = []
-  for (const { font, width, height = 740, isTouch = false } of windows) {
-    await tab.setDefaultFont(font)
+  for (const { fonts = [24], width, height = 740, isTouch = false } of windows) {
     await tab.resize(width, height, { isTouch })
-    const rem = await tab.call(() => getComputedStyle(document.documentElement).fontSize)
-    assert.equal(rem, `${font}px`)
-    const found = await tab.call(findFaults, width)
-    const where = `${font} px, ${width} by ${height}${isTouch ? ", touch" : ""}`
-    if (found.length > 0) faults.push(`${where}: ${found.slice(0, 5).join("; ")}`)
+    for (const font of fonts) {
+      await tab.setDefaultFont(font)
+      const rem = await tab.call(() => getComputedStyle(document.documentElement).fontSize)
+      assert.equal(rem, `${font}px`)
+      const found = await tab.call(findFaults, width)
+      const where = `${font} px, ${width} by ${height}${isTouch ? ", touch" : ""}`
+      if (found.length > 0) faults.push(`${where}: ${found.slice(0, 5).join("; ")}`)
+    }
   }
 
   const screen = await tab.texts("h2, .controls button:last-child")
   assert(faults.length === 0, [screen.join(", "), ...faults].join("\n  "))
 }
 
-// The narrowest window, and both sides of the widths at which the layout changes. A touch screen has
+// The narrowest window, and those just past a change of layout. A touch screen has
 // larger buttons, and a mouse's scroll bar takes some of the width.
 const windows = [
-  ...[360, 440, 541, 601, 901, 981, 1010, 1441].map(width => ({ font: 24, width })),
-  ...[360, 601, 981].map(width => ({ font: 24, width, isTouch: true })),
-  ...[20, 17, 16].flatMap(font => [{ font, width: 360, isTouch: true }, { font, width: 981 }]),
-  { font: 18, width: 360 },
-  { font: 9, width: 601 },
+  { width: 360, fonts: [24, 18] },
+  { width: 601, fonts: [24, 9] },
+  { width: 981, fonts: [24, 20, 17, 16] },
+  ...[440, 541, 901, 1010, 1441].map(width => ({ width })),
+  { width: 360, fonts: [24, 20, 17, 16], isTouch: true },
+  ...[601, 981].map(width => ({ width, isTouch: true })),
 ]
 
 await run({
@@ -38,11 +38,9 @@ await run({
     await tab.enter("Begin cutting")
     assert.deepEqual(await tab.texts(".marks .label"), ["Fair share 91", "Shrewd 117", "Best possible 143"])
     await expectToFit(tab, [
-      { font: 24, width: 1152, height: 720 },
-      { font: 24, width: 1024, height: 768 },
-      { font: 24, width: 360 },
-      { font: 20, width: 360 },
-      { font: 16, width: 360 },
+      { width: 1152, height: 720 },
+      { width: 1024, height: 768 },
+      { width: 360, fonts: [24, 20, 16] },
     ])
   },
 
