@@ -1,5 +1,5 @@
 import test_tabs { BrowserTab, css }
-import ./playing { cut, open_at, open_year, pegs, year_after, year_at }
+import ./playing { cut, open_at, open_year, pegs, saga_button, year_after, year_at }
 import ./rules/samples { plan_for_1000 }
 import ./rules/whales { Whale }
 import ./rules/year { Year }
@@ -13,7 +13,7 @@ test "the busiest screens fit a small phone" {
     and not tab.overflows_horizontally(css(".ledger, .coming, .needs-left li"))
   cut(tab, [])
   expect not tab.overflows_horizontally(css("html"))
-  tab.click(css("nav button:first-child"))
+  tab.click(saga_button)
   expect not tab.overflows_horizontally(css(".whales"))
 }
 
@@ -83,11 +83,7 @@ test "so does a year's first whale, whatever the year before it had come to" {
   tab = open_year(
     each(Year(1000), year_at(:beluga), year_after(:beluga), year_at(:orca), year_after(:blue))
   )
-  opener = if tab.is_visible("Hear your saga") {
-    "Hear your saga"
-  } else {
-    css("nav button:first-child")
-  }
+  opener = if tab.is_visible("Hear your saga") { "Hear your saga" } else { saga_button }
 
   tab.press_in(opener, "enter")
   tab.type("Year", each("1000", "1066"))

@@ -1,7 +1,7 @@
 import test_tabs { BrowserTab, css, open_blank_tab, open_tab, wait }
 import ./playing {
-  choose, cut, go_on, lay, marked, offered, open_to_cut, open_year, pegs, planned_ahead, step,
-  year_after,
+  choose, cut, go_on, hold_enter, lay, marked, offered, open_to_cut, open_year, pegs, planned_ahead,
+  step, year_after,
 }
 import ./rules/samples { plan_for_1000 }
 import ./rules/year { Year }
@@ -94,13 +94,7 @@ test "a double click or a held Enter takes just one step" {
   tab.resize(each(1366, 360), 700)
   is_by_key = each(false, true)
   for button in ["Next whale", "Begin cutting"] {
-    if is_by_key {
-      tab.key_down("enter")
-      for _ in 0..3 { tab.key_repeat("enter") }
-      tab.key_up("enter")
-    } else {
-      tab.double_click(button)
-    }
+    if is_by_key { hold_enter(tab) } else { tab.double_click(button) }
 
     wait(1s)
     expect offered(tab).starts_with("larder 80*") == (button == "Next whale")

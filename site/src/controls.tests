@@ -2,11 +2,11 @@ import json
 import random
 import test_tabs { BrowserTab, css, role, wait }
 import ./playing {
-  cut, everything, go_on, lay, open_at, open_to_cut, open_year, pegs, scatter, step, tokens_in,
-  year_after, year_at,
+  cut, everything, go_on, hold_enter, lay, open_at, open_to_cut, open_year, pegs, scatter,
+  start_the_picks, step, tokens_in, year_after, year_at,
 }
 import ./rules/people { Neighbor }
-import ./rules/samples { played }
+import ./rules/samples { out_of_reach, played }
 import ./rules/whales { Whale }
 
 with test_tabs
@@ -21,8 +21,7 @@ test "the neighbors carry off their portions in turn, and the leftover stays" {
   lay(tab, [(11, 11), (15, 15)])
   expect tokens_in(tab, "A") == [0, 17, 10] and tokens_in(tab, "B") == [11, 7, 2]
   expect tokens_in(tab, "C") == [10, 1, 4]
-  tab.click("Cut, and let them choose")
-  tab.click("Cut anyway")
+  start_the_picks(tab, must_ask: true)
   expect tab.texts(css(".speech b")) == ["Gunnhild takes B."]
     and tab.count(css(".unit.taken")) == 20
   wait(2s)
@@ -151,8 +150,7 @@ test "the first whale teaches sliding, then slanting" {
 test "a neighbor's words show whether they were slighted" {
   tab = open_at(:narwhal)
   lay(tab, [(3, 3), (7, 7)])
-  tab.click("Cut, and let them choose")
-  tab.click("Cut anyway")
+  start_the_picks(tab, must_ask: true)
   expect tab.texts(css(".speech")) == ["Gunnhild takes C. “That will feed all nine of us.”"]
   wait(2s)
   expect tab.texts(css(".speech")) == ["Ketil takes B. “I'll sit in the dark and think of you.”"]
@@ -195,7 +193,7 @@ test "no verdict is at odds with the slights that are listed beside it" {
     for _ in 0..12 {
       var year = year_at(whale)
       year.set_cuts(scatter(whale, edit rng))
-      year.divide(999)
+      year.divide(out_of_reach)
       tab.store(:local, "year", json.encode(year))
 
       (verdict, slights) = (tab.texts(css(".verdict"))[0], tab.texts(css(".slight")))
@@ -213,16 +211,11 @@ test "no verdict is at odds with the slights that are listed beside it" {
   expect slight_counts.size == 4
 }
 
-fn start_the_picks(tab: BrowserTab) {
-  tab.press_in("Cut, and let them choose", "enter")
-  if tab.is_visible("Cut anyway") { tab.press_in("Cut anyway", "enter") }
-}
-
 test "a double click on Skip stops at the verdict" {
   tab = open_year(played(1000, whales: 5))
   (width, height) = each((1280, 800), (360, 700))
   tab.resize(width, height)
-  start_the_picks(tab)
+  start_the_picks(tab, by: :keyboard)
   tab.double_click("Skip")
   wait(8s)
   expect tab.texts(css("h2")) == ["Sperm whale"] and tab.has_text(css(".verdict"), "You keep 43,")
@@ -232,10 +225,8 @@ test "a double click on Skip stops at the verdict" {
 test "so does Enter, though it's held down" {
   tab = open_to_cut()
   lay(tab, [(11, 11)])
-  start_the_picks(tab)
-  tab.key_down("enter")
-  tab.key_repeat("enter")
-  tab.key_up("enter")
+  start_the_picks(tab, by: :keyboard)
+  hold_enter(tab)
   expect tab.has_text(css(".verdict"), "You keep 122,") and tab.is_focused("Next whale")
 }
 
@@ -244,7 +235,7 @@ test "no button of the verdict's comes where Skip was, for a late click to land 
   tab = open_to_cut()
   tab.resize(each(320, 390, 600, 601, 1280), 900)
   lay(tab, [each((12, 12), (16, 9))])
-  start_the_picks(tab)
+  start_the_picks(tab, by: :keyboard)
   skip = tab.bounding_box("Skip")
   wait(2s)
   expect tab.is_visible("Next whale")
@@ -255,9 +246,9 @@ test "skipping at any pick changes nothing but the wait" {
   set_time_limit(120s)
   whale = each(Whale.beluga, Whale.right, Whale.blue)
   (waits, skips) = (open_at(whale), open_year(year_at(whale), browser: "another"))
-  start_the_picks(waits)
+  start_the_picks(waits, by: :keyboard)
   wait(8s)
-  start_the_picks(skips)
+  start_the_picks(skips, by: :keyboard)
   wait(1.7s * each(0..whale.neighbors) + 100ms)
   expect skips.is_focused("Skip")
   skips.press("enter")
@@ -273,10 +264,10 @@ test "skipping at any pick changes nothing but the wait" {
 
 test "the picks at the next whale still play after a skip" {
   tab = open_to_cut()
-  start_the_picks(tab)
+  start_the_picks(tab, by: :keyboard)
   step(tab, "Skip")
   go_on(tab)
-  start_the_picks(tab)
+  start_the_picks(tab, by: :keyboard)
   expect tab.texts(css(".speech b")) == ["Gunnhild takes B."] and tab.is_focused("Skip")
   wait(2s)
   expect tab.texts(css(".speech b")) == ["Ketil takes A."]
@@ -284,7 +275,7 @@ test "the picks at the next whale still play after a skip" {
 
 test "after a double click on Skip, Enter goes on at once" {
   tab = open_to_cut()
-  start_the_picks(tab)
+  start_the_picks(tab, by: :keyboard)
   tab.double_click("Skip")
   expect tab.is_focused("Next whale")
   tab.press("enter")
@@ -294,7 +285,7 @@ test "after a double click on Skip, Enter goes on at once" {
 test "if the picks end behind How to play, it keeps the focus, and then Enter goes on" {
   (whale, next) = each((Whale.beluga, "Narwhal"), (Whale.blue, "The saga of the year 1000"))
   tab = open_at(whale)
-  start_the_picks(tab)
+  start_the_picks(tab, by: :keyboard)
   tab.press("?")
   wait(3s * whale.neighbors)
   expect tab.is_focused("Close")

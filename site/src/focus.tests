@@ -1,6 +1,6 @@
 import json
 import test_tabs { BrowserTab, css, wait }
-import ./playing { open_at, open_year, year_after, year_at }
+import ./playing { open_at, open_year, saga_button, start_the_picks, year_after, year_at }
 import ./rules/year { Year }
 
 with test_tabs
@@ -51,8 +51,8 @@ test "if none has come, the focus goes back to where it was" {
 
 test "so it does to a button in the bar along the top, though the picks have ended" {
   tab = open_at(:beluga)
-  for button in ["Cut, and let them choose", "Cut anyway"] { tab.press_in(button, "enter") }
-  opener = each(css("nav button:first-child"), css("nav button:last-child"))
+  start_the_picks(tab, by: :keyboard, must_ask: true)
+  opener = each(saga_button, css("nav button:last-child"))
   tab.press_in(opener, "enter")
   wait(3s)
   tab.press("escape")

@@ -1,6 +1,6 @@
 import json
-import test_tabs { css, open_blank_tab, wait }
-import ./playing { cut, go_on, lay, open_at, open_to_cut, pegs, step, year_at }
+import test_tabs { BrowserTab, css, open_blank_tab, wait }
+import ./playing { cut, go_on, lay, open_at, open_to_cut, pegs, start_the_picks, step, year_at }
 
 with test_tabs
 
@@ -30,15 +30,25 @@ test "two tabs play the same game, and neither undoes the other's work" {
   expect first.texts(css("h2")) == ["Narwhal"]
 }
 
+// Leaves the tab as it is now, as if another had made these moves unheard. Gives the year that they
+// saved.
+fn miss_the_news(tab: BrowserTab, moves: fn()) -> ignorable Text {
+  stale = tab.stored(:local, "year") else panic("the year was saved before the moves")
+  moves()
+  newer = tab.stored(:local, "year") else panic("the moves were saved")
+  tab.store(:local, "year", stale)
+  tab.store(:local, "year", newer, is_heard: false)
+  newer
+}
+
 test "a tab that missed the news doesn't cut a whale that it never showed" {
   tab = open_to_cut()
   lay(tab, [(11, 11)])
-  stale = tab.stored(:local, "year") else panic("the cuts were saved")
-  cut(tab, [])
-  go_on(tab)
-  newer = tab.stored(:local, "year") else panic("the narwhal was saved")
-  tab.store(:local, "year", stale)
-  tab.store(:local, "year", newer, is_heard: false)
+  miss_the_news(tab, () => {
+    cut(tab, [])
+    go_on(tab)
+  })
+
   cut(tab, [])
   expect tab.texts(css("h2")) == ["Narwhal"] and pegs(tab) == [(8, 8), (16, 16)]
 }
@@ -46,19 +56,17 @@ test "a tab that missed the news doesn't cut a whale that it never showed" {
 test "nor does it when the cut is made with a key, in the middle of a drag" {
   tab = open_to_cut()
   lay(tab, [(10, 10)])
-  stale = tab.stored(:local, "year") else panic("the cuts were saved")
-  cut(tab, [])
-  go_on(tab)
-  newer = tab.stored(:local, "year") else panic("the narwhal was saved")
-  tab.store(:local, "year", stale)
-  tab.store(:local, "year", newer, is_heard: false)
+  newer = miss_the_news(tab, () => {
+    cut(tab, [])
+    go_on(tab)
+  })
+
   tab.point_at(css(".beach"), 100.0, 45.0)
   tab.pointer_down()
 
   // One of these leaves a fair share, and the other would be asked about.
   tab.point_at(css(".beach"), each(110.0, 90.0), 45.0)
-  tab.press_in("Cut, and let them choose", "enter")
-  if tab.is_visible("Cut anyway") { tab.press_in("Cut anyway", "enter") }
+  start_the_picks(tab, by: :keyboard)
   wait(8s)
   expect tab.stored(:local, "year") == newer
   expect tab.texts(css("h2")) == ["Narwhal"] and pegs(tab) == [(8, 8), (16, 16)]
@@ -67,11 +75,7 @@ test "nor does it when the cut is made with a key, in the middle of a drag" {
 test "a tab that missed the cutting of its whale shows the verdict, and can go on" {
   tab = open_to_cut()
   lay(tab, [(10, 10)])
-  stale = tab.stored(:local, "year") else panic("the cuts were saved")
-  cut(tab, [(11, 11)])
-  newer = tab.stored(:local, "year") else panic("the division was saved")
-  tab.store(:local, "year", stale)
-  tab.store(:local, "year", newer, is_heard: false)
+  miss_the_news(tab, () => cut(tab, [(11, 11)]))
   cut(tab, [])
   expect tab.is_visible("Next whale") and tab.has_text(css(".verdict"), "You keep 122,")
 }

@@ -1,6 +1,6 @@
 import test_tabs { css }
 import ./playing { cut, lay, open_to_cut, open_year, year_at }
-import ./rules/samples { accept_need, cuts_at }
+import ./rules/samples { accept_need, cuts_at, out_of_reach }
 
 with test_tabs
 
@@ -36,7 +36,7 @@ test "with four neighbors, the third star is for what trying every way to cut gi
   var year = year_at(:right)
   for cuts in [[(1, 1), (2, 2), (8, 8)], [(1, 1), (7, 7), (10, 10)]] {
     year.set_cuts(cuts_at(cuts))
-    year.divide(999)
+    year.divide(out_of_reach)
     year.advance()
     accept_need(edit year)
   }

@@ -1,8 +1,8 @@
 import json
 import test_tabs { BrowserTab, becomes_true, css, open_blank_tab, open_tab, wait }
 import ./playing {
-  accept_suggestion, begin, choose, cut, marked, offered, open_year, past_years, planned_ahead,
-  play_through, step,
+  accept_suggestion, begin, choose, cut, hold_enter, marked, offered, open_year, past_years,
+  planned_ahead, play_through, saga_button, step,
 }
 import ./rules/samples { cuts_at, played }
 import ./rules/year { Year }
@@ -98,7 +98,7 @@ test "the best plan goes by the queues that the year really had" {
 test "only a finished year offers it" {
   (whales, is_offered) = each((6, false), (7, true))
   tab = open_year(played(1000, whales: whales))
-  tab.click(css("nav button:first-child"))
+  tab.click(saga_button)
   expect tab.is_visible("See the best plan") == is_offered
 }
 
@@ -172,9 +172,7 @@ test "a double click or a held Enter begins the year with the plan, and does no 
   wait(1s)
   if each(false, true) {
     tab.focus("Try this plan")
-    tab.key_down("enter")
-    for _ in 0..3 { tab.key_repeat("enter") }
-    tab.key_up("enter")
+    hold_enter(tab)
   } else {
     tab.double_click("Try this plan")
   }
@@ -192,7 +190,7 @@ test "the rest of a double click or tap doesn't select the need that it lands on
   tab.store(:local, "year", json.encode(year_of_650()))
   tab.visit("/")
   tab.resize(width, height)
-  tab.click(css("nav button:first-child"))
+  tab.click(saga_button)
   tab.click("See the best plan")
   expect becomes_true(10s, () => tab.is_visible("Try this plan"))
   wait(1s)  // Any sooner, and the press would count as the rest of the last one.

@@ -1,7 +1,8 @@
 import json
 import test_tabs { css, open_blank_tab, open_tab }
 import ./playing {
-  begin, cut, open_at, open_to_cut, open_year, past_years, play_through, step, year_at,
+  begin, cut, open_at, open_to_cut, open_year, past_years, play_through, saga_button,
+  start_the_picks, step, year_at,
 }
 import ./rules/samples { played }
 
@@ -19,12 +20,11 @@ const deep_minded_cuts: List<List<(Int, Int)>> = [
 
 test "there's no list until a year is finished" {
   tab = open_at(:blue)
-  tab.click(css("nav button:first-child"))
+  tab.click(saga_button)
   expect tab.count(css(".past")) == 0
   tab.click("Close")
-  tab.click("Cut, and let them choose")
-  tab.click("Cut anyway")
-  tab.click(css("nav button:first-child"))
+  start_the_picks(tab, must_ask: true)
+  tab.click(saga_button)
   expect tab.texts(css(".past h3")) == ["Past years"]
 }
 

@@ -5,9 +5,25 @@ import test_tabs { BrowserTab, css, open_blank_tab, open_tab, wait }
 import ./rules/cuts { Cut, Cuts, beach_width }
 import ./rules/deal { first_year }
 import ./rules/people { Need }
-import ./rules/samples { accept_need, cuts_at }
+import ./rules/samples { accept_need, cuts_at, out_of_reach }
 import ./rules/whales { Whale }
 import ./rules/year { Year }
+
+// The button in the bar along the top, whose label changes with the year and its total.
+pub const saga_button = css("nav button:first-child")
+
+pub type Input = mouse | keyboard
+
+pub fn push(tab: BrowserTab, button: Str, by: Input) {
+  if by == :mouse { tab.click(button) } else { tab.press_in(button, "enter") }
+}
+
+// Holds Enter down until it has repeated.
+pub fn hold_enter(tab: BrowserTab) {
+  tab.key_down("enter")
+  for _ in 0..3 { tab.key_repeat("enter") }
+  tab.key_up("enter")
+}
 
 // Clicks a button that takes a step, and looks at what it brings before clicking anything else.
 pub fn step(tab: BrowserTab, button: Str) {
@@ -77,7 +93,7 @@ pub fn year_at(whale: Whale) -> Year {
 // The same, once that whale has been cut as it lies.
 pub fn year_after(whale: Whale) -> Year {
   var year = year_at(whale)
-  year.divide(999)
+  year.divide(out_of_reach)
   year
 }
 
@@ -128,11 +144,17 @@ pub fn lay(tab: BrowserTab, cuts: [(Int, Int)]) {
   }
 }
 
+// Makes the cuts as they lie, however little they leave. With `must_ask`, the page has to ask
+// whether that's meant.
+pub fn start_the_picks(tab: BrowserTab, by: Input = :mouse, must_ask: Bool = false) {
+  push(tab, "Cut, and let them choose", by)
+  if must_ask or tab.is_visible("Cut anyway") { push(tab, "Cut anyway", by) }
+}
+
 // Lays the cuts, makes them however little they leave, and waits for everyone to pick.
 pub fn cut(tab: BrowserTab, cuts: [(Int, Int)]) {
   lay(tab, cuts)
-  tab.click("Cut, and let them choose")
-  if tab.is_visible("Cut anyway") { tab.click("Cut anyway") }
+  start_the_picks(tab)
   wait(8s)
 }
 
@@ -149,7 +171,7 @@ pub fn everything(tab: BrowserTab) -> List<Text> {
 
 // The saga's lines for past years. It opens the saga to read them, and closes it again.
 pub fn past_years(tab: BrowserTab) -> List<Text> {
-  tab.click(css("nav button:first-child"))
+  tab.click(saga_button)
   lines = tab.texts(css(".past tbody tr"))
   tab.click("Close")
   lines
@@ -157,7 +179,7 @@ pub fn past_years(tab: BrowserTab) -> List<Text> {
 
 // Begins a year, and goes on until its first rope can be moved.
 pub fn begin(tab: BrowserTab, number: Int) {
-  tab.click(css("nav button:first-child"))
+  tab.click(saga_button)
   tab.type("Year", "{number}")
   step(tab, "Begin that year")
   if tab.is_visible("Give it up") { step(tab, "Give it up") }

@@ -1,5 +1,5 @@
 import test_tabs { BrowserTab, becomes_true, css, wait }
-import ./playing { everything, open_at, open_year, year_after }
+import ./playing { everything, open_at, open_year, saga_button, start_the_picks, year_after }
 import ./rules/samples { played }
 import ./rules/year { Year }
 
@@ -16,8 +16,6 @@ type Step =
   | ask_to_give_up
   | give_up
 
-const saga_button = css("nav button:first-child")
-
 // Opens the page just before a step, and gives the button that takes it and what then has the
 // focus.
 fn open_before(step: Step) -> (BrowserTab, Text, Text) {
@@ -27,7 +25,7 @@ fn open_before(step: Step) -> (BrowserTab, Text, Text) {
     :blue_whale => (open_year(year_after(:sperm)), "Next whale", "Cut 1, top")
     :skip => {
       tab = open_at(:beluga)
-      for button in ["Cut, and let them choose", "Cut anyway"] { tab.press_in(button, "enter") }
+      start_the_picks(tab, by: :keyboard, must_ask: true)
       (tab, "Skip", "Next whale")
     }
     :try_plan => {

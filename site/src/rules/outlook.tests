@@ -1,7 +1,7 @@
 import ./cuts { Cut }
 import ./deal { YearNumber }
 import ./portions { Column }
-import ./samples { accept_need }
+import ./samples { accept_need, out_of_reach }
 
 test "whatever is cut, those who were foretold come, and at the next whale in that order" (
   number: YearNumber,
@@ -16,7 +16,7 @@ test "whatever is cut, those who were foretold come, and at the next whale in th
 
     (ahead, before) = (whales_ahead(year), year.stranding().queue)
     foretold.extend(ahead)
-    year.divide(999)
+    year.divide(out_of_reach)
     year.advance()
     queue = year.stranding().queue
     expect ahead[0].neighbors == queue

@@ -2,10 +2,7 @@ import crc
 import ./cuts { Cut }
 import ./deal { first_year }
 import ./portions { Column }
-import ./samples { accept_need, cuts_at, plan_for_1000, played }
-
-// A best possible score that spares these tests the search.
-const out_of_reach: u16 = 999
+import ./samples { accept_need, cuts_at, out_of_reach, plan_for_1000, played }
 
 fn at_the_narwhal() -> Year { played(first_year, whales: 1) }
 
