@@ -1,8 +1,8 @@
 import json
 import test_tabs { BrowserTab, becomes_true, css, open_blank_tab, open_tab, wait }
 import ./playing {
-  accept_suggestion, begin, choose, cut, hold_enter, marked, offered, open_year, past_years,
-  planned_ahead, play_through, saga_button, step,
+  choose, cut, hold_enter, marked, offered, open_year, past_years, planned_ahead, play_through,
+  saga_button, step,
 }
 import ./rules/samples { cuts_at, played }
 import ./rules/year { Year }
@@ -21,15 +21,6 @@ fn see_the_best_plan(tab: BrowserTab) {
 
   // In any year, no better total is shown without it.
   expect tab.has_text(css(".plan [role=status]"), caveat) == tab.is_visible(css(".plans"))
-}
-
-// Plays a whole year with these needs for the first six whales.
-fn play_with(tab: BrowserTab, needs: [Need], cuts: [List<(Int, Int)>] = []) {
-  for whale in 0..7 {
-    if whale > 0 { step(tab, "Next whale") }
-    if needs.get(whale) is some(need) { choose(tab, need) }
-    cut(tab, cuts.get(whale) else [])
-  }
 }
 
 const better_order: List<Need> = [:lamps, :boat, :roof, :feast, :larder, :debt]
@@ -61,7 +52,6 @@ fn year_of_650() -> Year {
 test "the suggestions play the year as it was dealt, and a better plan doesn't lower its line" {
   set_time_limit(240s)
   tab = open_tab("/")
-  step(tab, "Begin cutting")
   play_through(tab)
   see_the_best_plan(tab)
   expect tab.is_visible("You kept 207 of a possible 637, and won 0 of 21 stars.")
@@ -75,7 +65,7 @@ test "the suggestions play the year as it was dealt, and a better plan doesn't l
 
   tab.type("Year", "1000")
   step(tab, "Begin that year")
-  play_with(tab, better_order)
+  play_through(tab, needs: better_order)
   see_the_best_plan(tab)
   expect tab.has_text(css(".sum"), "You kept 182 of a possible 653,")
   expect tab.texts(css(".plan p")) == ["No plan was better than yours."]
@@ -86,7 +76,7 @@ test "the suggestions play the year as it was dealt, and a better plan doesn't l
 test "the best plan goes by the queues that the year really had" {
   set_time_limit(240s)
   tab = open_tab("/")
-  play_with(tab, better_order, cuts_for_650)
+  play_through(tab, cuts_for_650, needs: better_order)
   see_the_best_plan(tab)
   expect tab.is_visible("You kept 650 of a possible 650, and won 21 of 21 stars.")
   expect status(tab) == "The best plan totals 653, and yours 650."
@@ -233,7 +223,6 @@ test "the plan, cut at its best, replaces the year's line and leaves no better o
   var cuts = copy cuts_for_650
   cuts[4] = [(1, 11), (2, 16), (8, 20)]
   cuts[5] = [(4, 3), (5, 8), (8, 12), (14, 13)]
-  accept_suggestion(tab)
   play_through(tab, cuts)
   see_the_best_plan(tab)
   expect tab.is_visible("You kept 653 of a possible 653, and won 21 of 21 stars.")
@@ -256,13 +245,9 @@ test "the plan, cut at its best, replaces the year's line and leaves no better o
 test "the plan stays as it was when the queues turn out differently" {
   set_time_limit(240s)
   tab = try_the_best_plan()
-  for whale in Whale.all {
-    if whale != :beluga { step(tab, "Next whale") }
-    if whale == :humpback { expect offered(tab) == "larder 88, sledge 76, debt 75*" }
-    accept_suggestion(tab)
-    cut(tab, [])
-  }
-
+  play_through(tab, until: :humpback)
+  expect offered(tab) == "larder 88, sledge 76, debt 75*"
+  play_through(tab)
   tab.click("Hear your saga")
   expect tab.texts(css(".whales td:nth-child(2)"))
     == ["Lamps", "Boat", "Roof", "Feast", "Debt", "Larder", "Sledge"]
@@ -331,31 +316,8 @@ fn stray_from_the_plan(needs: [Need]) -> BrowserTab {
   step(tab, "Try this plan")
   expect marked(tab) + planned_ahead(tab)
     == ["Lamps", "Boat", "Roof", "Feast", "Larder", "Debt", "Sledge"]
-  for need in needs {
-    choose(tab, need)
-    cut(tab, [])
-    step(tab, "Next whale")
-  }
-
+  play_through(tab, needs: needs, until: Whale.all[needs.size])
   tab
-}
-
-// Plays the rest as it lies, and opens the saga. Gives each need that was selected, with a star if
-// it was marked as planned.
-fn accept_the_rest(tab: BrowserTab) -> List<Text> {
-  var selected = List<Text>()
-  while tab.is_visible("Begin cutting") {
-    need = tab.texts(css(".offer:has(:checked) b"))[0]
-    expect marked(tab).all(it => it == need)
-    selected.push(need + "*".repeat(marked(tab).size))
-    step(tab, "Begin cutting")
-    cut(tab, [])
-    step(tab, "Next whale")
-  }
-
-  cut(tab, [])
-  tab.click("Hear your saga")
-  selected
 }
 
 test "leaving the plan once costs no other whale its planned need" {
@@ -367,7 +329,8 @@ test "leaving the plan once costs no other whale its planned need" {
     tab.reload()
   }
 
-  expect accept_the_rest(tab) == ["Boat", "Feast*", "Larder*", "Debt*"]
+  expect play_through(tab) == ["Boat", "Feast*", "Larder*", "Debt*"]
+  tab.click("Hear your saga")
   expect tab.texts(css(".whales td:nth-child(2)"))
     == ["Lamps", "Roof", "Boat", "Feast", "Larder", "Debt", "Sledge"]
   expect tab.has_text(css(".sum"), "You kept 188 of a possible 640,")
@@ -376,7 +339,8 @@ test "leaving the plan once costs no other whale its planned need" {
 test "nor does leaving it twice" {
   set_time_limit(240s)
   tab = stray_from_the_plan([:roof, :feast])
-  expect accept_the_rest(tab) == ["Lamps", "Boat", "Larder*", "Debt*"]
+  expect play_through(tab) == ["Lamps", "Boat", "Larder*", "Debt*"]
+  tab.click("Hear your saga")
   expect tab.texts(css(".whales td:nth-child(2)"))[4..] == ["Larder", "Debt", "Sledge"]
   expect tab.has_text(css(".sum"), "You kept 194 of a possible 583,")
 }

@@ -186,10 +186,37 @@ pub fn begin(tab: BrowserTab, number: Int) {
   accept_suggestion(tab)
 }
 
-// Plays a whole year. A whale with no cuts given is cut as it lies.
-pub fn play_through(tab: BrowserTab, cuts: [List<(Int, Int)>] = []) {
-  for whale in 0..7 {
-    if whale > 0 { go_on(tab) }
-    cut(tab, cuts.get(whale) else [])
+// Plays on from the whale on the beach until the year is over, or the whale `until` comes ashore.
+// `cuts` and `needs` start at the beluga. A whale that they don't reach is cut as it lies, for the
+// need that's suggested. Gives each suggestion that was accepted, with a star if it was planned.
+pub fn play_through(
+  tab: BrowserTab,
+  cuts: [List<(Int, Int)>] = [],
+  needs: [Need] = [],
+  until: Whale? = none,
+) -> ignorable List<Text> {
+  first = Whale.all.find_where(whale => tab.texts(css(".story h2")) == [whale.title])
+    else panic("a whale is always on the beach")
+  var accepted = List<Text>()
+  for whale in Whale.all[first..] {
+    if whale == until { break }
+    if needs.get(Int(whale)) is some(need) {
+      choose(tab, need)
+    } else if tab.is_visible("Begin cutting") {
+      accepted.push(suggestion(tab))
+      accept_suggestion(tab)
+    }
+
+    cut(tab, cuts.get(Int(whale)) else [])
+    if whale != :blue { step(tab, "Next whale") }
   }
+
+  accepted
+}
+
+// The need that's selected, with a star if it's marked as planned. No other may be marked.
+fn suggestion(tab: BrowserTab) -> Text {
+  (need, planned) = (tab.texts(css(".offer:has(:checked) b"))[0], marked(tab))
+  expect planned.all(it => it == need)
+  need + "*".repeat(planned.size)
 }

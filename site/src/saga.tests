@@ -1,6 +1,6 @@
 import json
 import test_tabs { BrowserTab, css, open_tab }
-import ./playing { choose, cut, go_on, open_to_cut, pegs, step, year_at }
+import ./playing { choose, cut, go_on, open_to_cut, pegs, play_through, step, year_at }
 
 with test_tabs
 
@@ -45,12 +45,7 @@ test "the saga names the needs that were chosen, and the copy for a friend names
 test "a whole year ends in a byname, and another can be begun" {
   set_time_limit(120s)
   tab = open_to_cut()
-  for _ in 0..6 {
-    cut(tab, [])
-    go_on(tab)
-  }
-
-  cut(tab, [])
+  play_through(tab)
   expect not tab.is_visible("Next whale")
   tab.click("Hear your saga")
   expect column(tab, 1).size == 7 and tab.texts(css(".byname b")) == ["the Open-Handed"]
