@@ -1,6 +1,6 @@
-import test_tabs { BrowserTab, css, open_blank_tab, open_tab, wait }
+import test_tabs { BrowserTab, css, open_blank_tab, open_tab }
 import ./playing {
-  choose, cut, go_on, hold_enter, lay, marked, offered, open_to_cut, open_year, pegs, planned_ahead,
+  beluga_offers, choose, cut, lay, marked, offered, open_to_cut, open_year, pegs, planned_ahead,
   step, year_after,
 }
 import ./rules/samples { plan_for_1000 }
@@ -10,7 +10,6 @@ with test_tabs
 
 fn wish(tab: BrowserTab) -> Text { tab.texts(css(".story strong"))[0] }
 
-const beluga_offers = "lamps 143*, larder 95, roof 95, feast 127, boat 127, sledge 81, debt 111"
 const roof_wish = "Your roof needs rafters, so you want bone."
 
 test "the beluga offers every need with its tastes and its best, and the first has the focus" {
@@ -86,23 +85,6 @@ test "the blue whale gets the need that's left, with no choosing" {
   tab = open_year(year_after(:sperm))
   step(tab, "Next whale")
   expect offered(tab) == "" and wish(tab) == "You have a fine to pay, and any goods will do."
-}
-
-test "a double click or a held Enter takes just one step" {
-  set_time_limit(120s)
-  tab = open_year(year_after(:beluga))
-  tab.resize(each(1366, 360), 700)
-  is_by_key = each(false, true)
-  for button in ["Next whale", "Begin cutting"] {
-    if is_by_key { hold_enter(tab) } else { tab.double_click(button) }
-
-    wait(1s)
-    expect offered(tab).starts_with("larder 80*") == (button == "Next whale")
-    expect tab.is_focused(if button == "Next whale" { css("#need-larder") } else { "Cut 1, top" })
-  }
-
-  expect pegs(tab) == [(8, 8), (16, 16)]
-  expect not tab.is_visible(css("dialog")) and tab.count(css(".hint")) == 0
 }
 
 test "a choice in one tab closes it in the other" {

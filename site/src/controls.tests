@@ -1,12 +1,12 @@
 import json
 import random
-import test_tabs { BrowserTab, css, role, wait }
+import test_tabs { css, wait }
 import ./playing {
-  cut, everything, go_on, hold_enter, lay, open_at, open_to_cut, open_year, pegs, scatter,
-  start_the_picks, step, tokens_in, year_after, year_at,
+  cut, everything, go_on, lay, open_at, open_to_cut, open_year, pegs, scatter, start_the_picks,
+  step, tokens_in, year_at,
 }
 import ./rules/people { Neighbor }
-import ./rules/samples { out_of_reach, played }
+import ./rules/samples { out_of_reach }
 import ./rules/whales { Whale }
 
 with test_tabs
@@ -120,12 +120,6 @@ test "someone who is slighted is warned of, and picks first at the next whale" {
   expect tab.texts(css(".who b")) == ["Ketil", "Gunnhild", "You"]
 }
 
-test "a double click on Next whale doesn't cut the blue whale, which needs no choosing" {
-  tab = open_year(year_after(:sperm))
-  tab.double_click("Next whale")
-  expect pegs(tab) == [(4, 4), (8, 8), (12, 12), (16, 16)] and not tab.is_visible(css("dialog"))
-}
-
 test "the hint outlines the best leftover, and doesn't spoil the next whale" {
   tab = open_to_cut()
   tab.click("Hint")
@@ -164,17 +158,6 @@ test "a slight in the best cuts isn't said to change the queue" {
   expect tab.count(css(".cloud")) > 0 and tab.count(css(".slight")) == 0
 }
 
-test "after Next whale and Begin cutting, an arrow key moves the first rope at once" {
-  tab = open_to_cut()
-  cut(tab, [])
-  expect tab.is_focused("Next whale")
-  tab.press("enter")
-  tab.press("enter")
-  expect tab.is_focused("Cut 1, top") and pegs(tab) == [(8, 8), (16, 16)]
-  tab.press("right")
-  expect pegs(tab) == [(9, 8), (16, 16)]
-}
-
 test "the neighbors only think you a fine cutter if none of them is slighted" {
   tab = open_to_cut()
   cut(tab, [])
@@ -211,37 +194,6 @@ test "no verdict is at odds with the slights that are listed beside it" {
   expect slight_counts.size == 4
 }
 
-test "a double click on Skip stops at the verdict" {
-  tab = open_year(played(1000, whales: 5))
-  (width, height) = each((1280, 800), (360, 700))
-  tab.resize(width, height)
-  start_the_picks(tab, by: :keyboard)
-  tab.double_click("Skip")
-  wait(8s)
-  expect tab.texts(css("h2")) == ["Sperm whale"] and tab.has_text(css(".verdict"), "You keep 43,")
-  expect tab.texts(css(".tally")) == ["Year 1000 · 192 kept"]
-}
-
-test "so does Enter, though it's held down" {
-  tab = open_to_cut()
-  lay(tab, [(11, 11)])
-  start_the_picks(tab, by: :keyboard)
-  hold_enter(tab)
-  expect tab.has_text(css(".verdict"), "You keep 122,") and tab.is_focused("Next whale")
-}
-
-test "no button of the verdict's comes where Skip was, for a late click to land on" {
-  set_time_limit(120s)
-  tab = open_to_cut()
-  tab.resize(each(320, 390, 600, 601, 1280), 900)
-  lay(tab, [each((12, 12), (16, 9))])
-  start_the_picks(tab, by: :keyboard)
-  skip = tab.bounding_box("Skip")
-  wait(2s)
-  expect tab.is_visible("Next whale")
-  expect not tab.bounding_boxes(css(".controls button")).any(button => button.overlaps(skip))
-}
-
 test "skipping at any pick changes nothing but the wait" {
   set_time_limit(120s)
   whale = each(Whale.beluga, Whale.right, Whale.blue)
@@ -271,25 +223,4 @@ test "the picks at the next whale still play after a skip" {
   expect tab.texts(css(".speech b")) == ["Gunnhild takes B."] and tab.is_focused("Skip")
   wait(2s)
   expect tab.texts(css(".speech b")) == ["Ketil takes A."]
-}
-
-test "after a double click on Skip, Enter goes on at once" {
-  tab = open_to_cut()
-  start_the_picks(tab, by: :keyboard)
-  tab.double_click("Skip")
-  expect tab.is_focused("Next whale")
-  tab.press("enter")
-  expect tab.texts(css("h2")) == ["Narwhal"]
-}
-
-test "if the picks end behind How to play, it keeps the focus, and then Enter goes on" {
-  (whale, next) = each((Whale.beluga, "Narwhal"), (Whale.blue, "The saga of the year 1000"))
-  tab = open_at(whale)
-  start_the_picks(tab, by: :keyboard)
-  tab.press("?")
-  wait(3s * whale.neighbors)
-  expect tab.is_focused("Close")
-  tab.press("escape")
-  tab.press("enter")
-  expect tab.texts(css("h2")).last() == next
 }

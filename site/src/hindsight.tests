@@ -1,53 +1,14 @@
 import json
-import test_tabs { BrowserTab, becomes_true, css, open_blank_tab, open_tab, wait }
+import test_tabs { BrowserTab, becomes_true, css, open_tab, wait }
 import ./playing {
-  choose, cut, hold_enter, marked, offered, open_year, past_years, planned_ahead, play_through,
-  saga_button, step,
+  caveat, choose, cut, expect_plan_begun, line_of_650, marked, offered, open_year, planned_ahead,
+  play_through, saga_button, see_the_best_plan, step,
 }
-import ./rules/samples { cuts_at, played }
-import ./rules/year { Year }
+import ./rules/samples { better_order, cuts_for_650, played, year_of_650 }
 
 with test_tabs
 
 fn status(tab: BrowserTab) -> Text { tab.texts(css(".plan p"))[0] }
-
-const caveat = "That's for the queues that this year had. Other cuts can leave other queues, so you may not reach it."
-
-fn see_the_best_plan(tab: BrowserTab) {
-  tab.click("Hear your saga")
-  tab.click("See the best plan")
-  expect not tab.is_visible(caveat)
-  expect becomes_true(10s, () => tab.count(css("progress")) == 0)
-
-  // In any year, no better total is shown without it.
-  expect tab.has_text(css(".plan [role=status]"), caveat) == tab.is_visible(css(".plans"))
-}
-
-const better_order: List<Need> = [:lamps, :boat, :roof, :feast, :larder, :debt]
-
-// These are the best cuts for that order.
-const cuts_for_650: List<List<(Int, Int)>> = [
-  [(16, 9)],
-  [(6, 13), (15, 14)],
-  [(17, 3), (22, 6)],
-  [(3, 7), (6, 12), (15, 13)],
-  [(5, 6), (14, 7), (20, 9)],
-  [(4, 3), (6, 7), (13, 8), (17, 13)],
-  [(1, 10), (2, 15), (3, 21), (9, 22)],
-]
-
-// The year that those needs and cuts leave saved, which spares a test the playing of it.
-fn year_of_650() -> Year {
-  var year = Year(1000)
-  for i, cuts in cuts_for_650 {
-    if better_order.get(i) is some(need) { year.choose(need) }
-    year.set_cuts(cuts_at(cuts))
-    year.divide(u16(year.stranding().score(year.division())))
-    year.advance()
-  }
-
-  year
-}
 
 test "the suggestions play the year as it was dealt, and a better plan doesn't lower its line" {
   set_time_limit(240s)
@@ -137,73 +98,11 @@ test "it fits a small phone, and comes into sight" {
   expect 0.0 <= table.y and table.y + table.height <= button.y and button.y + button.height <= 700.0
 }
 
-const line_of_650 = "1000 650 650 21 Loki's Own Knife"
-
 fn try_the_best_plan() -> BrowserTab {
   tab = open_year(year_of_650())
   see_the_best_plan(tab)
   step(tab, "Try this plan")
   tab
-}
-
-fn expect_plan_begun(tab: BrowserTab) {
-  expect not tab.is_visible(css("dialog")) and tab.is_visible("Year 1000 · 0 kept")
-  expect offered(tab) == "lamps 143*, larder 95, roof 95, feast 127, boat 127, sledge 81, debt 111"
-  expect marked(tab) == ["Lamps"]
-  expect planned_ahead(tab) == ["Boat", "Roof", "Feast", "Debt", "Larder", "Sledge"]
-  expect tab.is_focused(css("#need-lamps"))
-}
-
-test "a double click or a held Enter begins the year with the plan, and does no more" {
-  set_time_limit(120s)
-  tab = open_year(year_of_650())
-  tab.resize(each(1366, 360), 700)
-  see_the_best_plan(tab)
-  wait(1s)
-  if each(false, true) {
-    tab.focus("Try this plan")
-    hold_enter(tab)
-  } else {
-    tab.double_click("Try this plan")
-  }
-
-  wait(1s)
-  expect_plan_begun(tab)
-  expect past_years(tab) == [line_of_650]
-}
-
-test "the rest of a double click or tap doesn't select the need that it lands on" {
-  set_time_limit(120s)
-  (width, height, is_touch) = each((1366, 540, false), (360, 600, false), (360, 600, true))
-  tab = open_blank_tab()
-  if is_touch { tab.add_touch_screen() }
-  tab.store(:local, "year", json.encode(year_of_650()))
-  tab.visit("/")
-  tab.resize(width, height)
-  tab.click(saga_button)
-  tab.click("See the best plan")
-  expect becomes_true(10s, () => tab.is_visible("Try this plan"))
-  wait(1s)  // Any sooner, and the press would count as the rest of the last one.
-  button = tab.bounding_box("Try this plan")
-  (x, y) = (button.x + 90.0, button.y + 15.0)
-  if is_touch {
-    tab.finger_down("Try this plan", 90.0, 15.0)
-    tab.finger_up()
-    page = tab.bounding_box(css("html"))
-    tab.finger_down(css("html"), x - page.x, y - page.y)
-    tab.finger_up()
-  } else {
-    tab.point_at("Try this plan", 90.0, 15.0)
-    tab.double_click("Try this plan")
-  }
-
-  wait(1s)
-  expect Need.all[1..].any(need => {
-    card = tab.bounding_box(css("#need-{need.name}"))
-    card.x < x < card.x + card.width and card.y < y < card.y + card.height
-  })
-
-  expect_plan_begun(tab)
 }
 
 test "the plan that's tried is the one that's shown, in any year" {
@@ -295,17 +194,6 @@ test "trying the plan in a tab that missed the news is dropped" {
       and marked(tab).is_empty()
       and planned_ahead(tab).is_empty()
   }
-}
-
-test "nor does a double click there try it on another year that has been finished since" {
-  set_time_limit(120s)
-  tab = open_year(year_of_650())
-  see_the_best_plan(tab)
-  news = json.encode(played(1066))
-  tab.store(:local, "year", news, is_heard: false)
-  tab.double_click("Try this plan")
-  wait(10s)
-  expect tab.stored(:local, "year") == news
 }
 
 // Tries the best plan for 1000 as it lies, with these needs at the first whales, and stops at the

@@ -1,7 +1,7 @@
 // Steps and readings that the page tests share.
 import json
 import random
-import test_tabs { BrowserTab, css, open_blank_tab, open_tab, wait }
+import test_tabs { BrowserTab, becomes_true, css, open_blank_tab, open_tab, wait }
 import ./rules/cuts { Cut, Cuts, beach_width }
 import ./rules/deal { first_year }
 import ./rules/people { Need }
@@ -219,4 +219,31 @@ fn suggestion(tab: BrowserTab) -> Text {
   (need, planned) = (tab.texts(css(".offer:has(:checked) b"))[0], marked(tab))
   expect planned.all(it => it == need)
   need + "*".repeat(planned.size)
+}
+
+pub const caveat = "That's for the queues that this year had. Other cuts can leave other queues, so you may not reach it."
+
+// Opens a finished year's saga, and waits until the best plan has been worked out.
+pub fn see_the_best_plan(tab: BrowserTab) {
+  tab.click("Hear your saga")
+  tab.click("See the best plan")
+  expect not tab.is_visible(caveat)
+  expect becomes_true(10s, () => tab.count(css("progress")) == 0)
+
+  // In any year, no better total is shown without it.
+  expect tab.has_text(css(".plan [role=status]"), caveat) == tab.is_visible(css(".plans"))
+}
+
+pub const beluga_offers = "lamps 143*, larder 95, roof 95, feast 127, boat 127, sledge 81, debt 111"
+
+// The saga's line for `year_of_650`.
+pub const line_of_650 = "1000 650 650 21 Loki's Own Knife"
+
+// The best plan for `year_of_650` has been begun, and nothing has been done since.
+pub fn expect_plan_begun(tab: BrowserTab) {
+  expect not tab.is_visible(css("dialog")) and tab.is_visible("Year 1000 · 0 kept")
+  expect offered(tab) == beluga_offers
+  expect marked(tab) == ["Lamps"]
+  expect planned_ahead(tab) == ["Boat", "Roof", "Feast", "Debt", "Larder", "Sledge"]
+  expect tab.is_focused(css("#need-lamps"))
 }

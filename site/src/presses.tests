@@ -1,6 +1,11 @@
-import test_tabs { BrowserTab, becomes_true, css, wait }
-import ./playing { everything, open_at, open_year, saga_button, start_the_picks, year_after }
-import ./rules/samples { played }
+import json
+import test_tabs { BrowserTab, becomes_true, css, open_blank_tab, wait }
+import ./playing {
+  everything, expect_plan_begun, hold_enter, lay, line_of_650, offered, open_at, open_to_cut,
+  open_year, past_years, pegs, saga_button, see_the_best_plan, start_the_picks, year_after,
+}
+import ./rules/people { Need }
+import ./rules/samples { played, year_of_650 }
 import ./rules/year { Year }
 
 with test_tabs
@@ -108,4 +113,130 @@ test "keys and scrolling work at once" {
   expect tab.has_text(css(".story"), "Your roof needs rafters")
   tab.press_in("Hint", each("enter", "space"))
   expect tab.count(css(".hint")) == 1
+}
+
+test "a double click or a held Enter takes just one step" {
+  set_time_limit(120s)
+  tab = open_year(year_after(:beluga))
+  tab.resize(each(1366, 360), 700)
+  is_by_key = each(false, true)
+  for button in ["Next whale", "Begin cutting"] {
+    if is_by_key { hold_enter(tab) } else { tab.double_click(button) }
+
+    wait(1s)
+    expect offered(tab).starts_with("larder 80*") == (button == "Next whale")
+    expect tab.is_focused(if button == "Next whale" { css("#need-larder") } else { "Cut 1, top" })
+  }
+
+  expect pegs(tab) == [(8, 8), (16, 16)]
+  expect not tab.is_visible(css("dialog")) and tab.count(css(".hint")) == 0
+}
+
+test "a double click on Next whale doesn't cut the blue whale, which needs no choosing" {
+  tab = open_year(year_after(:sperm))
+  tab.double_click("Next whale")
+  expect pegs(tab) == [(4, 4), (8, 8), (12, 12), (16, 16)] and not tab.is_visible(css("dialog"))
+}
+
+test "a double click on Skip stops at the verdict" {
+  tab = open_year(played(1000, whales: 5))
+  (width, height) = each((1280, 800), (360, 700))
+  tab.resize(width, height)
+  start_the_picks(tab, by: :keyboard)
+  tab.double_click("Skip")
+  wait(8s)
+  expect tab.texts(css("h2")) == ["Sperm whale"] and tab.has_text(css(".verdict"), "You keep 43,")
+  expect tab.texts(css(".tally")) == ["Year 1000 · 192 kept"]
+}
+
+test "so does Enter, though it's held down" {
+  tab = open_to_cut()
+  lay(tab, [(11, 11)])
+  start_the_picks(tab, by: :keyboard)
+  hold_enter(tab)
+  expect tab.has_text(css(".verdict"), "You keep 122,") and tab.is_focused("Next whale")
+}
+
+test "after a double click on Skip, Enter goes on at once" {
+  tab = open_to_cut()
+  start_the_picks(tab, by: :keyboard)
+  tab.double_click("Skip")
+  expect tab.is_focused("Next whale")
+  tab.press("enter")
+  expect tab.texts(css("h2")) == ["Narwhal"]
+}
+
+test "no button of the verdict's comes where Skip was, for a late click to land on" {
+  set_time_limit(120s)
+  tab = open_to_cut()
+  tab.resize(each(320, 390, 600, 601, 1280), 900)
+  lay(tab, [each((12, 12), (16, 9))])
+  start_the_picks(tab, by: :keyboard)
+  skip = tab.bounding_box("Skip")
+  wait(2s)
+  expect tab.is_visible("Next whale")
+  expect not tab.bounding_boxes(css(".controls button")).any(button => button.overlaps(skip))
+}
+
+test "a double click or a held Enter on Try this plan begins the year with it, and does no more" {
+  set_time_limit(120s)
+  tab = open_year(year_of_650())
+  tab.resize(each(1366, 360), 700)
+  see_the_best_plan(tab)
+  wait(1s)
+  if each(false, true) {
+    tab.focus("Try this plan")
+    hold_enter(tab)
+  } else {
+    tab.double_click("Try this plan")
+  }
+
+  wait(1s)
+  expect_plan_begun(tab)
+  expect past_years(tab) == [line_of_650]
+}
+
+test "the rest of a double click or tap doesn't select the need that it lands on" {
+  set_time_limit(120s)
+  (width, height, is_touch) = each((1366, 540, false), (360, 600, false), (360, 600, true))
+  tab = open_blank_tab()
+  if is_touch { tab.add_touch_screen() }
+  tab.store(:local, "year", json.encode(year_of_650()))
+  tab.visit("/")
+  tab.resize(width, height)
+  tab.click(saga_button)
+  tab.click("See the best plan")
+  expect becomes_true(10s, () => tab.is_visible("Try this plan"))
+  wait(1s)  // Any sooner, and the press would count as the rest of the last one.
+  button = tab.bounding_box("Try this plan")
+  (x, y) = (button.x + 90.0, button.y + 15.0)
+  if is_touch {
+    tab.finger_down("Try this plan", 90.0, 15.0)
+    tab.finger_up()
+    page = tab.bounding_box(css("html"))
+    tab.finger_down(css("html"), x - page.x, y - page.y)
+    tab.finger_up()
+  } else {
+    tab.point_at("Try this plan", 90.0, 15.0)
+    tab.double_click("Try this plan")
+  }
+
+  wait(1s)
+  expect Need.all[1..].any(need => {
+    card = tab.bounding_box(css("#need-{need.name}"))
+    card.x < x < card.x + card.width and card.y < y < card.y + card.height
+  })
+
+  expect_plan_begun(tab)
+}
+
+test "a double click in a tab that missed the news doesn't try the plan on another finished year" {
+  set_time_limit(120s)
+  tab = open_year(year_of_650())
+  see_the_best_plan(tab)
+  news = json.encode(played(1066))
+  tab.store(:local, "year", news, is_heard: false)
+  tab.double_click("Try this plan")
+  wait(10s)
+  expect tab.stored(:local, "year") == news
 }
