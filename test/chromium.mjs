@@ -1,5 +1,6 @@
 // Drives the built page in Chromium, for what a page test can't have: real time, a slow processor,
-// clicks that the browser counts as single ones, and another default font.
+// clicks that the browser counts as single ones, another default font, a clipboard that refuses and
+// a script that can't be loaded.
 import { spawn, spawnSync } from "node:child_process"
 import { mkdtempSync, readFileSync, rmSync, writeFileSync } from "node:fs"
 import { createServer } from "node:http"
@@ -179,9 +180,11 @@ class Tab {
 }
 
 // Runs each check in a fresh browser, or just those whose titles have the script's argument in them.
-export async function run(checks) {
+// The server answers "not found" for any path that `withholds` picks.
+export async function run(checks, { withholds = () => false } = {}) {
   const program = findChromium()
-  const server = createServer(serveFile)
+  const server = createServer((request, response) =>
+    withholds(request.url) ? response.writeHead(404).end() : serveFile(request, response))
   await new Promise(resolve => server.listen(0, "127.0.0.1", resolve))
   const profile = mkdtempSync(join(tmpdir(), "cutter-"))
   const flags = ["--headless", "--no-sandbox", "--remote-debugging-pipe", `--user-data-dir=${profile}`]

@@ -97,6 +97,14 @@ test "the best cuts can be seen afterward, and don't change what was kept" {
   expect tab.texts(css("output")) == ["122"]
 }
 
+test "a verdict of one star says what was to be had, and no hint can be shown there" {
+  tab = open_to_cut()
+  cut(tab, [(10, 10)])
+  expect tab.texts(css(".verdict")) == ["You keep 106, an honest share. There was 143 to be had."]
+  tab.press("h")
+  expect tab.count(css(".hint")) == 0
+}
+
 test "there's nothing better to see after the best cuts" {
   tab = open_to_cut()
   cut(tab, [(16, 9)])

@@ -1,7 +1,8 @@
 import json
 import test_tabs { BrowserTab, css, wait }
 import ./playing {
-  cut, open_at, open_to_cut, open_year, pegs, saga_button, start_the_picks, year_after, year_at,
+  cut, open_at, open_to_cut, open_year, pegs, saga_button, start_the_picks, step, year_after,
+  year_at,
 }
 import ./rules/whales { Whale }
 import ./rules/year { Year }
@@ -108,6 +109,17 @@ test "so it does to a button in the bar along the top, though the picks have end
   wait(3s)
   tab.press("escape")
   expect tab.is_focused(opener)
+}
+
+test "a question in the saga gives the focus back to its button, and the saga then to the bar's" {
+  tab = open_to_cut()
+  cut(tab, [])
+  tab.click(saga_button)
+  step(tab, "Begin that year")
+  tab.click("Cancel")
+  expect tab.is_visible("The saga of the year 1000") and tab.is_focused("Begin that year")
+  tab.press("escape")
+  expect tab.is_focused("Year 1000 · 46 kept")
 }
 
 test "if the picks end behind How to play, it keeps the focus, and then Enter goes on" {

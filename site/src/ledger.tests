@@ -1,5 +1,5 @@
-import test_tabs { css }
-import ./playing { cut, go_on, lay, open_at, open_to_cut, tokens_in }
+import test_tabs { css, open_tab }
+import ./playing { choose, cut, go_on, lay, open_at, open_to_cut, play_through, tokens_in }
 import ./rules/whales { Whale }
 
 with test_tabs
@@ -23,6 +23,17 @@ test "a tie is explained for as long as there is one" {
     == ["Gunnhild values A and B the same, and takes A, nearer the head."]
   lay(tab, [(11, 11)])
   expect tab.texts(css(".notes li")) == []
+}
+
+test "each tie names all the portions in it that are still there to take" {
+  tab = open_tab("/")
+  play_through(tab, until: :right)
+  choose(tab, :feast)
+  lay(tab, [(21, 21), (22, 22), (23, 23)])
+  expect tab.texts(css(".tie")) == [
+    "Ketil values B, C and D the same, and takes B, nearer the head.",
+    "Thora values C and D the same, and takes C, nearer the head.",
+  ]
 }
 
 test "five people each pick from what the ones before them left" {

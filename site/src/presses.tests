@@ -102,6 +102,24 @@ test "nor does a click or tap that begins in that time and ends after it" {
   expect tab.is_focused("Cut 1, top")
 }
 
+test "neither Dismiss nor Cut anyway starts that wait" {
+  tab = open_blank_tab()
+  tab.store(:local, "year", "\{broken")
+  tab.visit("/")
+  tab.click("Dismiss")
+  expect tab.is_focused(css("#need-lamps"))
+  wait(100ms)
+  tab.click(css("#need-roof"))
+  expect tab.is_checked(css("#need-roof"))
+
+  tab.click("Begin cutting")
+  wait(1s)
+  start_the_picks(tab, must_ask: true)
+  wait(200ms)
+  tab.click("Skip")
+  expect tab.has_text(css(".verdict"), "You keep 49,")
+}
+
 test "keys and scrolling work at once" {
   (tab, button, _) = open_before(:next_whale)
   tab.resize(390, 600)

@@ -1,6 +1,8 @@
 import json
 import test_tabs { BrowserTab, css, open_tab }
-import ./playing { choose, cut, go_on, open_to_cut, pegs, play_through, step, year_at }
+import ./playing {
+  begin, choose, cut, go_on, open_to_cut, pegs, play_through, saga_button, step, year_at,
+}
 
 with test_tabs
 
@@ -40,6 +42,14 @@ test "the saga names the needs that were chosen, and the copy for a friend names
   tab.click("Copy for a friend")
   expect tab.copied()
     == "The Cutter Chooses Last, year 1000\n☆☆☆ Beluga 49\n☆☆☆ Narwhal 22\nKept 71 of a possible 180"
+}
+
+test "the page says when the saga has been copied" {
+  tab = open_to_cut()
+  cut(tab, [])
+  tab.click(saga_button)
+  tab.click("Copy for a friend")
+  expect tab.is_visible("Copied.")
 }
 
 test "a whole year ends in a byname, and another can be begun" {
@@ -122,4 +132,11 @@ test "only a year of the Commonwealth can be begun" {
 
   tab.type("Year", "930")
   expect tab.is_enabled("Begin that year")
+}
+
+test "after the last of them, the year that's offered is 1000" {
+  tab = open_tab("/")
+  begin(tab, 1262)
+  tab.click("Year 1262 · 0 kept")
+  expect tab.value("Year") == "1000"
 }
