@@ -2,7 +2,8 @@
 // clicks that the browser counts as single ones, another default font, a clipboard that refuses and
 // a script that can't be loaded.
 import { spawn, spawnSync } from "node:child_process"
-import { mkdtempSync, readFileSync, rmSync, writeFileSync } from "node:fs"
+import { mkdtempSync, readFileSync } from "node:fs"
+import { rm } from "node:fs/promises"
 import { createServer } from "node:http"
 import { tmpdir } from "node:os"
 import { extname, join } from "node:path"
@@ -211,5 +212,7 @@ export async function run(checks, { withholds = () => false } = {}) {
 
   await new Promise(resolve => browser.once("exit", resolve).kill())
   server.close()
-  rmSync(profile, { recursive: true, force: true, maxRetries: 10 })
+
+  // Chromium's helpers can still be writing there. Unlike rmSync, this looks again as it retries.
+  await rm(profile, { recursive: true, force: true, maxRetries: 10 })
 }
