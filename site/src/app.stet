@@ -5,6 +5,7 @@ import widgets/tooltips
 import ./ahead { Ahead }
 import ./beach { Beach }
 import ./controls { Controls }
+import ./dialogs
 import ./game
 import ./gauge { Gauge }
 import ./help { Help }
@@ -40,8 +41,11 @@ view Page() {
       if game.phase == :choosing { <Queue/> } else { <Reckoning/> }
       <Ahead/>
     </main>
-    if saga.is_open { <Saga/> }
-    if help.is_open { <Help/> }
+    match dialogs.shown {
+      some(:saga) => <Saga/>
+      some(:help) => <Help/>
+      none => {}
+    }
     <toasts.ToastList/>
     <dialog.ConfirmDialog/>
     <tooltips.Tooltips/>

@@ -1,30 +1,23 @@
 // What's under the beach: the choice of a need, then the tools while cutting, then the picks as
 // they're made, then the verdict.
 import icons { Icon }
-import widgets/dialog
 import ./art/figure { Portrait }
 import ./choice { Choice }
 import ./crowd { mood_on }
-import ./focus
+import ./dialogs
 import ./game
-import ./presses
-import ./saga
+import ./steps { take_step }
 import ./words
 
 pub view Controls() {
   <div class="controls" class.choosing={game.phase == :choosing}>
     match game.phase {
-      :choosing => <Choice on.begin={begin_cutting()}/>
+      :choosing => <Choice on.begin={take_step(() => game.begin_cutting())}/>
       :cutting => <Tools/>
       :taking(turn) => <Taking turn={turn}/>
       :divided | :reviewing => <Verdict/>
     }
   </div>
-}
-
-fn begin_cutting() {
-  game.begin_cutting()
-  show_next_step()
 }
 
 view Tools() {
@@ -61,18 +54,13 @@ fn ask_and_divide() {
   if not game.settle_cuts() { return }
 
   if game.score < game.marks.fair {
-    asked_about = copy game.year
-    focus.before_dialog()
-    is_sure = await dialog.confirm(
+    is_sure = await dialogs.ask(
       "Keep only {game.score}?",
       detail: "A fair share would be worth {game.marks.fair} to you, and a whale can't be cut twice.",
       accept: "Cut anyway",
       decline: "Keep trying",
     )
-    focus.after_dialog()
-
-    // Another tab may have played on while the question was open.
-    if not is_sure or game.year != asked_about { return }
+    if not is_sure { return }
   }
 
   game.divide()
@@ -82,7 +70,7 @@ view Taking(turn: Int) {
   neighbor = game.stranding.queue.get(turn) else return
 
   // This is where the verdict's words will be, so that a late or second click hits no button.
-  <button id="go-on" class="skip" autofocus on.click={skip_picks()}>
+  <button id="go-on" class="skip" autofocus on.click={take_step(() => game.skip_picks())}>
     "Skip"<Icon name={icons.chevrons_right}/>
   </button>
   <p class="speech" role="status">
@@ -92,11 +80,6 @@ view Taking(turn: Int) {
       " “{words.remark(neighbor, game.division.is_slighted(turn))}”"
     </span>
   </p>
-}
-
-fn skip_picks() {
-  game.skip_picks()
-  show_next_step()
 }
 
 view Verdict() {
@@ -116,27 +99,12 @@ view Verdict() {
     </button>
   }
   if game.year.is_over() {
-    <button id="go-on" class="primary" autofocus on.click={hear_saga()}>
+    <button id="go-on" class="primary" autofocus on.click={dialogs.open(:saga, from: :step)}>
       <Icon name={icons.scroll_text}/>"Hear your saga"
     </button>
   } else {
-    <button id="go-on" class="primary" autofocus on.click={go_to_next_whale()}>
+    <button id="go-on" class="primary" autofocus on.click={take_step(() => game.next_whale())}>
       "Next whale"<Icon name={icons.arrow_right}/>
     </button>
   }
-}
-
-fn hear_saga() {
-  focus.before_dialog()
-  saga.open()
-}
-
-fn go_to_next_whale() {
-  game.next_whale()
-  show_next_step()
-}
-
-fn show_next_step() {
-  presses.pause()
-  focus.next_step()
 }

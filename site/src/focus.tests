@@ -95,7 +95,16 @@ test "whatever step comes behind a dialog, it has the focus once that's closed" 
   expect tab.is_focused(focused)
 }
 
-test "if none has come, the focus goes back to where it was" {
+test "so it does if the saga stayed open, because its year was dropped for another tab's" {
+  (tab, _, _) = open_under(:saga)
+  tab.store(:local, "year", json.encode(year_at(:narwhal)), is_heard: false)
+  tab.press_in("Begin that year", "enter")
+  expect tab.is_focused("Begin that year")
+  tab.press("escape")
+  expect tab.is_focused("Cut 1, top")
+}
+
+test "if no step has come, the focus goes back to where it was" {
   (tab, opener, _) = open_under(each(Cover.all))
   tab.press("escape")
   expect tab.is_focused(opener)

@@ -1,27 +1,10 @@
 // The rules, for anyone who wants them all in one place.
-import icons { Icon }
-import widgets/dialog
 import widgets/shortcuts
-import ./focus
+import ./dialogs
 import ./keys
 
-pub var is_open = false
-
-pub fn open() { @is_open = true }
-
-fn close() {
-  @is_open = false
-  focus.after_dialog()
-}
-
 pub view Help() {
-  <dialog.Dialog class="help" aria-label="How to play" on.close={close()}>
-    <header>
-      <h2>"How to play"</h2>
-      <button class="ghost icon" aria-label="Close" on.click={close()}>
-        <Icon name={icons.x}/>
-      </button>
-    </header>
+  <dialogs.Frame title="How to play" class="help" aria-label="How to play">
     <ol>
       <li>
         <b>"You choose a need. "</b>
@@ -52,5 +35,5 @@ pub view Help() {
       "With the keyboard, the arrows choose a need and Enter begins cutting. Then Tab goes to each end and middle of a cut, and the left and right arrows move it."
     </p>
     <shortcuts.Sheet commands={keys.commands}/>
-  </dialog.Dialog>
+  </dialogs.Frame>
 }

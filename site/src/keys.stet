@@ -1,8 +1,7 @@
 // The keys that work anywhere on the page.
 import widgets/shortcuts
-import ./focus
+import ./dialogs
 import ./game
-import ./help
 
 type Command = undo | redo | let_go | hint | help
 
@@ -23,9 +22,6 @@ pub fn press(key: KeyEvent) {
     :redo => game.redo_cut()
     :let_go => game.cancel_drag()
     :hint => game.toggle_hint()
-    :help => {
-      focus.before_dialog()
-      help.open()
-    }
+    :help => dialogs.open(:help, from: :step)
   }
 }

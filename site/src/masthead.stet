@@ -1,10 +1,9 @@
 // The bar along the top, with the stars won at each whale and the year's total.
 import icons { Icon }
+import ./dialogs
 import ./game
 import ./gauge { Stars }
-import ./help
 import ./rules/whales { Whale }
-import ./saga
 
 pub view Masthead() {
   <header class="masthead">
@@ -18,11 +17,16 @@ pub view Masthead() {
       }
     </ol>
     <nav>
-      <button on.click={saga.open()}>
+      <button on.click={dialogs.open(:saga, from: :bar)}>
         <Icon name={icons.scroll_text}/>
         <span class="tally">"Year {game.year.number} · {game.year.total()} kept"</span>
       </button>
-      <button class="icon" aria-label="How to play" data-tip="How to play" on.click={help.open()}>
+      <button
+        class="icon"
+        aria-label="How to play"
+        data-tip="How to play"
+        on.click={dialogs.open(:help, from: :bar)}
+      >
         <Icon name={icons.circle_help}/>
       </button>
     </nav>

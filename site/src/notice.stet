@@ -2,8 +2,8 @@
 import icons { Icon }
 import json { Json }
 import storage
-import ./focus
 import ./rules/deal { first_year }
+import ./steps
 
 // Each is named as its key in storage is.
 pub type Save = year | past_years
@@ -31,7 +31,7 @@ pub fn report(save: Save, is_lost: Bool) {
 
 fn dismiss() {
   @saved.change(it => it.shown.clear())
-  focus.next_step()
+  steps.resume()
 }
 
 fn apology(save: Save) -> Text {

@@ -11,21 +11,24 @@ var awaits_second_click = false
 var pressed_at: F64? = none
 var is_stray = false
 
+// Takes note that something else is coming under the pointer. The rest of a double click would land
+// on it, however slowly it's made, so that's always dropped. A new step needs time to be seen too.
+pub fn note_change(is_new_step: Bool) {
+  @awaits_second_click = true
+  if is_new_step { pause() }
+}
+
 // Drops presses until the step that's being taken has been on the screen long enough to be seen.
-pub action pause() {
+action pause() {
   restart if running
 
   @ready_at = none
-  drop_second_click()
   await next_draw()
 
   // A frame starts before it's painted, so the step is only on the screen by the second.
   for _ in 0..2 { _ = await Window.next_frame() }
   @ready_at = window.performance.now() + time_to_see_ms
 }
-
-// The rest of a double click lands on whatever its first click brought, however slowly it's made.
-pub fn drop_second_click() { @awaits_second_click = true }
 
 // A tap's mousedown only comes as the finger lifts.
 pub fn note_start(press: PointerEvent) { @pressed_at = press.time_stamp }

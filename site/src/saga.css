@@ -32,8 +32,8 @@ h3 { margin: 0; font: 700 1.15rem var(--font-heading); }
 
 /* A finger's Close button is larger, and may hang out no further than the dialog's edge. */
 @media (max-width: 37.5em) and (pointer: coarse) {
-  .saga > header { column-gap: .7rem; }
-  header button { margin-inline-end: calc(-1 * var(--side)); }
+  .saga > :global(header) { column-gap: .7rem; }
+  .saga > :global(header button) { margin-inline-end: calc(-1 * var(--side)); }
 }
 
 @media (max-width: 23.75em) {

@@ -2,42 +2,30 @@
 import fields
 import icons { Icon }
 import extra/data_table
-import widgets/dialog
 import widgets/toasts
 import ./art/carcass { Carcass }
-import ./focus
+import ./dialogs
 import ./game
 import ./gauge { Stars }
 import ./hindsight { BestPlan }
 import ./layout
 import ./past
-import ./presses
 import ./rules/annals { Outcome }
 import ./rules/deal { YearNumber, first_year }
 import ./rules/plan { year_to_try }
 import ./rules/year { Entry, Year }
+import ./steps { take_step }
 import ./words
-
-pub var is_open = false
-
-pub fn open() { @is_open = true }
-
-fn close() {
-  @is_open = false
-  focus.after_dialog()
-}
 
 pub view Saga() {
   live year = game.year
   var wants_plan = false
 
-  <dialog.Dialog class="saga" aria-label="The saga of the year" on.close={close()}>
-    <header>
-      <h2>"The saga of the year {@year.number}"</h2>
-      <button class="ghost icon" aria-label="Close" on.click={close()}>
-        <Icon name={icons.x}/>
-      </button>
-    </header>
+  <dialogs.Frame
+    title="The saga of the year {@year.number}"
+    class="saga"
+    aria-label="The saga of the year"
+  >
     if @year.is_over() {
       <p class="byname">"They call you " <b>{words.byname(@year.stars())}</b></p>
     }
@@ -63,15 +51,14 @@ pub view Saga() {
     <AnotherYear/>
     // This comes last, so that however long it grows, it pushes nothing out of reach.
     if past.annals.outcomes.size > 0 { <PastYears/> }
-  </dialog.Dialog>
+  </dialogs.Frame>
 }
 
 // The saga stays open if the move is dropped, and tells of the other tab's year.
 fn begin_year(fresh: Year) {
-  presses.pause()
-  if not game.begin_year(fresh) { return }
-  @is_open = false
-  focus.next_step()
+  take_step(() => {
+    if game.begin_year(fresh) { dialogs.close() }
+  })
 }
 
 fn copy_saga() {
@@ -160,13 +147,10 @@ view AnotherYear() {
   fn begin() {
     chosen = @number else return
     if not game.year.log.is_empty() and not game.year.is_over() {
-      asked_about = copy game.year
-      question = "Give up the year {asked_about.number}?"
-      presses.pause()
-      is_sure = await dialog.confirm(question, accept: "Give it up", is_destructive: true)
-
-      // Another tab may have played on while the question was open.
-      if not is_sure or game.year != asked_about { return }
+      question = "Give up the year {game.year.number}?"
+      is_sure =
+        await dialogs.ask(question, accept: "Give it up", is_destructive: true, is_step: true)
+      if not is_sure { return }
     }
 
     begin_year(Year(chosen))
