@@ -29,6 +29,12 @@ dialog > header h2 { margin: 0; }
   dialog > header { flex-wrap: nowrap; gap: .25rem; }
 }
 
+/* Every table has this class, which strips extra/data_table's look down to ruled lines. */
+.plain-table { width: 100%; margin: 0; padding: 0; border: 0; background: none; }
+.plain-table table { width: 100%; min-width: 0; table-layout: fixed; background: none; }
+.plain-table tr { --row-background: transparent; }
+.plain-table :is(th, td) { height: auto; border-color: var(--rule); background: none; }
+
 /* Each person keeps their colors on the beach and in the tables. */
 .who-you { --coat: var(--gold); --hair: #6b4423; }
 .who-gunnhild { --coat: #b5443a; --hair: #d9a441; }

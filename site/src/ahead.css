@@ -2,10 +2,7 @@
 h3 { margin: .2rem 0; font: 700 1.05rem var(--font-heading); }
 b { font: 700 1rem/1.2 var(--font-heading); }
 
-.coming { width: 100%; margin: 0; padding: 0; border: 0; border-radius: 0; background: none; }
-.coming :global(table) { width: 100%; min-width: 0; table-layout: fixed; background: none; }
-.coming :global(tr) { --row-background: transparent; }
-.coming :global(:is(th, td)) { height: auto; padding: .25rem 0; border-color: var(--rule); background: none; font-size: .85rem; line-height: 1.25; white-space: normal; }
+.coming :global(:is(th, td)) { padding: .25rem 0; font-size: .85rem; line-height: 1.25; white-space: normal; }
 .coming :global(th) { font-size: .75rem; color: var(--faint-ink); }
 .coming :global(th:first-child) { width: 8rem; }
 .amounts { display: flex; gap: .3rem; font-variant-numeric: tabular-nums; }

@@ -40,7 +40,12 @@ view Whales() {
     @columns,
   )
 
-  <data_table.Table table={@table} label="The whales still to come" cards={false} class="coming">
+  <data_table.Table
+    table={@table}
+    label="The whales still to come"
+    cards={false}
+    class="plain-table coming"
+  >
     view cell(row, field) {
       forecast = game.ahead.get(row.index) else return
       if field == "whale" {

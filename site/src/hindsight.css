@@ -4,10 +4,8 @@ p { margin: 0; font: 700 1.05rem/1.3 var(--font-heading); }
 progress { display: block; width: 100%; margin-top: .4rem; }
 button { margin-top: .5rem; }
 
-.plans { width: 100%; margin: .3rem 0 0; padding: 0; border: 0; background: none; }
-.plans :global(table) { width: 100%; min-width: 0; table-layout: fixed; background: none; }
-.plans :global(tr) { --row-background: transparent; }
-.plans :global(:is(th, td)) { height: auto; min-width: 0; padding: .25rem .2rem; border-color: var(--rule); background: none; white-space: normal; }
+.plans { margin-top: .3rem; }
+.plans :global(:is(th, td)) { min-width: 0; padding: .25rem .2rem; white-space: normal; }
 
 @media (max-width: 37.5em) {
   .plan { padding-inline: .4rem; }

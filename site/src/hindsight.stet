@@ -98,7 +98,7 @@ view SideBySide(plans: Plans) {
     table={@table}
     label="Each whale's need and its best possible"
     cards={false}
-    class="plans"
+    class="plain-table plans"
   >
     view cell(row, field) {
       if field == "best" and row.differs {

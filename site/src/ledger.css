@@ -1,7 +1,5 @@
-.ledger { width: 100%; margin: 0; padding: 0; border: 0; border-radius: 0; background: none; font-variant-numeric: tabular-nums; }
-.ledger :global(table) { width: 100%; min-width: 0; table-layout: fixed; background: none; }
-.ledger :global(tr) { --row-background: transparent; }
-.ledger :global(:is(th, td)) { height: auto; padding: .3rem .1rem; border-color: var(--rule); background: none; text-align: center; }
+.ledger { font-variant-numeric: tabular-nums; }
+.ledger :global(:is(th, td)) { padding: .3rem .1rem; text-align: center; }
 .ledger :global(:is(th, td):first-child) { text-align: start; }
 th { font-size: .75rem; line-height: 1.2; color: var(--faint-ink); vertical-align: bottom; white-space: normal; }
 th:first-child { width: 9rem; }

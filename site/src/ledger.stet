@@ -27,7 +27,7 @@ pub view Ledger() {
     table={@table}
     label="What each portion is worth to each person"
     cards={false}
-    class="ledger"
+    class="plain-table ledger"
   >
     view header(_, column) {
       <th scope="col">

@@ -2,10 +2,9 @@
 .byname { margin: 0; padding: .6rem; border-radius: 10px; background: var(--pale-gold); font: 1.1rem var(--font-heading); text-align: center; }
 .byname b { font-size: 1.7rem; }
 
-.record { width: 100%; margin: .5rem 0 .8rem; padding: 0; border: 0; background: none; }
-.record :global(table) { width: 100%; min-width: 0; table-layout: auto; background: none; }
-.record :global(tr) { --row-background: transparent; }
-.record :global(:is(th, td)) { height: auto; padding: .25rem .5rem; border-color: var(--rule); background: none; }
+.record { margin: .5rem 0 .8rem; }
+.record :global(table) { table-layout: auto; }
+.record :global(:is(th, td)) { padding: .25rem .5rem; }
 .whale { display: flex; align-items: center; gap: .6rem; font: 700 1rem var(--font-heading); }
 .keepsake { flex: none; width: 6.5rem; height: 2.3rem; }
 

@@ -114,7 +114,7 @@ view Whales() {
     table={@table}
     label="The whales that you've cut"
     cards={false}
-    class="record whales"
+    class="plain-table record whales"
   >
     view cell(line, field) {
       match field {
@@ -189,6 +189,11 @@ view PastYears() {
 
   <section class="past">
     <h3>"Past years"</h3>
-    <data_table.Table table={@table} label="Past years" cards={false} class="record years"/>
+    <data_table.Table
+      table={@table}
+      label="Past years"
+      cards={false}
+      class="plain-table record years"
+    />
   </section>
 }
