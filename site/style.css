@@ -2,6 +2,16 @@
 
 @palette { color: #9c3328; gray: warm }
 
+/* The sheets' queries are in em and rem wherever text is what has to fit, so that they follow the player's default font.
+   Those that several sheets use are these, and each of the others has its reason beside it.
+
+   37.5em   A phone. It's 600px at the usual font of 16px.
+   600px    A phone too, for what's drawn on the beach, which shrinks with the window and takes no notice of the font.
+   20em     Less room for text than a phone of 320px has at the usual font. A window of 360px only comes to this with large text.
+   17.8rem  The same, for the inside of a panel. That phone leaves 286px there, which is 17.875rem.
+
+   test/large_text.mjs tries windows just past most of these, so change its list along with them. */
+
 :root {
   --ink: #2a2521;
   --parchment: #f4ecda;
@@ -24,6 +34,7 @@ dialog h2 { font: 700 1.5rem/1.15 var(--font-heading); }
 dialog > header { display: flex; align-items: center; justify-content: space-between; gap: 1rem; }
 dialog > header h2 { margin: 0; }
 
+/* Large text on a phone needs the room that a dialog leaves at its sides. */
 @media (width < 20em) {
   dialog { max-width: calc(100% - .5rem); padding-inline: 1rem; }
   dialog > header { flex-wrap: nowrap; gap: .25rem; }

@@ -15,12 +15,10 @@ b { font: 700 1rem/1.2 var(--font-heading); }
 .needs-left { display: grid; grid-template-columns: repeat(auto-fill, minmax(6.5rem, 1fr)); gap: .35rem; margin: 0; padding: 0; list-style: none; }
 .needs-left li { margin: 0; line-height: 1.2; }
 
-@media (max-width: 37.5em), (980px < width < 60em) {
-  .ahead { padding-inline: .5rem; }
-  .needs-left { grid-template-columns: repeat(auto-fill, minmax(5.6rem, 1fr)); }
-}
-
+/* With large text, a first column of 8rem would leave too little for the names. style.css explains the width. */
 @container (width < 17.8rem) {
   .coming :global(th:first-child) { width: 45%; }
   .amounts { flex-wrap: wrap; row-gap: 0; }
 }
+
+/* app.css has the rules for a narrow column. */

@@ -22,6 +22,4 @@ input { position: absolute; inset: 0; z-index: -1; width: 100%; height: 100%; ma
 input:checked { border: 2px solid var(--ink); background: var(--pale-gold); }
 input:focus-visible { outline: 2px solid #1668c7; outline-offset: 1px; }
 
-@media (max-width: 37.5em), (980px < width < 60em) {
-  button { flex: 1 1 100%; }
-}
+/* app.css has the rules for a narrow column. */

@@ -6,8 +6,4 @@ p { flex: 1 1 11rem; margin: 0; font-size: .87rem; line-height: 1.25; color: var
 .speech { display: flex; align-items: center; gap: .6rem; }
 button:not(.icon) { min-height: 2.5rem; }
 
-@media (max-width: 37.5em), (980px < width < 60em) {
-  button:not(.icon) { flex: 1 1 auto; }
-  button.skip { flex: none; align-self: start; }
-  .verdict { flex-basis: 100%; min-height: 2.5rem; }
-}
+/* app.css has the rules for a narrow column. */

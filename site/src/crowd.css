@@ -10,6 +10,7 @@ text { font-family: var(--font-heading); font-weight: 700; text-anchor: middle; 
 
 @keyframes hop { to { transform: translateY(-2.5px); } }
 
+/* The picture shrinks with the window, whatever the font, so this is in px. On a phone the names would be too small to read. */
 @media (max-width: 600px) {
   .name { font-size: 6.8px; }
 }

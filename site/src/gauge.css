@@ -13,7 +13,8 @@ output { min-width: 4.4rem; font: 700 2.9rem/1 var(--font-heading); font-variant
 .label { grid-column: span 2; font-size: .8rem; color: var(--faint-ink); text-align: end; white-space: nowrap; }
 .reached .label { color: var(--ink); }
 
-/* With no room for three labels in a line, each mark has a line of its own. */
+/* With no room for three labels in a line, each mark has a line of its own.
+   They just fit a phone of 320px at the usual font, which leaves 268px here, or 16.75rem. */
 @container (width < 16.7rem) {
   .marks li { flex-basis: 100%; grid-template-columns: minmax(7rem, max-content) 1fr auto; }
   .marks .star { font-size: 1.25rem; }

@@ -13,6 +13,7 @@ button { margin-top: .5rem; }
   .plans :global(:is(th, td)) { font-size: .8rem; }
 }
 
+/* Large text on a phone needs more than an even part of the width. */
 @media (width < 20em) {
   .plans :global(table) { table-layout: auto; }
 }

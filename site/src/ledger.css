@@ -1,5 +1,5 @@
 .ledger { font-variant-numeric: tabular-nums; }
-.ledger :global(:is(th, td)) { padding: .3rem .1rem; text-align: center; }
+.ledger :global(:is(th, td)) { padding: .3rem var(--cell-side, .1rem); text-align: center; }
 .ledger :global(:is(th, td):first-child) { text-align: start; }
 th { font-size: .75rem; line-height: 1.2; color: var(--faint-ink); vertical-align: bottom; white-space: normal; }
 th:first-child { width: 9rem; }
@@ -19,17 +19,10 @@ mark.who-you { color: var(--ink); }
 .fair { font-size: .8rem; color: var(--faint-ink); }
 .missed { color: var(--danger-ink); font-weight: 700; }
 
-@media (max-width: 37.5em), (980px < width < 60em) {
-  th:first-child { width: 6rem; }
-  th:last-child { width: 2.2rem; }
-  .ledger :global(:is(th, td)) { padding-inline: 0; }
-  .ledger :global(.portrait) { display: none; }
-  .worth { width: 2rem; min-width: 0; max-width: 100%; font-size: .87rem; }
-  .contents { font-size: .75rem; }
-}
-
-/* Large text needs more than an even part of the width, so the table scrolls if it has to. */
+/* Large text needs more than an even part of the width, so the table scrolls if it has to. style.css explains the width. */
 @container (width < 17.8rem) {
   .ledger :global(table) { table-layout: auto; }
   .ledger :global(:is(th, td)) { min-width: 0; padding-inline: .1rem; }
 }
+
+/* app.css has the rules for a narrow column. */

@@ -9,10 +9,12 @@ nav { display: flex; gap: .4rem; }
 button { border: 1px solid #ffffff45; background: none; color: inherit; box-shadow: none; }
 button:hover { background: #ffffff21; }
 
+/* The title, the whales and the buttons take about 62em in one line. The rest allows for a wider typeface. */
 @media (max-width: 73.75em) {
   .progress { order: 1; width: 100%; justify-content: center; }
 }
 
+/* A phone shows just the stars and the icons. Their words are still there for a screen reader. */
 @media (max-width: 37.5em) {
   .masthead { padding: .45rem .5rem; column-gap: .5rem; }
   h1 { font-size: 1.25rem; }
@@ -21,7 +23,9 @@ button:hover { background: #ffffff21; }
   .tally, .progress li > span:first-child { position: absolute; clip-path: inset(50%); width: 1px; overflow: hidden; }
 }
 
-/* With large text on a small screen, the title wraps and the stars keep to one line. */
+/* With large text on a small screen, the title wraps and the stars keep to one line.
+   The stars and the bar's padding take about 20.5em, so this goes on to 21em. It does so only from 360px, where the layout is promised
+   for large text, which leaves a phone of 320px at the usual font its stars at full size. */
 @media (width < 20em), (360px <= width < 21em) {
   h1 { flex: 1; white-space: normal; }
   .progress { gap: 0; }

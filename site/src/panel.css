@@ -16,8 +16,4 @@ h3 { margin: .2rem 0 .4rem; font: 700 1.05rem var(--font-heading); }
 .tie { background: #e3edf0; color: var(--fjord); }
 .slight { background: #f9e2db; color: var(--danger-ink); }
 
-@media (max-width: 37.5em), (980px < width < 60em) {
-  .story h2 { font-size: 1.35rem; }
-  .story p { font-size: .95rem; }
-  .reckoning { padding-inline: .5rem; }
-}
+/* app.css has the rules for a narrow column. */

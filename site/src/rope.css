@@ -17,6 +17,7 @@
   to { transform: scale(1.5); opacity: 0; }
 }
 
+/* The picture shrinks with the window, whatever the font, so this is in px. On a phone the stakes would look too small for a finger. */
 @media (max-width: 600px) {
   .handle-top, .handle-bottom { scale: 1.35; }
 }

@@ -35,6 +35,7 @@ h3 { margin: 0; font: 700 1.15rem var(--font-heading); }
   .saga > :global(header button) { margin-inline-end: calc(-1 * var(--side)); }
 }
 
+/* The smallest phones, up to 380px at the usual font, have hardly room for the six columns of whales. */
 @media (max-width: 23.75em) {
   .saga { --side: .5rem; }
   .whales :global(:is(th, td)) { padding-inline: .12rem; font-size: .75rem; }

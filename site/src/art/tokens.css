@@ -9,6 +9,4 @@
 .tastes { display: flex; gap: .3rem; font-size: .85rem; font-weight: 600; }
 .tastes span { display: inline-flex; align-items: center; gap: 1px; }
 
-@media (max-width: 37.5em), (980px < width < 60em) {
-  .tastes { font-size: .75rem; }
-}
+/* app.css has the rules for a narrow column. */
