@@ -46,6 +46,15 @@ dialog > header h2 { margin: 0; }
 .plain-table tr { --row-background: transparent; }
 .plain-table :is(th, td) { height: auto; border-color: var(--rule); background: none; }
 
+/* The saga's tables of this year's whales and of past years have this one too. */
+.saga-table { margin: .5rem 0 .8rem; }
+.saga-table table { table-layout: auto; }
+.saga-table :is(th, td) { padding: .25rem .5rem; }
+
+@media (max-width: 37.5em) {
+  .saga-table :is(th, td) { min-width: 0; padding: .4rem .2rem; font-size: .8rem; white-space: normal; }
+}
+
 /* Each person keeps their colors on the beach and in the tables. */
 .who-you { --coat: var(--gold); --hair: #6b4423; }
 .who-gunnhild { --coat: #b5443a; --hair: #d9a441; }

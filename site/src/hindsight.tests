@@ -2,7 +2,7 @@ import json
 import test_tabs { BrowserTab, becomes_true, css, open_tab, wait }
 import ./playing {
   caveat, choose, cut, expect_plan_begun, line_of_650, marked, offered, open_year, planned_ahead,
-  play_through, saga_button, see_the_best_plan, step,
+  play_through, saga_button, saga_column, see_the_best_plan, step,
 }
 import ./rules/samples { better_order, cuts_for_650, played, year_of_650 }
 
@@ -148,8 +148,7 @@ test "the plan stays as it was when the queues turn out differently" {
   expect offered(tab) == "larder 88, sledge 76, debt 75*"
   play_through(tab)
   tab.click("Hear your saga")
-  expect tab.texts(css(".whales td:nth-child(2)"))
-    == ["Lamps", "Boat", "Roof", "Feast", "Debt", "Larder", "Sledge"]
+  expect saga_column(tab, 2) == ["Lamps", "Boat", "Roof", "Feast", "Debt", "Larder", "Sledge"]
   expect tab.has_text(css(".sum"), "You kept 196 of a possible 653,")
   expect tab.texts(css(".past tbody tr")) == [line_of_650]
 }
@@ -219,8 +218,7 @@ test "leaving the plan once costs no other whale its planned need" {
 
   expect play_through(tab) == ["Boat", "Feast*", "Larder*", "Debt*"]
   tab.click("Hear your saga")
-  expect tab.texts(css(".whales td:nth-child(2)"))
-    == ["Lamps", "Roof", "Boat", "Feast", "Larder", "Debt", "Sledge"]
+  expect saga_column(tab, 2) == ["Lamps", "Roof", "Boat", "Feast", "Larder", "Debt", "Sledge"]
   expect tab.has_text(css(".sum"), "You kept 188 of a possible 640,")
 }
 
@@ -229,6 +227,6 @@ test "nor does leaving it twice" {
   tab = stray_from_the_plan([:roof, :feast])
   expect play_through(tab) == ["Lamps", "Boat", "Larder*", "Debt*"]
   tab.click("Hear your saga")
-  expect tab.texts(css(".whales td:nth-child(2)"))[4..] == ["Larder", "Debt", "Sledge"]
+  expect saga_column(tab, 2)[4..] == ["Larder", "Debt", "Sledge"]
   expect tab.has_text(css(".sum"), "You kept 194 of a possible 583,")
 }

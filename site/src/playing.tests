@@ -169,6 +169,11 @@ pub fn everything(tab: BrowserTab) -> List<Text> {
     + tab.stored_keys(:local).map(key => "{key}: {tab.stored(:local, key) else ""}")
 }
 
+// A column of the saga's table of this year's whales, counting from 1.
+pub fn saga_column(tab: BrowserTab, number: Int) -> List<Text> {
+  tab.texts(css(".whales td:nth-child({number})"))
+}
+
 // The saga's lines for past years. It opens the saga to read them, and closes it again.
 pub fn past_years(tab: BrowserTab) -> List<Text> {
   tab.click(saga_button)
