@@ -33,9 +33,7 @@ var history = undo.History<Cuts>.new()
 var aftermath = Phase.divided
 
 pub live year = @saved.value
-
-// A slot that was read before it was damaged still has its value.
-live is_lost = @saved.is_unreadable and @saved.found is none
+live is_lost = notice.is_lost(@saved)
 
 pub live phase: Phase = if @year.is_choosing {
   :choosing

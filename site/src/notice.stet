@@ -15,6 +15,12 @@ data Losses is Json { shown: Set<Save> = Set(), reported: Map<Save, Text> = Map(
 
 live saved = storage.slot("losses", Losses {}, shows_notice: false)
 
+// Whether the page has to do without what this slot saved. One that was read before it was damaged
+// still has its value, so nothing is lost.
+pub fn is_lost<T: Json + Copy + Owned>(slot: storage.slot<T>) -> Bool {
+  slot.is_unreadable and slot.found is none
+}
+
 // Takes note of whether the page has had to do without this save.
 pub fn report(save: Save, is_lost: Bool) {
   (text, reported) = (Storage.get(:local, save.name), @saved.value.reported.get(save))

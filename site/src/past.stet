@@ -2,6 +2,7 @@
 import fields
 import storage
 import extra/data_table
+import ./notice
 import ./rules/annals { Annals, Outcome }
 import ./rules/deal { YearNumber }
 import ./rules/year { Year }
@@ -10,7 +11,7 @@ import ./words
 live saved = storage.slot("past_years", Annals())
 
 pub live annals = @saved.value
-pub live is_lost = @saved.is_unreadable and @saved.found is none
+pub live is_lost = notice.is_lost(@saved)
 
 // This adds to the newest list that's saved, so it keeps the lines that this tab hasn't heard of.
 pub fn keep(year: Year) {
