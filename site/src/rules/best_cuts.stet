@@ -163,22 +163,22 @@ fn Attempt.find_cuts(self) -> Cuts? {
     none => @is_hopeless()
   }
 
-  plan = @find_plan() else {
-    proof hopeless_without_a_plan(self)
+  allotment = @find_allotment() else {
+    proof hopeless_without_an_allotment(self)
     return none
   }
 
-  lines = List.filled_by(@pickers.size, i => plan[@pickers.size - i].span.to)
-  cuts = Cuts.of(lines) else panic("a plan's cuts are in order")
-  proof plan_is_followed(self, plan, cuts)
+  lines = List.filled_by(@pickers.size, i => allotment[@pickers.size - i].span.to)
+  cuts = Cuts.of(lines) else panic("an allotment's cuts are in order")
+  proof allotment_is_followed(self, allotment, cuts)
   cuts
 }
 
-// Everyone's share, from the tail to the head.
-fn Attempt.find_plan(self) -> List<Share>? {
+// An allotment is everyone's share of this whale, from the tail to the head.
+fn Attempt.find_allotment(self) -> List<Share>? {
   claim match result {
-    some(plan) => @is_plan(plan)
-    none => every plan: List<Share> { not @is_plan(plan) }
+    some(allotment) => @is_allotment(allotment)
+    none => every allotment: List<Share> { not @is_allotment(allotment) }
   }
 
   frontiers = try @frontiers()
@@ -193,7 +193,7 @@ fn Attempt.find_plan(self) -> List<Share>? {
 fn Attempt.frontiers(self) -> List<Frontier>? {
   claim match result {
     some(frontiers) => frontiers.size == 2 << @pickers.size and @miss_nothing(frontiers)
-    none => every plan: List<Share> { not @is_plan(plan) }
+    none => every allotment: List<Share> { not @is_allotment(allotment) }
   }
 
   var frontiers: List<Frontier> = [Frontier.everywhere()]
@@ -216,8 +216,8 @@ fn Attempt.frontiers(self) -> List<Frontier>? {
     frontiers.push(frontier)
     prove @miss_nothing(frontiers)
     if not frontiers[group].has(tail_end) {
-      prove every plan: List<Share> { not @is_plan(plan) } by {
-        if @is_plan(plan) { frontier_has_plan(self, frontiers, plan, 0, group) }
+      prove every allotment: List<Share> { not @is_allotment(allotment) } by {
+        if @is_allotment(allotment) { frontier_has_allotment(self, frontiers, allotment, 0, group) }
       }
 
       return none
@@ -267,9 +267,9 @@ fn Attempt.share_out(
   proved require @is_under_way(shares)
     and @still_to_serve(shares, group)
     and end == edge_after(shares)
-  claim if result { @is_plan(shares) } else { identical(shares, old shares) }
+  claim if result { @is_allotment(shares) } else { identical(shares, old shares) }
   claim if not result {
-    every plan: List<Share> { not @completes(plan, old shares) }
+    every allotment: List<Share> { not @completes(allotment, old shares) }
   }
 
   decreases group
@@ -277,17 +277,17 @@ fn Attempt.share_out(
   if group == 0 { return true }
 
   spec given = shares
-  prove every plan: List<Share> {
-    if @completes(plan, given) {
-      @could_be_next(plan[given.size], group, end, frontiers, given)
+  prove every allotment: List<Share> {
+    if @completes(allotment, given) {
+      @could_be_next(allotment[given.size], group, end, frontiers, given)
     }
   } by {
-    next_share_is_tried(self, frontiers, plan, given, group)
+    next_share_is_tried(self, frontiers, allotment, given, group)
   }
 
   for turn in 0..(@pickers.size + 1) {
-    invariant every plan: List<Share> {
-      if @completes(plan, given) { plan[given.size].turn >= turn }
+    invariant every allotment: List<Share> {
+      if @completes(allotment, given) { allotment[given.size].turn >= turn }
     }
 
     if not has(group, turn) { continue }
@@ -295,9 +295,9 @@ fn Attempt.share_out(
     starts = @starts_for(turn, end, others == 0, frontiers[others])
     for at, start in starts {
       invariant identical(shares, given)
-      invariant every plan: List<Share> {
-        if @completes(plan, given) and plan[given.size].turn == turn {
-          not starts[..at].has(plan[given.size].span.from)
+      invariant every allotment: List<Share> {
+        if @completes(allotment, given) and allotment[given.size].turn == turn {
+          not starts[..at].has(allotment[given.size].span.from)
         }
       }
 

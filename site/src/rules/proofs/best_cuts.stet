@@ -1,8 +1,9 @@
 // Why the search can't be beaten.
 //
-// A *plan* gives everyone a share, from the tail to the head, so that each would pick their own.
-// Cuts leave the cutter a heap exactly when they come from a plan for that heap. The frontiers rule
-// out no plan, and `share_out` tries all that they leave, so it finds one if there is one.
+// An *allotment* gives everyone a share, from the tail to the head, so that each would pick their
+// own. Cuts leave the cutter a heap exactly when they come from an allotment for that heap. The
+// frontiers rule out no allotment, and `share_out` tries all that they leave, so it finds one if
+// there is one.
 part of best_cuts
 
 spec fn left_by(stranding: Stranding, cuts: Cuts) -> Goods {
@@ -85,7 +86,7 @@ spec fn edge_at(shares: [Share], i: Int) -> Cut {
   if i == 0 { tail_end } else { shares[i - 1].span.from }
 }
 
-// Whether these could be the first shares of a plan.
+// Whether these could be the first shares of an allotment.
 spec fn Attempt.is_under_way(self, shares: [Share]) -> Bool {
   shares.size <= @pickers.size + 1
     and (every i, share in shares {
@@ -106,14 +107,16 @@ spec fn serves(shares: [Share], turn: Int) -> Bool {
   any share in shares { share.turn == turn }
 }
 
-spec fn Attempt.is_plan(self, plan: [Share]) -> Bool {
-  @is_under_way(plan)
-    and plan.size == @pickers.size + 1
-    and every turn in 0..=@pickers.size { serves(plan, turn) }
+spec fn Attempt.is_allotment(self, allotment: [Share]) -> Bool {
+  @is_under_way(allotment)
+    and allotment.size == @pickers.size + 1
+    and every turn in 0..=@pickers.size { serves(allotment, turn) }
 }
 
-spec fn Attempt.completes(self, plan: [Share], shares: [Share]) -> Bool {
-  @is_plan(plan) and shares.size <= plan.size and every i, share in shares { plan[i] == share }
+spec fn Attempt.completes(self, allotment: [Share], shares: [Share]) -> Bool {
+  @is_allotment(allotment)
+    and shares.size <= allotment.size
+    and every i, share in shares { allotment[i] == share }
 }
 
 spec fn Attempt.still_to_serve(self, shares: [Share], group: Group) -> Bool {
@@ -174,54 +177,55 @@ proof fn one_more_share(attempt: Attempt, shares: [Share], group: Group, share: 
   claim attempt.still_to_serve(shares + [share], without(group, share.turn))
 }
 
-// If a plan serves a group with the shares from `i` on, the group's frontier has the edge there.
-proof fn frontier_has_plan(
+// If an allotment serves a group with the shares from `i` on, the group's frontier has the edge
+// there.
+proof fn frontier_has_allotment(
   attempt: Attempt,
   frontiers: [Frontier],
-  plan: [Share],
+  allotment: [Share],
   i: Int,
   group: Group,
 ) {
   require attempt.miss_nothing(frontiers),
-    attempt.is_plan(plan),
+    attempt.is_allotment(allotment),
     group < frontiers.size,
-    0 <= i <= plan.size
-  require every j in 0..i { not has(group, plan[j].turn) }
-  claim frontiers[group].holds(edge_at(plan, i))
-  decreases plan.size - i
+    0 <= i <= allotment.size
+  require every j in 0..i { not has(group, allotment[j].turn) }
+  claim frontiers[group].holds(edge_at(allotment, i))
+  decreases allotment.size - i
 
-  if i == plan.size {
+  if i == allotment.size {
     prove every turn in 0..=attempt.pickers.size { not has(group, turn) }
     prove group == 0
     return
   }
 
-  share = plan[i]
+  share = allotment[i]
   if has(group, share.turn) {
-    frontier_has_plan(attempt, frontiers, plan, i + 1, without(group, share.turn))
+    frontier_has_allotment(attempt, frontiers, allotment, i + 1, without(group, share.turn))
   } else {
-    frontier_has_plan(attempt, frontiers, plan, i + 1, group)
+    frontier_has_allotment(attempt, frontiers, allotment, i + 1, group)
   }
 }
 
 proof fn next_share_is_tried(
   attempt: Attempt,
   frontiers: [Frontier],
-  plan: [Share],
+  allotment: [Share],
   shares: [Share],
   group: Group,
 ) {
   require frontiers.size == 2 << attempt.pickers.size, attempt.miss_nothing(frontiers)
-  require attempt.completes(plan, shares), attempt.still_to_serve(shares, group), group != 0
-  claim shares.size < plan.size
-  claim attempt.could_be_next(plan[shares.size], group, edge_after(shares), frontiers, shares)
+  require attempt.completes(allotment, shares), attempt.still_to_serve(shares, group), group != 0
+  claim shares.size < allotment.size
+  claim attempt.could_be_next(allotment[shares.size], group, edge_after(shares), frontiers, shares)
 
-  next = plan[shares.size]
-  frontier_has_plan(attempt, frontiers, plan, shares.size + 1, without(group, next.turn))
+  next = allotment[shares.size]
+  frontier_has_allotment(attempt, frontiers, allotment, shares.size + 1, without(group, next.turn))
 }
 
-proof fn hopeless_without_a_plan(attempt: Attempt) {
-  require every plan: List<Share> { not attempt.is_plan(plan) }
+proof fn hopeless_without_an_allotment(attempt: Attempt) {
+  require every allotment: List<Share> { not attempt.is_allotment(allotment) }
   claim attempt.is_hopeless()
 
   prove every cuts: Cuts {
@@ -232,18 +236,18 @@ proof fn hopeless_without_a_plan(attempt: Attempt) {
     }
   } by {
     if division.portions[division.leftover] == attempt.leftover {
-      division_is_a_plan(attempt, cuts, division)
+      division_is_an_allotment(attempt, cuts, division)
     }
   }
 }
 
-// Cuts that leave the heap come from a plan, which is to give everyone what they took.
-proof fn division_is_a_plan(attempt: Attempt, cuts: Cuts, division: Division) {
+// Cuts that leave the heap come from an allotment, which is to give everyone what they took.
+proof fn division_is_an_allotment(attempt: Attempt, cuts: Cuts, division: Division) {
   require attempt.is_about(cuts, division), division.portions[division.leftover] == attempt.leftover
-  claim any plan: List<Share> { attempt.is_plan(plan) }
+  claim any allotment: List<Share> { attempt.is_allotment(allotment) }
 
   last = attempt.pickers.size
-  plan = List.filled_by(last + 1, i => Share {
+  allotment = List.filled_by(last + 1, i => Share {
     turn: division.turn_of(last - i),
     span: span_of(cuts, last - i),
   })
@@ -254,23 +258,23 @@ proof fn division_is_a_plan(attempt: Attempt, cuts: Cuts, division: Division) {
     }
   }
 
-  prove every share in plan { attempt.contents(share) }
-  prove every i in 0..plan.size {
-    every j in 0..i { plan[i].turn != plan[j].turn }
+  prove every share in allotment { attempt.contents(share) }
+  prove every i in 0..allotment.size {
+    every j in 0..i { allotment[i].turn != allotment[j].turn }
   }
 
-  prove every i in 0..plan.size {
-    every j in 0..i { attempt.agree(plan[i], plan[j]) }
+  prove every i in 0..allotment.size {
+    every j in 0..i { attempt.agree(allotment[i], allotment[j]) }
   } by {
-    if plan[i].turn < plan[j].turn {
+    if allotment[i].turn < allotment[j].turn {
       earlier_pick_is_preferred(division, last - i, last - j)
     } else {
       earlier_pick_is_preferred(division, last - j, last - i)
     }
   }
 
-  prove every turn in 0..=last { plan[last - division.portion_on(turn)].turn == turn }
-  prove attempt.is_plan(plan)
+  prove every turn in 0..=last { allotment[last - division.portion_on(turn)].turn == turn }
+  prove attempt.is_allotment(allotment)
 }
 
 proof fn earlier_pick_is_preferred(division: Division, first: Int, second: Int) {
@@ -282,48 +286,48 @@ proof fn earlier_pick_is_preferred(division: Division, first: Int, second: Int) 
   claim lead > 0 or (lead == 0 and first < second)
 }
 
-// At a plan's cuts, everyone takes the share that it gave them.
-proof fn plan_is_followed(attempt: Attempt, plan: [Share], cuts: Cuts) {
-  require attempt.is_plan(plan), cuts.lines.size == attempt.pickers.size
-  require every i, share in plan { share.span == span_of(cuts, attempt.pickers.size - i) }
+// At an allotment's cuts, everyone takes the share that it gave them.
+proof fn allotment_is_followed(attempt: Attempt, allotment: [Share], cuts: Cuts) {
+  require attempt.is_allotment(allotment), cuts.lines.size == attempt.pickers.size
+  require every i, share in allotment { share.span == span_of(cuts, attempt.pickers.size - i) }
   claim attempt.is_met_by(cuts)
 
   last = attempt.pickers.size
   prove every division: Division {
     if attempt.is_about(cuts, division) { division.portions[division.leftover] == attempt.leftover }
   } by {
-    picks_follow_plan(attempt, plan, cuts, division, last)
-    prove plan[last - division.leftover].turn == last
+    picks_follow_allotment(attempt, allotment, cuts, division, last)
+    prove allotment[last - division.leftover].turn == last
   }
 }
 
-proof fn picks_follow_plan(
+proof fn picks_follow_allotment(
   attempt: Attempt,
-  plan: [Share],
+  allotment: [Share],
   cuts: Cuts,
   division: Division,
   turns: Int,
 ) {
-  require attempt.is_plan(plan),
+  require attempt.is_allotment(allotment),
     attempt.is_about(cuts, division),
     0 <= turns <= attempt.pickers.size
-  require every i, share in plan { share.span == span_of(cuts, attempt.pickers.size - i) }
+  require every i, share in allotment { share.span == span_of(cuts, attempt.pickers.size - i) }
   claim every turn in 0..turns {
-    plan[attempt.pickers.size - division.picks[turn]].turn == turn
+    allotment[attempt.pickers.size - division.picks[turn]].turn == turn
   }
 
   if turns == 0 { return }
   (last, turn) = (attempt.pickers.size, turns - 1)
-  picks_follow_plan(attempt, plan, cuts, division, turn)
-  prove serves(plan, turn)
-  if plan.find_where(share => share.turn == turn) is some(own) {
+  picks_follow_allotment(attempt, allotment, cuts, division, turn)
+  prove serves(allotment, turn)
+  if allotment.find_where(share => share.turn == turn) is some(own) {
     (pick, tastes) = (division.picks[turn], attempt.pickers[turn])
     prove not division.picks[..turn].has(last - own)
     prove not division.picks[..turn].has(pick)
-    prove plan[last - pick].turn >= turn
-    prove attempt.survey.worth(plan[own].span, tastes)
+    prove allotment[last - pick].turn >= turn
+    prove attempt.survey.worth(allotment[own].span, tastes)
       == tastes.worth(division.portions[last - own])
-    prove attempt.survey.worth(plan[last - pick].span, tastes)
+    prove attempt.survey.worth(allotment[last - pick].span, tastes)
       == tastes.worth(division.portions[pick])
     prove own == last - pick
   }
