@@ -109,7 +109,7 @@ The pauses, and the best plan without a worker, were only tried by hand.
 
 | In site/src | What it has |
 |-|-|
-| rules/ | The rules and their claims, with no vars or views. Start at year.stet, division.stet and portions.stet. best_cuts.stet is the search, and proofs/best_cuts.stet says why it can't be beaten. proofs/year.stet says why a plan changes no score. offer.stet, outlook.stet and plan.stet are for choosing, looking ahead and the best plan |
+| rules/ | The rules and their claims, with no vars or views. Start at year.stet, division.stet and portions.stet. best_cuts.stet is the search, and proofs/best_cuts.stet says why it can't be beaten. proofs/year.stet says why a plan changes no score. offer.stet, outlook.stet and best_plan.stet are for choosing, looking ahead and the best plan |
 | game.stet | The page's state, and the moves that change it |
 | past.stet, notice.stet | The saved past years, and the notice of a save that couldn't be read |
 | presses.stet, focus.stet | Which clicks and taps came too early to count, and where the focus goes at each step |

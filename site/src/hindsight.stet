@@ -4,21 +4,21 @@ import icons { Icon }
 import worker
 import extra/data_table
 import ./game
+import ./rules/best_plan { Appraisal, Appraisals, appraise, total }
 import ./rules/offer { Offer, offers_at }
 import ./rules/people { Need }
-import ./rules/plan { Match, Plans, plans_for, total }
 import ./rules/stranding { Stranding }
 import ./rules/whales { Whale }
 
-pub view BestPlan(on.try_plan: List<Match>) {
+pub view BestPlan(on.try_plan: Appraisal) {
   var whales_done = 0
-  var plans: Plans? = none
+  var appraisals: Appraisals? = none
 
   task work_out {
     run while game.year.is_over()
     restart on game.year
 
-    (@whales_done, @plans) = (0, none)
+    (@whales_done, @appraisals) = (0, none)
     year = copy game.year
     var offers = List<List<Offer>>()
     for entry in year.log {
@@ -26,13 +26,13 @@ pub view BestPlan(on.try_plan: List<Match>) {
       @whales_done += 1
     }
 
-    @plans = plans_for(year, offers)
+    @appraisals = appraise(year, offers)
     Window.scroll_into_view("best-plan")
   }
 
   <section id="best-plan" class="plan" aria-label="The best plan" tabindex="-1" autofocus>
     <div role="status">
-      match @plans {
+      match @appraisals {
         none => <p>"Trying every need at every whale: {@whales_done} of {Whale.all.size} done."</p>
         some(found) => if total(found.best) > total(found.mine) {
           <p>"The best plan totals {total(found.best)}, and yours {total(found.mine)}."</p>
@@ -44,14 +44,14 @@ pub view BestPlan(on.try_plan: List<Match>) {
         }
       }
     </div>
-    match @plans {
+    match @appraisals {
       none => <progress
         aria-label="Whales tried"
         max={Whale.all.size}
         value={@whales_done}
       ></progress>
       some(found) => if total(found.best) > total(found.mine) {
-        <SideBySide plans={found}/>
+        <SideBySide appraisals={found}/>
         <button class="primary" on.click={on.try_plan(found.best)}>
           <Icon name={icons.rotate_ccw}/>"Try this plan"
         </button>
@@ -76,9 +76,9 @@ fn every_offer_at(stranding: Stranding) -> List<Offer> {
 pub data Comparison { whale: Text, mine: Text, best: Text, differs: Bool }
 pub Comparison is fields.Fields
 
-view SideBySide(plans: Plans) {
+view SideBySide(appraisals: Appraisals) {
   live rows = Whale.all.map(whale => {
-    (mine, best) = (plans.mine[Int(whale)], plans.best[Int(whale)])
+    (mine, best) = (appraisals.mine[Int(whale)], appraisals.best[Int(whale)])
     Comparison {
       whale: whale.title,
       mine: "{mine.need.title} {mine.best}",

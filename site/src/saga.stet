@@ -7,7 +7,7 @@ import ./game
 import ./hindsight { BestPlan }
 import ./past { PastYears }
 import ./record { Record }
-import ./rules/plan { year_to_try }
+import ./rules/best_plan { year_to_try }
 import ./words
 
 pub view Saga() {

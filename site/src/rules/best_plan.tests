@@ -8,7 +8,7 @@ fn hindsight(year: Year) -> List<List<Offer>> {
 test "the year 1000, cut as it lies, could have offered 653 in place of 637" {
   set_time_limit(120s)
   year = played(1000)
-  Plans { mine, best } = plans_for(year, hindsight(year))
+  Appraisals { mine, best } = appraise(year, hindsight(year))
   expect mine.map(it => it.need) == Need.all and (total(mine), total(best)) == (637, 653)
   told = best.map(it => "{it.need.name} {it.best}").join(", ")
   expect ["larder 88, debt 72", "debt 75, larder 85"].any(
@@ -33,7 +33,7 @@ test "in other years, the best plan has each need once, and totals what another 
   set_time_limit(120s)
   year = played(each(930, 1066, 1262))
   offers = hindsight(year)
-  Plans { mine, best } = plans_for(year, offers)
+  Appraisals { mine, best } = appraise(year, offers)
   expect best.map(it => it.need).sorted_by(need => Int(need)) == Need.all
   expect total(best) == best_total_by_sets(offers) and total(best) >= total(mine)
 }
