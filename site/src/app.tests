@@ -1,10 +1,29 @@
-import test_tabs { css }
-import ./playing { cut, open_at, open_year, saga_button, year_at }
+import test_tabs { css, open_tab, wait }
+import ./playing { cut, offered, open_at, open_year, saga_button, tokens_in, year_at }
 import ./rules/samples { plan_for_1000 }
 import ./rules/whales { Whale }
 import ./rules/year { Year }
 
 with test_tabs
+
+test "README.md's example wins the beluga's three stars" {
+  tab = open_tab("/")
+  expect offered(tab).starts_with("lamps 143*")
+  tab.press("enter")
+  expect tab.texts(css("output")) == ["46"]
+  for key in ["right", "right", "right", "right", "tab", "tab", "left", "left", "left"] {
+    tab.press(key)
+  }
+
+  expect tab.texts(css("output")) == ["143"] and tokens_in(tab, "B")[1] == 0
+  wait(1s)
+  tab.click("Cut, and let them choose")
+  expect tab.texts(css(".speech b")) == ["Gunnhild takes B."]
+  expect tab.texts(css(".ledger tr:first-child .worth")) == ["95", "99"]
+  wait(2s)
+  expect tab.texts(css(".verdict")) == ["You keep 143. No knife in Iceland could have done better."]
+  expect tab.count(css(".progress li:first-child .lit")) == 3
+}
 
 test "the busiest screens fit a small phone" {
   tab = open_at(:sperm)
